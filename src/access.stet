@@ -1,0 +1,31 @@
+// Who may see what. A trainee's bench is theirs alone, and handlers reach it only through here.
+import server/http
+import server/private_rows { Reader }
+import server/saved_state { Tx }
+import ./bench { Bench }
+import ./state { BenchKey, State }
+import ./weeks { Week }
+
+// Who is asking. The field is private, so that handlers can't read a row themselves.
+pub check Viewer { reader: Reader }
+
+pub fn viewer_for(caller: http.SignedIn<Text>) -> Viewer {
+  claim result.reader.owner == caller.id
+
+  Viewer { reader: private_rows.read_as(caller.id) }
+}
+
+// Who a change is for, which a handler can't set.
+pub fn writer_for(tx: Tx) -> Viewer {
+  claim result.reader.owner == tx.user_id
+
+  Viewer { reader: private_rows.read_as(tx.user_id) }
+}
+
+pub fn Viewer.key(self, week: Week) -> BenchKey { (@reader.owner, week) }
+
+// Returns none if the viewer didn't collect that week's stone.
+pub fn find_bench(state: State, viewer: Viewer, week: Week) -> Bench? {
+  stored = try state.benches.get(viewer.key(week))
+  stored.read(viewer.reader)
+}

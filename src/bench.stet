@@ -1,0 +1,3 @@
+// One trainee's work on one week's stone.
+
+pub data Bench { collected_at: Moment }

@@ -1,0 +1,35 @@
+// These tests break each rule in `State.rules` on purpose. The routes never do, so nothing else
+// would notice if a rule were weakened or removed.
+import time
+
+const week = time.Date { year: 2027, month: 3, day: 1 }
+
+// Returns whether the rules let `user_id` make this edit, to a State in which Ann has a bench.
+fn is_allowed(user_id: Str, make_edit: fn(edit State)) -> Bool {
+  var before = State {}
+  add_bench(edit before, "ann")
+  var after = copy before, tx = saved_state.fake_tx(user_id, week.start_of_day())
+  make_edit(edit after)
+  saved_state.run_rules(before, after, edit tx)
+  tx.broken_rule is none
+}
+
+fn new_bench() -> Bench { Bench { collected_at: week.start_of_day() } }
+
+fn add_bench(edit state: State, trainee: Str) {
+  state.benches.put((trainee, week), Private(trainee, new_bench()))
+}
+
+test "a trainee can change only their own bench" {
+  expect is_allowed("bo", state => add_bench(edit state, "bo"))
+  expect not is_allowed("bo", state => add_bench(edit state, "cy"))
+  expect not is_allowed("bo", state => state.benches.remove(("ann", week)))
+  expect not is_allowed("bo", state => state.benches.put(("bo", week), Private("ann", new_bench())))
+}
+
+test "a removed trainee's rows are deleted, and nobody else's are" {
+  var state = State {}, tx = saved_state.fake_tx("ann", Moment.epoch())
+  for trainee in ["ann", "bo"] { add_bench(edit state, trainee) }
+  state.remove_member(edit tx, "ann")
+  expect state.benches.all().keys() == [("bo", week)]
+}
