@@ -1,0 +1,75 @@
+// The lap is the flat wheel that grinds a face. This module turns a trainee's settings into a plane
+// with whole-number coefficients, so that every later question about the solid has an exact answer.
+//
+// Lengths are in micrometres. The stone's centre is the origin, and z points up.
+import json { Json }
+import math { pi }
+
+// How far from the centre the lap rests. A cut's depth is measured from there.
+pub const reach = 10_000
+
+// The lap stops this far from the centre, which is why a stone can't be ground away.
+pub const core_radius = 1_000
+
+// The length of a direction of 1, before its components are rounded.
+pub const unit = 10_000
+
+// Degrees from straight up. 0 is the top of the stone, 90 is its side and 180 is its bottom.
+pub type Angle = Int where 0 <= it <= 180
+
+// A tooth of the 96-tooth gear that turns the stone. 0 faces along x, and 24 along y.
+pub type Index = Int where 0 <= it < 96
+
+pub type Depth = Int where 0 <= it <= reach - core_radius
+
+pub data Cut is Json { angle: Angle, index: Index, depth: Depth }
+
+pub type Coordinate = Int where -reach <= it <= reach
+pub data Point { x: Coordinate, y: Coordinate, z: Coordinate }
+
+pub type Component = Int where -unit <= it <= unit
+pub data Direction { x: Component, y: Component, z: Component }
+
+// A plane's distance from the centre, times `unit`.
+pub type Offset = Int where core_radius * unit <= it <= reach * unit
+
+// `normal` points out of the stone.
+pub data Plane { normal: Direction, offset: Offset }
+
+// How far the point lies in this direction, times `unit`.
+pub fn Direction.height_of(self, point: Point) -> Int { @x * point.x + @y * point.y + @z * point.z }
+
+// Whether a lap at this plane stops short of the point. A point that it touches is ground away.
+pub fn Plane.spares(self, point: Point) -> Bool { @normal.height_of(point) < @offset }
+
+pub fn Cut.plane(self) -> Plane {
+  Plane { normal: direction(@angle, @index), offset: (reach - @depth) * unit }
+}
+
+pub fn direction(angle: Angle, index: Index) -> Direction {
+  (x, y, z) = unrounded_direction(angle, index)
+  Direction { x: rounded(x), y: rounded(y), z: rounded(z) }
+}
+
+fn unrounded_direction(angle: Angle, index: Index) -> (F64, F64, F64) {
+  (tilt, turn) = (F64(angle) * pi / 180.0, F64(index) * pi / 48.0)
+  (tilt.sin() * turn.cos() * F64(unit), tilt.sin() * turn.sin() * F64(unit), tilt.cos() * F64(unit))
+}
+
+fn rounded(component: F64) -> Component {
+  component.round().to_int(-unit, unit) else panic("a sine is between -1 and 1")
+}
+
+expect direction(0, 17) == Direction { x: 0, y: 0, z: 10_000 }
+expect direction(90, 24) == Direction { x: 0, y: 10_000, z: 0 }
+expect direction(135, 48) == Direction { x: -7_071, y: 0, z: -7_071 }
+
+// So a sine that's off in its last bits, on another machine or release, can't move a face.
+test "no direction is close to rounding the other way" {
+  for angle in 0..=180 {
+    for index in 0..96 {
+      (x, y, z) = unrounded_direction(angle, index)
+      expect [x, y, z].all(component => (component - component.round()).abs() < 0.499_999)
+    }
+  }
+}

@@ -1,0 +1,56 @@
+// A stone is the part of a block that every one of its planes has spared. A cut only adds a plane,
+// so it can't add material.
+import ./lap { Direction, Plane, Point, reach, unit }
+
+// The block's six walls, which keep every stone bounded: +x, +y, +z, -x, -y and -z.
+pub const walls: [Plane; 6] = [
+  wall(unit, 0, 0),
+  wall(0, unit, 0),
+  wall(0, 0, unit),
+  wall(-unit, 0, 0),
+  wall(0, -unit, 0),
+  wall(0, 0, -unit),
+]
+
+fn wall(x: lap.Component, y: lap.Component, z: lap.Component) -> Plane {
+  Plane { normal: Direction { x, y, z }, offset: reach * unit }
+}
+
+pub data Stone { planes: List<Plane> = [] }
+
+// Whether the point lies inside what remains.
+pub fn Stone.holds(self, point: Point) -> Bool {
+  is_in_block(point) and @planes.all(plane => plane.spares(point))
+}
+
+fn is_in_block(point: Point) -> Bool {
+  point.x.abs() < reach and point.y.abs() < reach and point.z.abs() < reach
+}
+
+pub fn Stone.grind(edit self, plane: Plane) {
+  // A cut never adds material.
+  claim every point: Point {
+    if @holds(point) { (old self).holds(point) }
+  }
+
+  // It takes all that the lap reaches, and nothing else.
+  claim every point: Point {
+    if (old self).holds(point) { @holds(point) == plane.spares(point) }
+  }
+
+  @planes.push(plane)
+}
+
+// However it's cut, a stone keeps a solid cube at its centre.
+pub proof fn keeps_its_core(stone: Stone, point: Point) {
+  require point.x.abs() <= 300, point.y.abs() <= 300, point.z.abs() <= 300
+
+  claim stone.holds(point)
+}
+
+test "a cut takes what the lap touches, and leaves what it doesn't" {
+  var stone = Stone {}
+  stone.grind(lap.Cut { angle: 0, index: 0, depth: 7_000 }.plane())
+  expect stone.holds(Point { x: 500, y: 0, z: 2_999 })
+  expect not stone.holds(Point { x: 500, y: 0, z: 3_000 })
+}
