@@ -1,0 +1,25 @@
+// Stones and cuts that several modules' tests use.
+import ./lap { Angle, Cut, Depth }
+import ./stone { Stone }
+
+pub fn cut_from(take stone: Stone, cuts: [Cut]) -> Stone {
+  for cut in cuts { stone.grind(cut.plane()) }
+  stone
+}
+
+// `count` cuts spaced evenly around the stone, beginning at index `first`.
+pub fn ring(count: Int, angle: Angle, depth: Depth, first: Int = 0) -> List<Cut> {
+  List.filled_by(count, at => Cut { angle, index: first + at * 96 / count, depth })
+}
+
+// The six cuts that leave a cube.
+pub fn cube(depth: Depth) -> List<Cut> {
+  ring(4, 90, depth) + ring(1, 0, depth) + ring(1, 180, depth)
+}
+
+// A cut with so few settings that cuts often repeat, and meet in the same corners and edges.
+pub data CoarseCut { angle: Int where 0 <= it <= 4, index: Int where 0 <= it < 8, is_deep: Bool }
+
+pub fn CoarseCut.cut(self) -> Cut {
+  Cut { angle: @angle * 45, index: @index * 12, depth: if @is_deep { 5_000 } else { 0 } }
+}

@@ -1,0 +1,131 @@
+// Slices a stone's planes into faces. Every corner is an exact fraction, so a cut that passes right
+// through a corner or along an edge can't leave a crack or a sliver.
+import vectors { Vec3, vec3 }
+import ./lap { Direction, Plane }
+import ./stone { Stone, walls }
+
+// The point (x/w, y/w, z/w), in lowest terms, so that `==` compares positions.
+pub data Corner { x: Int, y: Int, z: Int, w: Int } where w > 0
+
+// The corners go counterclockwise, as seen from outside.
+pub data Face { plane: Plane, corners: List<Corner> }
+
+// The faces are in order of their normals, so a shape doesn't depend on the order of its cuts.
+pub type Shape { pub readonly faces: List<Face> }
+
+pub fn Shape.new(stone: Stone) -> Shape {
+  claim is_closed(result.faces)
+
+  planes = innermost_planes(stone)
+  faces = planes.filter_map(plane => face_on(plane, planes))
+  if not is_closed(faces) { panic("exact slicing leaves no gaps") }
+  Shape { faces }
+}
+
+// Whether a lap at this plane would remove anything.
+pub fn Shape.is_reached_by(self, plane: Plane) -> Bool {
+  @faces.any(face => face.corners.any(corner => corner.side_of(plane) > 0))
+}
+
+pub fn Corner.position(self) -> Vec3<F64> { vec3(F64(@x), F64(@y), F64(@z)) / F64(@w) }
+
+// Whether the faces seal one solid with no holes: each edge is met by exactly one that runs the
+// other way, and the counts fit Euler's formula.
+fn is_closed(faces: [Face]) -> Bool {
+  var edges = Set<(Corner, Corner)>(), corners = Set<Corner>()
+  for face in faces {
+    for at, corner in face.corners {
+      edge = (corner, face.corners[(at + 1) % face.corners.size])
+      if edges.has(edge) { return false }
+      edges.add(edge)
+      corners.add(corner)
+    }
+  }
+
+  edges.all(((from, to)) => edges.has((to, from)))
+    and corners.size - edges.size / 2 + faces.size == 2
+}
+
+// The stone's planes and the block's, with only the deepest of those that face the same way.
+fn innermost_planes(stone: Stone) -> List<Plane> {
+  var planes = copy stone.planes
+  planes.extend(walls)
+  planes.sort_by(plane => (plane.normal.x, plane.normal.y, plane.normal.z, plane.offset))
+  planes.dedup_by(plane => plane.normal)
+  planes
+}
+
+// One side of a polygon. It begins at `start`, and runs along the line where `border` crosses the
+// polygon's own plane.
+data Edge { start: Corner, border: Plane }
+
+// Returns none if the other planes leave no area on this one.
+fn face_on(plane: Plane, planes: [Plane]) -> Face? {
+  var outline = outline_across_block(plane)
+  for knife in planes {
+    if outline.any(edge => edge.start.side_of(knife) > 0) {
+      if outline.all(edge => edge.start.side_of(knife) >= 0) { return none }
+      outline = trimmed(outline, plane, knife)
+    }
+  }
+
+  Face { plane, corners: outline.map(edge => edge.start) }
+}
+
+// The parallelogram where the plane crosses the four walls around the axis that it faces most.
+fn outline_across_block(plane: Plane) -> List<Edge> {
+  normal = [plane.normal.x, plane.normal.y, plane.normal.z]
+  axis = normal.find_max_by(component => component.abs()) else panic("there are three axes")
+  (first, second) = ((axis + 1) % 3, (axis + 2) % 3)
+  var borders = [walls[first], walls[second], walls[first + 3], walls[second + 3]]
+  if normal[axis] < 0 { borders.reverse() }
+  List.filled_by(4, at => Edge {
+    start: meeting_of(plane, borders[(at + 3) % 4], borders[at]),
+    border: borders[at],
+  })
+}
+
+// The part of an outline on `plane` that the knife leaves. It has corners on both of its sides.
+fn trimmed(outline: [Edge], plane: Plane, knife: Plane) -> List<Edge> {
+  var kept = List<Edge>()
+  for at, edge in outline {
+    end = outline[(at + 1) % outline.size].start
+    match (edge.start.side_of(knife), end.side_of(knife)) {
+      (-1, 1) => {
+        kept.push(edge)
+        kept.push(Edge { start: meeting_of(plane, edge.border, knife), border: knife })
+      }
+      (0, 1) => kept.push(Edge { ..edge, border: knife })
+      (1, -1) => kept.push(Edge { ..edge, start: meeting_of(plane, edge.border, knife) })
+      (1, _) => {}
+      else => kept.push(edge)
+    }
+  }
+
+  kept
+}
+
+// 1 if the corner is beyond the plane, 0 if it's on it, and -1 if it's on the stone's side.
+fn Corner.side_of(self, plane: Plane) -> Int {
+  normal = plane.normal
+  height = i128(@x) * normal.x + i128(@y) * normal.y + i128(@z) * normal.z
+  limit = i128(@w) * plane.offset
+  if height > limit { 1 } else if height == limit { 0 } else { -1 }
+}
+
+// The one point on all three planes, by Cramer's rule.
+fn meeting_of(a: Plane, b: Plane, c: Plane) -> Corner {
+  (bc, ca, ab) = (cross(b.normal, c.normal), cross(c.normal, a.normal), cross(a.normal, b.normal))
+  x = a.offset * bc.0 + b.offset * ca.0 + c.offset * ab.0
+  y = a.offset * bc.1 + b.offset * ca.1 + c.offset * ab.1
+  z = a.offset * bc.2 + b.offset * ca.2 + c.offset * ab.2
+  w = a.normal.x * bc.0 + a.normal.y * bc.1 + a.normal.z * bc.2
+  if w == 0 { panic("an edge that crosses a plane isn't parallel to it") }
+
+  common = x.gcd(y).gcd(z).gcd(w) * w.sign()
+  Corner { x: x / common, y: y / common, z: z / common, w: w / common }
+}
+
+fn cross(a: Direction, b: Direction) -> (Int, Int, Int) {
+  (a.y * b.z - a.z * b.y, a.z * b.x - a.x * b.z, a.x * b.y - a.y * b.x)
+}

@@ -1,0 +1,67 @@
+import ./lap { Cut, Point }
+import ./samples { CoarseCut, cube, cut_from, ring }
+
+fn shape_of(cuts: [Cut]) -> Shape { Shape(cut_from(Stone {}, cuts)) }
+
+fn corner_counts(shape: Shape) -> List<Int> { shape.faces.map(face => face.corners.size).sorted() }
+
+test "a cut across a cube's corner adds a triangle" {
+  expect corner_counts(shape_of(cube(5_000))) == [4, 4, 4, 4, 4, 4]
+  nick = Cut { angle: 55, index: 12, depth: 2_000 }
+  expect corner_counts(shape_of(cube(5_000) + [nick])) == [3, 4, 4, 4, 5, 5, 5]
+}
+
+test "cuts that all meet in one point leave a clean tip" {
+  pyramid = shape_of(ring(4, 135, 7_000) + ring(1, 0, 8_000))
+  expect corner_counts(pyramid) == [3, 3, 3, 3, 4]
+}
+
+test "a plane that only grazes an edge or a face adds nothing" {
+  plain = cut_from(Stone {}, cube(5_000))
+  grazing = each(
+    Plane { normal: Direction { x: 7_000, y: 7_000, z: 0 }, offset: 70_000_000 },
+    Cut { angle: 0, index: 5, depth: 5_000 }.plane(),
+  )
+  expect not Shape(plain).is_reached_by(grazing)
+  expect Shape(Stone { planes: plain.planes + [grazing] }).faces == Shape(plain).faces
+  expect Shape(plain).is_reached_by(Plane { ..grazing, offset: grazing.offset - 1 })
+}
+
+test "a shape with a face missing, doubled or turned over isn't closed" {
+  faces = shape_of(cube(5_000)).faces
+  expect is_closed(faces)
+  expect not is_closed([])
+  expect not is_closed(faces[1..])
+  expect not is_closed(faces + [faces[0]])
+  expect not is_closed(faces[1..] + [Face { ..faces[0], corners: faces[0].corners.reversed() }])
+}
+
+// Making the shape has already checked that it's closed.
+fn expect_surface_of(cuts: [Cut]) {
+  stone = cut_from(Stone {}, cuts)
+  for face in Shape(stone).faces {
+    for corner in face.corners {
+      expect corner.side_of(face.plane) == 0
+      expect (stone.planes + walls).all(plane => corner.side_of(plane) <= 0)
+    }
+  }
+
+  expect shape_of(cuts.reversed()).faces == Shape(stone).faces
+}
+
+test "any cuts leave a closed surface on the stone, whatever their order" (cuts: List<Cut>) {
+  expect_surface_of(cuts)
+}
+
+test "so do cuts that repeat and share corners" (cuts: List<CoarseCut>) {
+  expect_surface_of(cuts.map(coarse => coarse.cut()))
+}
+
+test "so do cuts that are nearly parallel" {
+  expect_surface_of(ring(96, 1, each(0, 9_000)) + ring(96, 2, 9_000) + ring(96, 179, 9_000))
+}
+
+test "the faces enclose just the points that the stone holds" (cuts: List<Cut>, point: Point) {
+  expect shape_of(cuts).faces.all(face => face.plane.spares(point))
+    == cut_from(Stone {}, cuts).holds(point)
+}
