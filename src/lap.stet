@@ -25,7 +25,10 @@ pub type Depth = Int where 0 <= it <= reach - core_radius
 pub data Cut is Json { angle: Angle, index: Index, depth: Depth }
 
 pub type Coordinate = Int where -reach <= it <= reach
-pub data Point { x: Coordinate, y: Coordinate, z: Coordinate }
+pub data Point is Json { x: Coordinate, y: Coordinate, z: Coordinate }
+
+// The square of the distance from the centre.
+pub fn Point.distance_squared(self) -> Int { @x * @x + @y * @y + @z * @z }
 
 pub type Component = Int where -unit <= it <= unit
 pub data Direction { x: Component, y: Component, z: Component }

@@ -18,6 +18,13 @@ fn log_in(name: Str) -> TestClient {
     .with_login(anonymous().post("/login", "name={name}&password={name}+password", :form))
 }
 
+// Signs up, and collects this week's stone.
+fn trainee(name: Str) -> TestClient {
+  client = sign_up(name)
+  expect client.post("/stones", "").status() == 201
+  client
+}
+
 test "a trainee gets one stone a week, even across a crash" with scenarios {
   with_server(() => {
     ann = sign_up("ann")
@@ -40,7 +47,28 @@ test "when two requests collect a stone at once, only one succeeds" with scenari
   })
 }
 
-fn set_up_customer(name: Str) -> Customer { Customer { people: [sign_up(name), log_in(name)] } }
+test "trainees get the same rough in one week, and a new one in the next" with scenarios {
+  with_server(() => {
+    (ann, bo) = (trainee("ann"), sign_up("bo"))
+    expect bo.get("/stones/current").status() == 404
+
+    move_clock(day * 3)
+    expect bo.post("/stones", "").status() == 201
+    first = ann.get("/stones/current")
+    expect bo.get("/stones/2027-03-01").body == first.body
+
+    move_clock(day * 4)
+    expect ann.post("/stones", "").status() == 201
+    expect ann.get("/stones/current").int_at("weight_mg") != first.int_at("weight_mg")
+    expect ann.get("/stones/{each("2027-03-02", "9999-12-27", "soon")}").status() == 404
+  })
+}
+
+fn set_up_customer(name: Str) -> Customer {
+  (owner, spare) = (trainee(name), log_in(name))
+  expect owner.get("/stones/2027-03-01").status() == 200
+  Customer { people: [owner], leavers: [(spare, spare.new_request("POST", "/logout", ""))] }
+}
 
 test "each route keeps trainees apart" with scenarios {
   set_time_limit(5m)

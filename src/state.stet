@@ -3,19 +3,29 @@ import server/private_rows { Private }
 import server/saved_state { Tx }
 import server/store
 import ./bench { Bench }
+import ./rough { Rough }
 import ./weeks { Week }
 
 // A trainee's id and a week.
 pub type BenchKey = (Text, Week)
 
-pub type State { pub benches: store.Table<BenchKey, Private<Bench>> = store.Table() }
+pub type State {
+  pub roughs: store.Table<Week, Rough> = store.Table(),
+  pub benches: store.Table<BenchKey, Private<Bench>> = store.Table(),
+}
+
 pub State is store.Tables
 
 pub const database = saved_state.Database<State>.new()
 
+// The rough of a week in which someone has a bench.
+pub fn State.rough_of(self, week: Week) -> Rough {
+  @roughs.get(week) else panic("a rough is saved with the week's first bench")
+}
+
 // Deletes a removed trainee's rows. The library calls it as that trainee.
 pub fn State.remove_member(edit self, edit tx: Tx, _member_id: Str) {
-  State { benches: _ } = self  // A new table won't compile until it's listed here.
+  State { roughs: _, benches: _ } = self  // A new table won't compile until it's listed here.
   _ = @benches.remove_range(:under(tx.user_id))
 }
 
@@ -23,7 +33,10 @@ pub State is saved_state.Stored {
   keeps_members = true
 
   fn rules(before: State, after: State, edit tx: Tx) {
-    State { benches } = after  // A new table won't compile until it's listed here.
+    State { roughs, benches } = after  // A new table won't compile until it's listed here.
+
+    rough_is_fixed = roughs.all_old_rows(before.roughs, _ => false)
+    tx.guard_rule("a week's rough never changes", rough_is_fixed)
 
     only_own = benches.all_changes(before.benches, ((trainee, _), _, row) => {
       trainee == tx.user_id and (row?.owner else trainee) == trainee

@@ -1,12 +1,14 @@
 // These tests break each rule in `State.rules` on purpose. The routes never do, so nothing else
 // would notice if a rule were weakened or removed.
 import time
+import ./rough
 
 const week = time.Date { year: 2027, month: 3, day: 1 }
 
 // Returns whether the rules let `user_id` make this edit, to a State in which Ann has a bench.
 fn is_allowed(user_id: Str, make_edit: fn(edit State)) -> Bool {
   var before = State {}
+  before.roughs.insert(week, rough.invent(1, 2))
   add_bench(edit before, "ann")
   var after = copy before, tx = saved_state.fake_tx(user_id, week.start_of_day())
   make_edit(edit after)
@@ -18,6 +20,13 @@ fn new_bench() -> Bench { Bench { collected_at: week.start_of_day() } }
 
 fn add_bench(edit state: State, trainee: Str) {
   state.benches.put((trainee, week), Private(trainee, new_bench()))
+}
+
+test "a week's rough never changes" {
+  next_week = time.Date { ..week, day: 8 }
+  expect is_allowed("ann", state => state.roughs.put(next_week, rough.invent(1, 3)))
+  expect not is_allowed("ann", state => state.roughs.put(week, rough.invent(1, 3)))
+  expect not is_allowed("ann", state => state.roughs.remove(week))
 }
 
 test "a trainee can change only their own bench" {

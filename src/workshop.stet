@@ -6,14 +6,20 @@ import server/private_rows { Private }
 import server/verbs { Verbs }
 import ./access
 import ./bench { Bench }
+import ./rough
+import ./shape { Shape }
 import ./state { database }
 import ./weeks { Week }
+import ./weight
 
-pub fn add_routes(edit router: http.Router<Text>) { router.write("POST /stones", collect) }
+pub fn add_routes(edit router: http.Router<Text>) {
+  router.write("POST /stones", collect)
+  router.read("GET /stones/:week", show)
+}
 
 data Collected is Json { week: Week, appraisal_at: Moment }
 
-// Hands the caller this week's rough.
+// Hands the caller this week's rough. The first to ask has it invented.
 fn collect(caller: SignedIn<Text>, request: Request) -> Response {
   database.write(request, caller, (state, tx) => {
     week = weeks.containing(tx.now)
@@ -22,7 +28,29 @@ fn collect(caller: SignedIn<Text>, request: Request) -> Response {
       fail error.conflict("You already have this week's stone.", code: "already_collected")
     }
 
+    if not state.roughs.has(week) {
+      state.roughs.insert(week, rough.invent(new_seed(), new_seed()))
+    }
+
     state.benches.insert(key, Private(tx.user_id, Bench { collected_at: tx.now }))
     Created(Collected { week, appraisal_at: weeks.end_of(week) }).respond()
+  })
+}
+
+fn new_seed() -> u64 { Random.bytes(8).load_le64(0) }
+
+data StoneReport is Json { week: Week, appraisal_at: Moment, faces: Int, weight_mg: Int }
+
+fn show(caller: SignedIn<Text>, request: Request, week: Str) -> StoneReport {
+  monday = error.found(weeks.parse(week, Clock.now()))
+  database.read(request, state => {
+    _ = error.found(access.find_bench(state, access.viewer_for(caller), monday))
+    shape = Shape(state.rough_of(monday).stone)
+    StoneReport {
+      week: monday,
+      appraisal_at: weeks.end_of(monday),
+      faces: shape.faces.size,
+      weight_mg: weight.of(shape),
+    }
   })
 }

@@ -25,14 +25,12 @@ fn main() {
   login = Login { name: "ann", password: "a long password" }
   token = api.post_json<Joined>("/join", json.encode(login)).token
   api.auth = web.bearer_from_secret(copy token, url)
-  _ = api.post_json<Collected>("/stones", "\{}")
+  collected = api.post_json<Collected>("/stones", "\{}")
 
   // The stone is really on the disk.
   _ = exec.stop(server, :kill, 0s)
   server = start()
-  if api.send("/stones", web.Request { method: "POST" }).status() != some(409) {
-    panic("the stone is lost")
-  }
+  if api.get_json<Collected>("/stones/current") != collected { panic("the stone is lost") }
 
   // On Windows, :term is a kill.
   stopped = exec.stop(server, :term, 10s)

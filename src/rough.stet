@@ -1,0 +1,67 @@
+// The invented stone that every trainee receives in one week.
+import random { Rng }
+import server/store
+import ./flaws { Flaw, Kind }
+import ./lap { Cut, Point }
+import ./stone { Stone }
+
+// The flaws are private, so that main.stet can list the code that sees them.
+pub type Rough { pub readonly stone: Stone, flaws: List<Flaw> }
+pub Rough is store.Row
+
+pub fn Rough.new(take stone: Stone, take flaws: List<Flaw>) -> Rough { Rough { stone, flaws } }
+
+pub fn Rough.hidden_flaws(self) -> [Flaw] { @flaws }
+
+const flaw_count = 16
+
+// Flaws stay clear of the core, so that any of them can be ground out, at a cost.
+const nearest_flaw = 2 * lap.core_radius
+
+// There are two seeds so that the outline, which everyone sees, says nothing about the flaws.
+pub fn invent(outline_seed: u64, flaw_seed: u64) -> Rough {
+  stone = pebble(outline_seed)
+  var rng = random.new(flaw_seed)
+  flaws = List.filled_by(flaw_count, at => Flaw {
+    kind: Kind.all[at % Kind.all.size],
+    at: point_for_flaw(stone, edit rng),
+  })
+
+  Rough { stone, flaws }
+}
+
+// Each is an angle, and how many of the rough's faces lie around the stone at about that angle.
+const belts = [(12, 2), (40, 5), (72, 7), (108, 7), (140, 5), (168, 2)]
+
+// A lumpy stone that's about 14 mm across.
+fn pebble(seed: u64) -> Stone {
+  var stone = Stone {}, rng = random.new(seed)
+  for (angle, count) in belts {
+    first = rng.below(96)
+    for at in 0..count {
+      cut = Cut {
+        angle: angle + rng.between(-10, 10),
+        index: (first + at * 96 / count + rng.below(6)) % 96,
+        depth: rng.between(2_600, 3_900),
+      }
+
+      stone.grind(cut.plane())
+    }
+  }
+
+  stone
+}
+
+fn point_for_flaw(stone: Stone, edit rng: Rng) -> Point {
+  claim stone.holds(result)
+
+  loop {
+    point = Point { x: coordinate(edit rng), y: coordinate(edit rng), z: coordinate(edit rng) }
+    if stone.holds(point) and point.distance_squared() >= nearest_flaw * nearest_flaw {
+      return point
+    }
+  }
+}
+
+// Flaws gather toward the middle, where they aren't simply lost with the stone's skin.
+fn coordinate(edit rng: Rng) -> lap.Coordinate { rng.between(-4_500, 4_500) }
