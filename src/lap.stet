@@ -4,6 +4,7 @@
 // Lengths are in micrometres. The stone's centre is the origin, and z points up.
 import json { Json }
 import math { pi }
+import vectors { Vec3, vec3 }
 
 // How far from the centre the lap rests. A cut's depth is measured from there.
 pub const reach = 10_000
@@ -32,6 +33,8 @@ pub fn Point.distance_squared(self) -> Int { @x * @x + @y * @y + @z * @z }
 
 pub type Component = Int where -unit <= it <= unit
 pub data Direction { x: Component, y: Component, z: Component }
+
+pub fn Direction.vector(self) -> Vec3<F64> { vec3(F64(@x), F64(@y), F64(@z)) }
 
 // A plane's distance from the centre, times `unit`.
 pub type Offset = Int where core_radius * unit <= it <= reach * unit

@@ -17,6 +17,11 @@ pub fn cube(depth: Depth) -> List<Cut> {
   ring(4, 90, depth) + ring(1, 0, depth) + ring(1, 180, depth)
 }
 
+// A classic gem: a flat top, a sloping crown, an upright girdle and a pointed pavilion below.
+pub fn brilliant(pavilion_angle: Angle = 138) -> List<Cut> {
+  ring(1, 0, 6_600) + ring(8, 35, 5_100) + ring(8, 90, 4_000) + ring(8, pavilion_angle, 6_700)
+}
+
 // A cut with so few settings that cuts often repeat, and meet in the same corners and edges.
 pub data CoarseCut { angle: Int where 0 <= it <= 4, index: Int where 0 <= it < 8, is_deep: Bool }
 

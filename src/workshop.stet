@@ -6,6 +6,7 @@ import server/private_rows { Private }
 import server/verbs { Verbs }
 import ./access
 import ./bench { Bench }
+import ./light
 import ./rough
 import ./shape { Shape }
 import ./state { database }
@@ -39,7 +40,13 @@ fn collect(caller: SignedIn<Text>, request: Request) -> Response {
 
 fn new_seed() -> u64 { Random.bytes(8).load_le64(0) }
 
-data StoneReport is Json { week: Week, appraisal_at: Moment, faces: Int, weight_mg: Int }
+data StoneReport is Json {
+  week: Week,
+  appraisal_at: Moment,
+  faces: Int,
+  weight_mg: Int,
+  light: Int,
+}
 
 fn show(caller: SignedIn<Text>, request: Request, week: Str) -> StoneReport {
   monday = error.found(weeks.parse(week, Clock.now()))
@@ -51,6 +58,7 @@ fn show(caller: SignedIn<Text>, request: Request, week: Str) -> StoneReport {
       appraisal_at: weeks.end_of(monday),
       faces: shape.faces.size,
       weight_mg: weight.of(shape),
+      light: light.returned_by(shape),
     }
   })
 }
