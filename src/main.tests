@@ -59,7 +59,8 @@ test "trainees get the same rough in one week, and a new one in the next" with s
 
     move_clock(day * 4)
     expect ann.post("/stones", "").status() == 201
-    expect ann.get("/stones/current").int_at("weight_mg") != first.int_at("weight_mg")
+    expect ann.get("/stones/current").int_at("estimate.weight_mg")
+      != first.int_at("estimate.weight_mg")
     expect ann.get("/stones/{each("2027-03-02", "9999-12-27", "soon")}").status() == 404
   })
 }

@@ -13,6 +13,8 @@ pub data Face { plane: Plane, corners: List<Corner> }
 // The faces are in order of their normals, so a shape doesn't depend on the order of its cuts.
 pub type Shape { pub readonly faces: List<Face> }
 
+// The stone's planes have to come from `Cut.plane`, whose normals are never zero, and are equal
+// whenever they point the same way.
 pub fn Shape.new(stone: Stone) -> Shape {
   claim is_closed(result.faces)
 

@@ -6,12 +6,10 @@ import server/private_rows { Private }
 import server/verbs { Verbs }
 import ./access
 import ./bench { Bench }
-import ./light
 import ./rough
-import ./shape { Shape }
 import ./state { database }
+import ./valuation { Valuation }
 import ./weeks { Week }
-import ./weight
 
 pub fn add_routes(edit router: http.Router<Text>) {
   router.write("POST /stones", collect)
@@ -40,25 +38,15 @@ fn collect(caller: SignedIn<Text>, request: Request) -> Response {
 
 fn new_seed() -> u64 { Random.bytes(8).load_le64(0) }
 
-data StoneReport is Json {
-  week: Week,
-  appraisal_at: Moment,
-  faces: Int,
-  weight_mg: Int,
-  light: Int,
-}
+data StoneReport is Json { week: Week, appraisal_at: Moment, estimate: Valuation }
 
 fn show(caller: SignedIn<Text>, request: Request, week: Str) -> StoneReport {
   monday = error.found(weeks.parse(week, Clock.now()))
   database.read(request, state => {
     _ = error.found(access.find_bench(state, access.viewer_for(caller), monday))
-    shape = Shape(state.rough_of(monday).stone)
-    StoneReport {
-      week: monday,
-      appraisal_at: weeks.end_of(monday),
-      faces: shape.faces.size,
-      weight_mg: weight.of(shape),
-      light: light.returned_by(shape),
-    }
+
+    // An estimate counts only the flaws that the trainee has found.
+    estimate = valuation.of(state.rough_of(monday).stone, [])
+    StoneReport { week: monday, appraisal_at: weeks.end_of(monday), estimate }
   })
 }

@@ -1,0 +1,54 @@
+// What a stone is worth. Nothing here can read a clock, a random number or anything else outside
+// its arguments, so the same stone always earns the same price.
+import json { Json }
+import ./flaws { Flaw }
+import ./light { PerMille }
+import ./shape { Shape }
+import ./stone { Stone }
+import ./weight { Milligrams }
+
+pub data Valuation is Json { weight_mg: Milligrams, clarity: PerMille, light: PerMille, price: Int }
+
+pub fn of(stone: Stone, flaws: [Flaw]) -> Valuation uses nothing {
+  // The flaws reach the price only through the clarity.
+  claim result.clarity == clarity_of(stone, flaws)
+  claim result.price
+    == price_of(weight.of(Shape(stone)), result.clarity, light.returned_by(Shape(stone)))
+
+  shape = Shape(stone)
+  (weight_mg, light) = (weight.of(shape), light.returned_by(shape))
+  clarity = clarity_of(stone, flaws)
+  Valuation { weight_mg, clarity, light, price: price_of(weight_mg, clarity, light) }
+}
+
+// Light counts twice, so that cutting well is worth more than the weight that it costs.
+fn price_of(weight_mg: Milligrams, clarity: PerMille, light: PerMille) -> Int {
+  claim 0 <= result <= 10 * weight_mg
+
+  weight_mg * clarity * light * light / 100_000_000
+}
+
+// This much blemish halves a stone's clarity.
+const halving_blemish = 20
+
+fn clarity_of(stone: Stone, flaws: [Flaw]) -> PerMille {
+  // A stone is flawless exactly when no flaw lies inside what remains.
+  claim (result == 1_000) == flaws.all(flaw => not stone.holds(flaw.at))
+
+  blemish = flaws.sum(flaw => if stone.holds(flaw.at) { flaw.kind.blemish } else { 0 })
+  1_000 * halving_blemish / (halving_blemish + blemish)
+}
+
+// The flaws that have been ground away make no difference.
+pub proof fn removed_flaws_cost_nothing(stone: Stone, flaws: [Flaw]) {
+  claim clarity_of(stone, flaws) == clarity_of(stone, flaws.filter(flaw => stone.holds(flaw.at)))
+}
+
+// If one stone lies within another, as it does after a cut, it's at least as clear.
+pub proof fn smaller_is_never_less_clear(before: Stone, after: Stone, flaws: [Flaw]) {
+  require every flaw in flaws {
+    if after.holds(flaw.at) { before.holds(flaw.at) }
+  }
+
+  claim clarity_of(after, flaws) >= clarity_of(before, flaws)
+}

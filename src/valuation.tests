@@ -1,0 +1,30 @@
+import random
+import ./lap { Cut, Point }
+import ./rough
+import ./samples { brilliant, cut_from, ring }
+
+expect price_of(2_000, 500, 700) == 4_900
+
+fn value_after(cuts: [Cut]) -> Valuation {
+  sample = rough.invent(1, 2)
+  of(cut_from(sample.stone, cuts), sample.hidden_flaws())
+}
+
+// If this fails, a change has moved prices, and the same cuts no longer earn what they did.
+test "known cuts on a known rough earn a known price" {
+  expect value_after([]) == Valuation { weight_mg: 5_091, clarity: 250, light: 144, price: 263 }
+  expect value_after(brilliant())
+    == Valuation { weight_mg: 1_541, clarity: 338, light: 652, price: 2_214 }
+}
+
+test "the same cuts earn the same price in any order, or done twice" (cuts: List<Cut>, seed: u64) {
+  var shuffled = cuts + cuts.first_items(2), rng = random.new(seed)
+  rng.shuffle(edit shuffled)
+  expect value_after(shuffled) == value_after(cuts)
+}
+
+test "a flaw counts until the lap reaches it" {
+  feather = [Flaw { kind: :feather, at: Point { x: 0, y: 0, z: 3_000 } }]
+  expect clarity_of(cut_from(Stone {}, ring(1, 0, 6_999)), feather) == 714
+  expect clarity_of(cut_from(Stone {}, ring(1, 0, 7_000)), feather) == 1_000
+}
