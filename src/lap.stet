@@ -28,6 +28,8 @@ pub data Cut is Json { angle: Angle, index: Index, depth: Depth }
 pub type Coordinate = Int where -reach <= it <= reach
 pub data Point is Json { x: Coordinate, y: Coordinate, z: Coordinate }
 
+pub fn Point.vector(self) -> Vec3<F64> { vec3(F64(@x), F64(@y), F64(@z)) }
+
 // The square of the distance from the centre.
 pub fn Point.distance_squared(self) -> Int { @x * @x + @y * @y + @z * @z }
 
