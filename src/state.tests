@@ -2,6 +2,7 @@
 // would notice if a rule were weakened or removed.
 import time
 import ./rough
+import ./weeks
 
 const week = time.Date { year: 2027, month: 3, day: 1 }
 
@@ -16,7 +17,7 @@ fn is_allowed(user_id: Str, make_edit: fn(edit State)) -> Bool {
   tx.broken_rule is none
 }
 
-fn new_bench() -> Bench { Bench { collected_at: week.start_of_day() } }
+fn new_bench() -> Bench { Bench(rough.invent(1, 2), weeks.end_of(week)) }
 
 fn add_bench(edit state: State, trainee: Str) {
   state.benches.put((trainee, week), Private(trainee, new_bench()))

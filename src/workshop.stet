@@ -31,8 +31,9 @@ fn collect(caller: SignedIn<Text>, request: Request) -> Response {
       state.roughs.insert(week, rough.invent(new_seed(), new_seed()))
     }
 
-    state.benches.insert(key, Private(tx.user_id, Bench { collected_at: tx.now }))
-    Created(Collected { week, appraisal_at: weeks.end_of(week) }).respond()
+    bench = Bench(state.rough_of(week), weeks.end_of(week))
+    state.benches.insert(key, Private(tx.user_id, bench))
+    Created(Collected { week, appraisal_at: bench.closes_at }).respond()
   })
 }
 
@@ -43,10 +44,10 @@ data StoneReport is Json { week: Week, appraisal_at: Moment, estimate: Valuation
 fn show(caller: SignedIn<Text>, request: Request, week: Str) -> StoneReport {
   monday = error.found(weeks.parse(week, Clock.now()))
   database.read(request, state => {
-    _ = error.found(access.find_bench(state, access.viewer_for(caller), monday))
+    bench = error.found(access.find_bench(state, access.viewer_for(caller), monday))
 
     // An estimate counts only the flaws that the trainee has found.
-    estimate = valuation.of(state.rough_of(monday).stone, [])
-    StoneReport { week: monday, appraisal_at: weeks.end_of(monday), estimate }
+    estimate = valuation.of(bench.stone, bench.known_flaws())
+    StoneReport { week: monday, appraisal_at: bench.closes_at, estimate }
   })
 }

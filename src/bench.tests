@@ -1,0 +1,97 @@
+import ./samples { cube, cut_from }
+
+const opening = Moment.from_seconds(1_800_000_000)
+const high_flaw = Flaw { kind: :feather, at: Point { x: 0, y: 0, z: 3_500 } }
+const low_flaw = Flaw { kind: :cloud, at: Point { x: 0, y: 0, z: -3_500 } }
+
+// A cube that's 10 mm a side.
+fn sample_rough() -> Rough {
+  Rough(cut_from(Stone {}, cube(5_000)), [high_flaw, low_flaw])
+}
+
+fn new_bench() -> Bench { Bench(sample_rough(), opening + 24h) }
+
+fn cut_top(depth: lap.Depth) -> Work { :cut(Cut { angle: 0, index: 0, depth }) }
+fn look_from(angle: lap.Angle) -> Work { :inspection(Inspection { angle, index: 0 }) }
+
+// Returns how long after the opening the order will be finished.
+fn Bench.ask(edit self, id: Str, work: Work, after: Duration = 0s) -> Duration {
+  @place(Order { id, work, placed_at: opening + after }) - opening
+}
+
+test "orders take their hours one after another, and idle time isn't banked" {
+  var bench = new_bench()
+  expect bench.ask("a", cut_top(6_000)) == 2h and bench.ask("b", look_from(180), 1h) == 6h
+
+  bench.work_until(opening + 2h - 1ms, sample_rough())
+  expect bench.finished.is_empty() and bench.stone == sample_rough().stone
+  bench.work_until(opening + 2h, sample_rough())
+  expect bench.finished.size == 1 and bench.known_flaws() == [high_flaw]
+
+  bench.work_until(opening + 10h, sample_rough())
+  expect bench.known_flaws() == [high_flaw, low_flaw]
+  expect bench.ask("c", look_from(0), 10h) == 14h
+}
+
+test "a flaw is only found once" {
+  var bench = new_bench()
+  for id in ["a", "b"] { _ = bench.ask(id, look_from(0)) }
+  bench.work_until(opening + 8h, sample_rough())
+  expect bench.finished.map(done => done.found.size) == [1, 0]
+}
+
+test "a cut has to reach the stone that the queue will leave" {
+  var bench = new_bench()
+  expect bench.ask("a", cut_top(5_000)) fails :misses_stone
+  expect bench.ask("a", cut_top(5_001)) == 2h
+  expect bench.ask("b", cut_top(5_001)) fails :misses_stone
+}
+
+test "an order has to be finished by the appraisal" {
+  var bench = new_bench()
+  expect bench.ask("a", look_from(0), 20h + 1ms) fails :no_time
+  expect bench.ask("a", look_from(0), 20h) == 24h
+  expect bench.ask("b", cut_top(6_000), 20h) fails :no_time
+}
+
+test "canceling moves later orders up, but doesn't give back the time that was spent" {
+  var bench = new_bench()
+  for id in ["a", "b", "c"] { _ = bench.ask(id, look_from(0)) }
+  bench.cancel("b", opening + 1h)
+  expect bench.schedule() == [opening + 4h, opening + 8h]
+  bench.cancel("a", opening + 3h)
+  expect bench.schedule() == [opening + 7h]
+  expect bench.cancel("a", opening + 3h) fails :no_such_order
+}
+
+type Minutes = Int where 0 <= it <= 300
+type Step = place(Work) | cancel_first | cancel_last | wait(Minutes)
+
+test "every order that's kept is finished by the appraisal, no later than promised" (
+  steps: [Step],
+) {
+  var bench = new_bench(), now = opening, promised = Map<Text, Moment>()
+  for number, step in steps {
+    match step {
+      :place(work) => {
+        order = Order { id: "{number}", work, placed_at: now }
+        promised["{number}"] = bench.place(order) catch _ { continue }
+      }
+      :cancel_first | :cancel_last => {
+        order = (if step is :cancel_first { bench.queue.first() } else { bench.queue.last() })
+          else continue
+        bench.cancel(order.id, now)
+        _ = promised.swap_remove(order.id)
+      }
+      :wait(minutes) => {
+        now += 1m * minutes
+        bench.work_until(now, sample_rough())
+      }
+    }
+  }
+
+  planned = bench.planned_stone()
+  bench.work_until(bench.closes_at, sample_rough())
+  expect bench.stone == planned and bench.finished.size == promised.size
+  expect bench.finished.all(done => promised.get(done.order.id) is some(at) and done.at <= at)
+}
