@@ -1,6 +1,6 @@
 // Who may see what. A trainee's bench is theirs alone, and handlers reach it only through here.
 import server/http
-import server/private_rows { Reader }
+import server/private_rows { Private, Reader }
 import server/saved_state { Tx }
 import ./bench { Bench }
 import ./state { BenchKey, State }
@@ -24,8 +24,18 @@ pub fn writer_for(tx: Tx) -> Viewer {
 
 pub fn Viewer.key(self, week: Week) -> BenchKey { (@reader.owner, week) }
 
+// Returns none if the bench is someone else's.
+pub fn Viewer.open(self, stored: Private<Bench>) -> Bench? {
+  claim if result is not none { stored.owner == @reader.owner }
+
+  stored.read(@reader)
+}
+
 // Returns none if the viewer didn't collect that week's stone.
 pub fn find_bench(state: State, viewer: Viewer, week: Week) -> Bench? {
-  stored = try state.benches.get(viewer.key(week))
-  stored.read(viewer.reader)
+  viewer.open(try state.benches.get(viewer.key(week)))
+}
+
+pub fn save_bench(edit state: State, viewer: Viewer, week: Week, take bench: Bench) {
+  state.benches.put(viewer.key(week), Private(viewer.reader.owner, bench))
 }

@@ -137,4 +137,10 @@ pub fn Bench.planned_stone(self) -> Stone {
 
 pub fn Bench.known_flaws(self) -> List<Flaw> { @finished.flat_map(done => done.found) }
 
+// Whether this bench has all the cuts and the finished work of the earlier one.
+pub fn Bench.continues(self, earlier: Bench) -> Bool {
+  @stone.planes.first_items(earlier.stone.planes.size) == earlier.stone.planes
+    and @finished.first_items(earlier.finished.size) == earlier.finished
+}
+
 spec fn Bench.orders(self) -> [Order] { @finished.map(done => done.order) + @queue }

@@ -1,10 +1,13 @@
 // These tests run the real server on a simulated network, disk and clock. Each begins on Monday
 // 2027-03-01, just after 09:00 UTC.
+import json
 import tasks
 import server/access_test { Customer }
 import server/request_search
+import server/two_worlds
 import server/scenarios {
-  Reply, TestClient, anonymous, as_user, day, kill, move_clock, start, wait,
+  Reply, TestClient, anonymous, as_user, becomes_true, day, kill, move_clock, power_loss, start,
+  wait,
 }
 
 fn with_server(scenario: fn()) { scenarios.run(main, scenario) }
@@ -23,6 +26,16 @@ fn trainee(name: Str) -> TestClient {
   client = sign_up(name)
   expect client.post("/stones", "").status() == 201
   client
+}
+
+fn cut(client: TestClient, angle: Int, index: Int, depth: Int) -> Reply {
+  body = json.object().put("angle", angle).put("index", index).put("depth", depth).finish()
+  client.post("/stones/current/cuts", body)
+}
+
+fn inspect(client: TestClient, angle: Int, index: Int) -> Reply {
+  body = json.object().put("angle", angle).put("index", index).finish()
+  client.post("/stones/current/inspections", body)
 }
 
 test "a trainee gets one stone a week, even across a crash" with scenarios {
@@ -65,8 +78,117 @@ test "trainees get the same rough in one week, and a new one in the next" with s
   })
 }
 
+test "a cut takes two hours, even if the server is down for them" with scenarios {
+  with_server(() => {
+    ann = trainee("ann")
+    expect cut(ann, 0, 0, 6_000).text_at("due_at").starts_with("2027-03-01T11:00")
+    expect cut(ann, 180, 0, 6_000).text_at("due_at").starts_with("2027-03-01T13:00")
+    before = ann.get("/stones/current")
+    expect before.int_at("planned_estimate.weight_mg") < before.int_at("estimate.weight_mg")
+
+    wait(119m, jumps: 2)
+    expect ann.get("/stones/current").body == before.body
+    wait(1m)
+    expect ann.get("/stones/current").int_at("finished.size") == 1
+
+    power_loss()
+    move_clock(5h)
+    start([])
+    expect becomes_true(5s, () => ann.get("/stones/current").int_at("queue.size") == 0)
+    after = ann.get("/stones/current")
+    expect after.text_at("finished.1.finished_at") == before.text_at("queue.1.due_at")
+    expect after.int_at("estimate.weight_mg") == before.int_at("planned_estimate.weight_mg")
+
+    // Setting the clock back doesn't put the material back.
+    move_clock(-6h)
+    expect ann.get("/stones/current").body == after.body
+  })
+}
+
+test "flaws are hidden until the trainee's own work finds them" with scenarios {
+  with_server(() => {
+    (ann, bo) = (trainee("ann"), trainee("bo"))
+    for (angle, index) in [(0, 0), (180, 0), (90, 0), (90, 24), (90, 48), (90, 72)] {
+      expect inspect(ann, angle, index).status() == 201
+    }
+
+    expect ann.get("/stones/current").int_at("flaws.size") == 0
+    wait(day, jumps: 10)
+    (seen, unseen) = (ann.get("/stones/current"), bo.get("/stones/current"))
+    expect seen.int_at("flaws.size") == 16 and seen.int_at("estimate.clarity") == 250
+    expect unseen.int_at("flaws.size") == 0 and unseen.int_at("estimate.clarity") == 1_000
+  })
+}
+
+test "an order can be canceled until the moment that it's due" with scenarios {
+  with_server(() => {
+    ann = trainee("ann")
+    (first, second) = (cut(ann, 0, 0, 6_000).text_at("id"), cut(ann, 90, 0, 6_000).text_at("id"))
+    move_clock(2h)
+    expect ann.delete("/stones/current/orders/{first}").status() == 404
+    expect ann.delete("/stones/current/orders/{second}").status() == 204
+    stone = ann.get("/stones/current")
+    expect stone.int_at("finished.size") == 1 and stone.int_at("queue.size") == 0
+  })
+}
+
+test "an order that can't be done is refused, with the reason" with scenarios {
+  with_server(() => {
+    ann = trainee("ann")
+    expect cut(sign_up("bo"), 0, 0, 6_000).status() == 404
+    for (angle, index, depth) in [(181, 0, 6_000), (0, 96, 6_000), (0, 0, -1), (0, 0, 9_001)] {
+      expect cut(ann, angle, index, depth).status() == 400
+    }
+
+    expect cut(ann, 0, 0, 100).contains("misses_stone")
+    move_clock(day * 6 + 12h)  // That leaves three hours.
+    expect inspect(ann, 0, 0).contains("no_time")
+    expect cut(ann, 0, 0, 6_000).status() == 201
+  })
+}
+
+test "orders that arrive together take turns at the bench" with scenarios {
+  with_server(() => {
+    ann = trainee("ann")
+    replies = simulate(only: [], () => tasks.map_index(3, i => cut(ann, 90, 24 * i, 6_000)))
+    hours = replies.map(reply => copy reply.text_at("due_at")[11..13])
+    expect hours.sorted() == ["11", "13", "15"]
+  })
+}
+
+fn inspect_once(client: TestClient, i: Int) -> Reply {
+  inspect(client.with_header("idempotency-key", "key-{i}"), 90, i)
+}
+
+// This runs many times, with a crash, a power loss, a full disk or a failed sync at each write.
+test "whatever fails, an accepted order is kept and a retry doesn't place it twice" with scenarios {
+  with_server(() => {
+    ann = trainee("ann")
+    replies = simulate(() => tasks.map_index(2, i => inspect_once(ann, i)))
+    saved = ann.get("/stones/current")
+    for reply in replies {
+      if reply.end is :status(201) { expect saved.contains(reply.text_at("id")) }
+    }
+
+    for i in 0..2 { expect inspect_once(ann, i).status() == 201 }
+    expect ann.get("/stones/current").int_at("queue.size") == 2
+  })
+}
+
+test "nobody else can tell what a trainee has ordered" with scenarios {
+  set_time_limit(2m)
+  two_worlds.run(with_server, worlds => {
+    (ann, bo) = (trainee("ann"), trainee("bo"))
+    _ = worlds.secretly(owner: ann, outsiders: [bo, anonymous()], () => cut(ann, 0, 0, 6_000))
+    worlds.also_get(["/stones/current"])
+  })
+}
+
 fn set_up_customer(name: Str) -> Customer {
   (owner, spare) = (trainee(name), log_in(name))
+  expect cut(owner, 0, 0, 6_000).status() == 201
+  canceled = inspect(owner, 90, 0).text_at("id")
+  expect owner.delete("/stones/current/orders/{canceled}").status() == 204
   expect owner.get("/stones/2027-03-01").status() == 200
   Customer { people: [owner], leavers: [(spare, spare.new_request("POST", "/logout", ""))] }
 }

@@ -2,6 +2,7 @@
 import server/private_rows { Private }
 import server/saved_state { Tx }
 import server/store
+import ./access
 import ./bench { Bench }
 import ./rough { Rough }
 import ./weeks { Week }
@@ -9,9 +10,17 @@ import ./weeks { Week }
 // A trainee's id and a week.
 pub type BenchKey = (Text, Week)
 
+pub data BenchIndexes { due: store.Due }
+
+pub BenchIndexes is store.Indexes<BenchKey, Private<Bench>> {
+  fn add_keys(edit self, _key: BenchKey, stored: Private<Bench>) {
+    @due.add(stored.read_for_index(@due).next_finish())
+  }
+}
+
 pub type State {
   pub roughs: store.Table<Week, Rough> = store.Table(),
-  pub benches: store.Table<BenchKey, Private<Bench>> = store.Table(),
+  pub benches: store.Table<BenchKey, Private<Bench>, store.InMemory, BenchIndexes> = store.Table(),
 }
 
 pub State is store.Tables
@@ -43,5 +52,15 @@ pub State is saved_state.Stored {
     })
 
     tx.guard_rule("a trainee can change only their own bench", only_own)
+
+    writer = access.writer_for(tx)
+    work_stands = benches.all_changes(before.benches, (_, earlier, later) => {
+      (some(old_row), some(new_row)) = (earlier, later) else return true
+      (some(old_bench), some(new_bench)) =
+        (writer.open(old_row), writer.open(new_row)) else return false
+      new_bench.continues(old_bench)
+    })
+
+    tx.guard_rule("finished work is never undone", work_stands)
   }
 }

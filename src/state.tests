@@ -1,6 +1,8 @@
 // These tests break each rule in `State.rules` on purpose. The routes never do, so nothing else
 // would notice if a rule were weakened or removed.
 import time
+import ./bench { Order }
+import ./lap { Cut }
 import ./rough
 import ./weeks
 
@@ -35,6 +37,20 @@ test "a trainee can change only their own bench" {
   expect not is_allowed("bo", state => add_bench(edit state, "cy"))
   expect not is_allowed("bo", state => state.benches.remove(("ann", week)))
   expect not is_allowed("bo", state => state.benches.put(("bo", week), Private("ann", new_bench())))
+}
+
+test "finished work is never undone" {
+  var cut = new_bench(), before = State {}, tx = saved_state.fake_tx("ann", weeks.end_of(week))
+  work = bench.Work.cut(Cut { angle: 0, index: 0, depth: 6_000 })
+  _ = cut.place(Order { id: "a", work, placed_at: week.start_of_day() })
+  cut.work_until(tx.now, rough.invent(1, 2))
+  expect is_allowed("ann", state => state.benches.put(("ann", week), Private("ann", cut)))
+
+  before.benches.put(("ann", week), Private("ann", cut))
+  var after = copy before
+  add_bench(edit after, "ann")
+  saved_state.run_rules(before, after, edit tx)
+  expect tx.broken_rule?.text() == "finished work is never undone"
 }
 
 test "a removed trainee's rows are deleted, and nobody else's are" {

@@ -2,18 +2,23 @@
 import error
 import json { Json }
 import server/http { Created, Reply, Request, Response, SignedIn }
-import server/private_rows { Private }
+import server/saved_state { Tx }
 import server/verbs { Verbs }
 import ./access
-import ./bench { Bench }
+import ./bench { Bench, Order, Refusal, Work }
+import ./discovery { Inspection }
+import ./lap { Cut }
+import ./report { QueuedOrder, Report }
 import ./rough
-import ./state { database }
-import ./valuation { Valuation }
+import ./state { State, database }
 import ./weeks { Week }
 
 pub fn add_routes(edit router: http.Router<Text>) {
   router.write("POST /stones", collect)
   router.read("GET /stones/:week", show)
+  router.write("POST /stones/:week/cuts", order_cut)
+  router.write("POST /stones/:week/inspections", order_inspection)
+  router.write("DELETE /stones/:week/orders/:id", cancel)
 }
 
 data Collected is Json { week: Week, appraisal_at: Moment }
@@ -21,9 +26,8 @@ data Collected is Json { week: Week, appraisal_at: Moment }
 // Hands the caller this week's rough. The first to ask has it invented.
 fn collect(caller: SignedIn<Text>, request: Request) -> Response {
   database.write(request, caller, (state, tx) => {
-    week = weeks.containing(tx.now)
-    key = access.writer_for(tx).key(week)
-    if state.benches.has(key) {
+    (viewer, week) = (access.writer_for(tx), weeks.containing(tx.now))
+    if state.benches.has(viewer.key(week)) {
       fail error.conflict("You already have this week's stone.", code: "already_collected")
     }
 
@@ -31,23 +35,70 @@ fn collect(caller: SignedIn<Text>, request: Request) -> Response {
       state.roughs.insert(week, rough.invent(new_seed(), new_seed()))
     }
 
-    bench = Bench(state.rough_of(week), weeks.end_of(week))
-    state.benches.insert(key, Private(tx.user_id, bench))
-    Created(Collected { week, appraisal_at: bench.closes_at }).respond()
+    appraisal_at = weeks.end_of(week)
+    access.save_bench(edit state, viewer, week, Bench(state.rough_of(week), appraisal_at))
+    Created(Collected { week, appraisal_at }).respond()
   })
 }
 
 fn new_seed() -> u64 { Random.bytes(8).load_le64(0) }
 
-data StoneReport is Json { week: Week, appraisal_at: Moment, estimate: Valuation }
-
-fn show(caller: SignedIn<Text>, request: Request, week: Str) -> StoneReport {
+fn show(caller: SignedIn<Text>, request: Request, week: Str) -> Report {
   monday = error.found(weeks.parse(week, Clock.now()))
   database.read(request, state => {
-    bench = error.found(access.find_bench(state, access.viewer_for(caller), monday))
-
-    // An estimate counts only the flaws that the trainee has found.
-    estimate = valuation.of(bench.stone, bench.known_flaws())
-    StoneReport { week: monday, appraisal_at: bench.closes_at, estimate }
+    report.of(monday, error.found(access.find_bench(state, access.viewer_for(caller), monday)))
   })
+}
+
+fn order_cut(caller: SignedIn<Text>, request: Request, week: Str, cut: Cut) -> Response {
+  place_order(caller, request, week, :cut(cut))
+}
+
+fn order_inspection(
+  caller: SignedIn<Text>,
+  request: Request,
+  week: Str,
+  view: Inspection,
+) -> Response {
+  place_order(caller, request, week, :inspection(view))
+}
+
+fn place_order(caller: SignedIn<Text>, request: Request, week: Str, work: Work) -> Response {
+  database.write(request, caller, (state, tx) => {
+    order = Order { id: tx.new_id(), work, placed_at: tx.now }
+    due_at = change_bench(edit state, tx, week, bench => bench.place(order))
+    Created(QueuedOrder { id: order.id, work, due_at }).respond()
+  })
+}
+
+fn cancel(caller: SignedIn<Text>, request: Request, week: Str, id: Str) -> Response {
+  database.write(request, caller, (state, tx) => {
+    change_bench(edit state, tx, week, bench => bench.cancel(id, tx.now))
+    http.empty(204)
+  })
+}
+
+fn change_bench<T>(
+  edit state: State,
+  tx: Tx,
+  week: Str,
+  change: fn(edit Bench) -> T fails Refusal,
+) -> T {
+  (viewer, monday) = (access.writer_for(tx), error.found(weeks.parse(week, tx.now)))
+  var bench = error.found(access.find_bench(state, viewer, monday))
+
+  // The attendant may be running late, and that mustn't change the answer.
+  bench.work_until(tx.now, state.rough_of(monday))
+  answer = change(edit bench) catch refusal { fail explained(refusal) }
+  access.save_bench(edit state, viewer, monday, bench)
+  answer
+}
+
+fn explained(refusal: Refusal) -> error.Error {
+  match refusal {
+    :no_time => error.conflict("That wouldn't be finished before the appraisal.", code: "no_time")
+    :misses_stone =>
+      error.conflict("The lap wouldn't reach the stone. Cut deeper.", code: "misses_stone")
+    :no_such_order => error.not_found("That order isn't in the queue.")
+  }
 }
