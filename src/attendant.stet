@@ -1,4 +1,4 @@
-// The work that the lab does by itself, as time passes.
+// What the lab does by itself as time passes: it finishes orders, and appraises each week's stones.
 import server/http
 import server/jobs
 import server/saved_state { Operator, Tx }
@@ -21,5 +21,6 @@ fn attend(edit state: State, edit tx: Tx, operator: Operator, key: BenchKey) {
   viewer = access.writer_for(tx)
   var bench = access.find_bench(state, viewer, week) else panic("a row that's due is there")
   bench.work_until(tx.now, state.rough_of(week))
+  bench.appraise_if_due(tx.now, state.rough_of(week))
   access.save_bench(edit state, viewer, week, bench)
 }

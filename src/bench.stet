@@ -8,6 +8,7 @@ import ./lap { Cut, Point }
 import ./rough { Rough }
 import ./shape { Shape }
 import ./stone { Stone }
+import ./valuation { Valuation }
 
 pub type Work = cut(Cut) | inspection(Inspection)
 pub Work is Json { tag = :member("type") }
@@ -24,11 +25,15 @@ pub data Order { id: Text, work: Work, placed_at: Moment }
 // `found` has the flaws that the trainee didn't know of before this order.
 pub data Finished { order: Order, at: Moment, found: List<Flaw> }
 
+// `missed` has the rough's flaws that the trainee never found.
+pub data Appraisal { valuation: Valuation, missed: List<Flaw> }
+
 pub type Bench {
   pub readonly stone: Stone,
   pub readonly closes_at: Moment,
   pub readonly queue: List<Order> = [],
   pub readonly finished: List<Finished> = [],
+  pub readonly appraisal: Appraisal? = none,
   free_at: Moment = Moment.epoch(),  // when the last order was finished or abandoned
 }
   // No order is finished sooner than its hours after it was placed, or after the one before it.
@@ -44,6 +49,12 @@ pub type Bench {
     every point: Point {
       if @stone.holds(point) { (old @stone).holds(point) }
     }
+  }
+
+  // Once a stone has been appraised, neither it nor its price ever changes.
+  claim if @appraisal is not none { @queue.is_empty() }
+  claim every method {
+    if old @appraisal is not none { @appraisal == old @appraisal and @stone == old @stone }
   }
 
 pub Bench is store.Row
@@ -62,7 +73,7 @@ pub fn Bench.place(edit self, take order: Order) -> Moment {
   claim if fails { identical(self, old self) }
 
   done_at = finish_time(order, @schedule().last() else @free_at)
-  if done_at > @closes_at { fail Refusal.no_time }
+  if done_at > @closes_at or @appraisal is not none { fail Refusal.no_time }
   if order.work is :cut(cut) and not Shape(@planned_stone()).is_reached_by(cut.plane()) {
     fail Refusal.misses_stone
   }
@@ -97,6 +108,22 @@ pub fn Bench.work_until(edit self, now: Moment, rough: Rough) {
   }
 }
 
+// Values the stone, if its week is over and that hasn't been done. Call `work_until(now)` first.
+pub fn Bench.appraise_if_due(edit self, now: Moment, rough: Rough) {
+  claim if now < @closes_at { identical(self, old self) }
+  claim if now >= @closes_at { @appraisal is not none }
+
+  if now < @closes_at or @appraisal is not none { return }
+  if not @queue.is_empty() { panic("no order is accepted that would outlast its week") }
+
+  // Every flaw that's still inside counts, whether or not the trainee has found it.
+  (flaws, known) = (rough.hidden_flaws(), @known_flaws())
+  @appraisal = Appraisal {
+    valuation: valuation.of(@stone, flaws),
+    missed: flaws.filter(flaw => not known.has(flaw)),
+  }
+}
+
 // Returns the flaws that the work shows.
 fn carry_out(work: Work, edit stone: Stone, flaws: [Flaw]) -> List<Flaw> {
   claim every point: Point {
@@ -116,7 +143,12 @@ fn finish_time(order: Order, free_at: Moment) -> Moment {
   max(free_at, order.placed_at) + order.work.duration()
 }
 
-pub fn Bench.next_finish(self) -> Moment? { finish_time(try @queue.first(), @free_at) }
+// When the bench next needs attention. That's none once the stone has been appraised.
+pub fn Bench.next_due(self) -> Moment? {
+  if @appraisal is not none { none } else { @next_finish() else @closes_at }
+}
+
+fn Bench.next_finish(self) -> Moment? { finish_time(try @queue.first(), @free_at) }
 
 // When each order in the queue will be finished.
 pub fn Bench.schedule(self) -> List<Moment> {
@@ -135,12 +167,16 @@ pub fn Bench.planned_stone(self) -> Stone {
   stone
 }
 
-pub fn Bench.known_flaws(self) -> List<Flaw> { @finished.flat_map(done => done.found) }
+pub fn Bench.known_flaws(self) -> List<Flaw> {
+  found = @finished.flat_map(done => done.found)
+  if @appraisal is some(appraisal) { found + appraisal.missed } else { found }
+}
 
-// Whether this bench has all the cuts and the finished work of the earlier one.
+// Whether this bench has all the cuts, the finished work and any appraisal of the earlier one.
 pub fn Bench.continues(self, earlier: Bench) -> Bool {
   @stone.planes.first_items(earlier.stone.planes.size) == earlier.stone.planes
     and @finished.first_items(earlier.finished.size) == earlier.finished
+    and (earlier.appraisal is none or @appraisal == earlier.appraisal)
 }
 
 spec fn Bench.orders(self) -> [Order] { @finished.map(done => done.order) + @queue }

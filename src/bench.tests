@@ -64,6 +64,24 @@ test "canceling moves later orders up, but doesn't give back the time that was s
   expect bench.cancel("a", opening + 3h) fails :no_such_order
 }
 
+test "the appraisal counts the flaws that are left, found or not, and ends the work" {
+  var bench = new_bench()
+  _ = bench.ask("a", cut_top(7_000), 22h)
+  bench.work_until(opening + 24h, sample_rough())
+  bench.appraise_if_due(opening + 24h - 1ms, sample_rough())
+  expect bench.appraisal is none and bench.known_flaws().is_empty()
+
+  bench.appraise_if_due(opening + 24h, sample_rough())
+  expect bench.appraisal?.valuation == valuation.of(bench.stone, [low_flaw])
+  expect bench.known_flaws() == [high_flaw, low_flaw] and bench.next_due() is none
+}
+
+test "an appraised stone takes no orders, even if the clock is set back" {
+  var bench = new_bench()
+  bench.appraise_if_due(opening + 24h, sample_rough())
+  expect bench.ask("a", cut_top(7_000)) fails :no_time
+}
+
 type Minutes = Int where 0 <= it <= 300
 type Step = place(Work) | cancel_first | cancel_last | wait(Minutes)
 

@@ -13,12 +13,20 @@ import server/saved_state
 import ./access
 import ./accounts
 import ./attendant
+import ./bench
+import ./rough
 import ./state { database }
 import ./workshop
 
 // A bench can only be read for its owner, once they've signed in or in a change that's made for
 // them. That takes this claim and those in access.stet.
 claim never uses private_rows.read_as except [access.viewer_for, access.writer_for]
+
+// Only finished work and the appraisal look at a rough's flaws.
+claim never uses rough.Rough.hidden_flaws except [
+  bench.Bench.work_until,
+  bench.Bench.appraise_if_due,
+]
 
 fn add_routes(edit router: http.Router<Text>) {
   accounts.add_routes(edit router)

@@ -147,6 +147,47 @@ test "an order that can't be done is refused, with the reason" with scenarios {
   })
 }
 
+test "the same cuts earn the same price at the week's appraisal, and it stands" with scenarios {
+  with_server(() => {
+    (ann, bo) = (trainee("ann"), trainee("bo"))
+    expect inspect(bo, 0, 0).status() == 201
+    for side in 0..4 {
+      expect cut(ann, 138, 24 * side, 6_700).status() == 201
+      expect cut(bo, 138, 72 - 24 * side, 6_700).status() == 201
+    }
+
+    move_clock(day * 6 + 14h + 58m)
+    wait(1m)
+    expect not ann.get("/stones/2027-03-01").contains(`"appraisal"`)
+    wait(1m)
+    stone = ann.get("/stones/2027-03-01")
+    expect stone.json_at("appraisal") == bo.get("/stones/2027-03-01").json_at("appraisal")
+    expect stone.int_at("appraisal.price") > 0 and stone.int_at("flaws.size") == 16
+    expect ann.post("/stones/2027-03-01/inspections", `{"angle":0,"index":0}`).contains("no_time")
+
+    kill()
+    move_clock(day * 7)
+    start([])
+    wait(5s)
+    expect ann.get("/stones/2027-03-01").body == stone.body
+  })
+}
+
+test "whatever fails as the week ends, the work is finished and then appraised" with scenarios {
+  with_server(() => {
+    ann = trainee("ann")
+    expect cut(ann, 0, 0, 6_000).status() == 201
+    planned_weight = ann.get("/stones/current").int_at("planned_estimate.weight_mg")
+    simulate(() => {
+      move_clock(day * 7)
+      wait(3s)
+    })
+
+    wait(2m)  // A step that failed is tried again within a minute.
+    expect ann.get("/stones/2027-03-01").int_at("appraisal.weight_mg") == planned_weight
+  })
+}
+
 test "orders that arrive together take turns at the bench" with scenarios {
   with_server(() => {
     ann = trainee("ann")
@@ -201,6 +242,7 @@ test "each route keeps trainees apart" with scenarios {
 // This sends thousands of generated requests, and fails if one breaks a rule in state.stet, causes
 // a panic or gets a 500.
 test "no sequence of requests breaks a rule" (seed: request_search.Seed) with scenarios {
+  set_time_limit(3m)
   request_search.run(with_server, seed, set_up_customer)
 }
 

@@ -10,6 +10,7 @@ import ./weeks { Week }
 pub data Report is Json {
   week: Week,
   appraisal_at: Moment,
+  appraisal: Valuation?,
   estimate: Valuation,          // of the stone as it is, counting only the known flaws
   planned_estimate: Valuation,  // the same, once the queue is empty
   flaws: List<KnownFlaw>,
@@ -27,6 +28,7 @@ pub fn of(week: Week, bench: Bench) -> Report {
   Report {
     week,
     appraisal_at: bench.closes_at,
+    appraisal: bench.appraisal?.valuation,
     estimate,
     planned_estimate: if planned == bench.stone { estimate } else { valuation.of(planned, known) },
     flaws: known.map(flaw => KnownFlaw {

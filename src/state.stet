@@ -14,7 +14,7 @@ pub data BenchIndexes { due: store.Due }
 
 pub BenchIndexes is store.Indexes<BenchKey, Private<Bench>> {
   fn add_keys(edit self, _key: BenchKey, stored: Private<Bench>) {
-    @due.add(stored.read_for_index(@due).next_finish())
+    @due.add(stored.read_for_index(@due).next_due())
   }
 }
 

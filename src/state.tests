@@ -2,6 +2,7 @@
 // would notice if a rule were weakened or removed.
 import time
 import ./bench { Order }
+import ./discovery { Inspection }
 import ./lap { Cut }
 import ./rough
 import ./weeks
@@ -39,18 +40,31 @@ test "a trainee can change only their own bench" {
   expect not is_allowed("bo", state => state.benches.put(("bo", week), Private("ann", new_bench())))
 }
 
-test "finished work is never undone" {
-  var cut = new_bench(), before = State {}, tx = saved_state.fake_tx("ann", weeks.end_of(week))
-  work = bench.Work.cut(Cut { angle: 0, index: 0, depth: 6_000 })
-  _ = cut.place(Order { id: "a", work, placed_at: week.start_of_day() })
-  cut.work_until(tx.now, rough.invent(1, 2))
-  expect is_allowed("ann", state => state.benches.put(("ann", week), Private("ann", cut)))
-
-  before.benches.put(("ann", week), Private("ann", cut))
-  var after = copy before
-  add_bench(edit after, "ann")
+// Returns whether the rules let Ann's bench go from one state to the other.
+fn may_become(earlier: Bench, later: Bench) -> Bool {
+  var before = State {}, after = State {}, tx = saved_state.fake_tx("ann", weeks.end_of(week))
+  before.benches.put(("ann", week), Private("ann", earlier))
+  after.benches.put(("ann", week), Private("ann", later))
   saved_state.run_rules(before, after, edit tx)
-  expect tx.broken_rule?.text() == "finished work is never undone"
+  tx.broken_rule is none
+}
+
+test "finished work is never undone" {
+  var worked = new_bench()
+  work = each(
+    bench.Work.cut(Cut { angle: 0, index: 0, depth: 6_000 }),
+    bench.Work.inspection(Inspection { angle: 0, index: 0 }),
+  )
+  _ = worked.place(Order { id: "a", work, placed_at: week.start_of_day() })
+  worked.work_until(weeks.end_of(week), rough.invent(1, 2))
+  expect may_become(new_bench(), worked) and not may_become(worked, new_bench())
+}
+
+test "nor is an appraisal, and a stone isn't swapped for another" {
+  var appraised = new_bench()
+  appraised.appraise_if_due(weeks.end_of(week), rough.invent(1, 2))
+  expect may_become(new_bench(), appraised) and not may_become(appraised, new_bench())
+  expect not may_become(new_bench(), Bench(rough.invent(3, 2), weeks.end_of(week)))
 }
 
 test "a removed trainee's rows are deleted, and nobody else's are" {
