@@ -22,6 +22,8 @@ pub fn writer_for(tx: Tx) -> Viewer {
   Viewer { reader: private_rows.read_as(tx.user_id) }
 }
 
+pub fn Viewer.trainee(self) -> Str { @reader.owner }
+
 pub fn Viewer.key(self, week: Week) -> BenchKey { (@reader.owner, week) }
 
 // Returns none if the bench is someone else's.

@@ -22,5 +22,6 @@ fn attend(edit state: State, edit tx: Tx, operator: Operator, key: BenchKey) {
   var bench = access.find_bench(state, viewer, week) else panic("a row that's due is there")
   bench.work_until(tx.now, state.rough_of(week))
   bench.appraise_if_due(tx.now, state.rough_of(week))
+  if bench.appraisal is some(appraisal) { state.results.insert(key, appraisal.valuation) }
   access.save_bench(edit state, viewer, week, bench)
 }

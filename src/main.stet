@@ -15,6 +15,7 @@ import ./accounts
 import ./attendant
 import ./bench
 import ./rough
+import ./standings
 import ./state { database }
 import ./workshop
 
@@ -31,6 +32,7 @@ claim never uses rough.Rough.hidden_flaws except [
 fn add_routes(edit router: http.Router<Text>) {
   accounts.add_routes(edit router)
   workshop.add_routes(edit router)
+  standings.add_routes(edit router)
   attendant.add_to(edit router)
   router.health("/healthz", () => true)
 }

@@ -5,9 +5,10 @@ import tasks
 import server/access_test { Customer }
 import server/request_search
 import server/two_worlds
+import ./samples
 import server/scenarios {
   Reply, TestClient, anonymous, as_user, becomes_true, day, kill, move_clock, power_loss, start,
-  wait,
+  stored_rows, wait,
 }
 
 fn with_server(scenario: fn()) { scenarios.run(main, scenario) }
@@ -173,6 +174,38 @@ test "the same cuts earn the same price at the week's appraisal, and it stands" 
   })
 }
 
+test "the standings list a week's prices from the highest, until a trainee leaves" with scenarios {
+  with_server(() => {
+    (ann, bo, cy) = (trainee("ann"), trainee("bo"), trainee("cy"))
+    for order in samples.brilliant() {
+      expect cut(bo, order.angle, order.index, order.depth).status() == 201
+    }
+
+    expect cut(cy, 0, 0, 9_000).status() == 201 and cut(cy, 180, 0, 9_000).status() == 201
+    expect ann.get("/standings/current").int_at("standings.size") == 0
+    move_clock(day * 7)
+    wait(5s)
+
+    first = ann.get("/standings/2027-03-01?limit=2")
+    expect first.text_at("standings.0.trainee") == "bo"
+      and first.text_at("standings.1.trainee") == "ann"
+    second = ann.get("/standings/2027-03-01?from={first.text_at("next").percent_encode()}")
+    expect second.text_at("standings.0.trainee") == "cy"
+    expect bo.get("/appraisals").int_at("appraisals.size") == 1
+    expect bo.get("/appraisals").json_at("appraisals.0.appraisal")
+      == first.json_at("standings.0.appraisal")
+
+    // Bo leaves with work in his queue.
+    expect bo.post("/stones", "").status() == 201 and inspect(bo, 0, 0).status() == 201
+    expect bo.call("DELETE", "/me", `{"password":"bo password"}`).status() == 204
+    expect ann.get("/standings/2027-03-01").text_at("standings.0.trainee") == "ann"
+    expect becomes_true(
+      1m,
+      () => stored_rows("benches").size == 2 and stored_rows("results").size == 2,
+    )
+  })
+}
+
 test "whatever fails as the week ends, the work is finished and then appraised" with scenarios {
   with_server(() => {
     ann = trainee("ann")
@@ -225,18 +258,32 @@ test "nobody else can tell what a trainee has ordered" with scenarios {
   })
 }
 
+// A trainee who has one stone that's been appraised, and one on the bench.
 fn set_up_customer(name: Str) -> Customer {
-  (owner, spare) = (trainee(name), log_in(name))
+  past = sign_up(name).post("/stones", "").text_at("week")
+  move_clock(day * 7)
+  wait(3s)
+
+  // This shows the tests how to delete an account from a session that's a week old.
+  twin = as_user("{name}2")
+    .with_login(anonymous().post("/join", "name={name}2&password={name}+password", :form))
+  expect twin.call("DELETE", "/me", json.object().put("password", "{name} password").finish())
+      .status()
+    == 204
+
+  (owner, spare) = (log_in(name), log_in(name))
+  expect owner.get("/standings/{past}").contains(name)
+  expect owner.post("/stones", "").status() == 201
   expect cut(owner, 0, 0, 6_000).status() == 201
   canceled = inspect(owner, 90, 0).text_at("id")
   expect owner.delete("/stones/current/orders/{canceled}").status() == 204
-  expect owner.get("/stones/2027-03-01").status() == 200
+  expect owner.get("/stones/{past}").status() == 200
   Customer { people: [owner], leavers: [(spare, spare.new_request("POST", "/logout", ""))] }
 }
 
 test "each route keeps trainees apart" with scenarios {
   set_time_limit(5m)
-  access_test.run(with_server, set_up_customer)
+  access_test.run(with_server, set_up_customer, [:shared_reply("GET /standings/:week")])
 }
 
 // This sends thousands of generated requests, and fails if one breaks a rule in state.stet, causes

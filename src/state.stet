@@ -5,6 +5,7 @@ import server/store
 import ./access
 import ./bench { Bench }
 import ./rough { Rough }
+import ./valuation { Valuation }
 import ./weeks { Week }
 
 // A trainee's id and a week.
@@ -18,9 +19,20 @@ pub BenchIndexes is store.Indexes<BenchKey, Private<Bench>> {
   }
 }
 
+pub data ResultIndexes { by_price: store.Index<(Week, Int)> }
+
+pub ResultIndexes is store.Indexes<BenchKey, Valuation> {
+  fn add_keys(edit self, key: BenchKey, valuation: Valuation) {
+    @by_price.add((key.1, valuation.price))
+  }
+}
+
 pub type State {
   pub roughs: store.Table<Week, Rough> = store.Table(),
   pub benches: store.Table<BenchKey, Private<Bench>, store.InMemory, BenchIndexes> = store.Table(),
+
+  // The part of each appraisal that the whole lab may see.
+  pub results: store.Table<BenchKey, Valuation, store.InMemory, ResultIndexes> = store.Table(),
 }
 
 pub State is store.Tables
@@ -34,15 +46,17 @@ pub fn State.rough_of(self, week: Week) -> Rough {
 
 // Deletes a removed trainee's rows. The library calls it as that trainee.
 pub fn State.remove_member(edit self, edit tx: Tx, _member_id: Str) {
-  State { roughs: _, benches: _ } = self  // A new table won't compile until it's listed here.
+  // A new table won't compile until it's listed here.
+  State { roughs: _, benches: _, results: _ } = self
   _ = @benches.remove_range(:under(tx.user_id))
+  _ = @results.remove_range(:under(tx.user_id))
 }
 
 pub State is saved_state.Stored {
   keeps_members = true
 
   fn rules(before: State, after: State, edit tx: Tx) {
-    State { roughs, benches } = after  // A new table won't compile until it's listed here.
+    State { roughs, benches, results } = after  // A new table won't compile until it's listed here.
 
     rough_is_fixed = roughs.all_old_rows(before.roughs, _ => false)
     tx.guard_rule("a week's rough never changes", rough_is_fixed)
@@ -62,5 +76,12 @@ pub State is saved_state.Stored {
     })
 
     tx.guard_rule("finished work is never undone", work_stands)
+
+    true_results = results.all_changes(before.results, ((trainee, week), _, result_row) => {
+      trainee == tx.user_id
+        and result_row == access.find_bench(after, writer, week)?.appraisal?.valuation
+    })
+
+    tx.guard_rule("the standings show just what was appraised", true_results)
   }
 }

@@ -67,9 +67,28 @@ test "nor is an appraisal, and a stone isn't swapped for another" {
   expect not may_become(new_bench(), Bench(rough.invent(3, 2), weeks.end_of(week)))
 }
 
+test "the standings show just what was appraised" {
+  var appraised = new_bench()
+  appraised.appraise_if_due(weeks.end_of(week), rough.invent(1, 2))
+  earned = appraised.appraisal?.valuation else panic("it was due")
+  (user, shown) = each(("ann", earned), ("ann", Valuation { ..earned, price: 1 }), ("bo", earned))
+  is_saved = is_allowed(user, state => {
+    state.benches.put((user, week), Private(user, appraised))
+    state.results.put(("ann", week), shown)
+  })
+
+  expect is_saved == (user == "ann" and shown == earned)
+  expect not is_allowed("ann", state => state.results.put(("ann", week), earned))
+}
+
 test "a removed trainee's rows are deleted, and nobody else's are" {
   var state = State {}, tx = saved_state.fake_tx("ann", Moment.epoch())
-  for trainee in ["ann", "bo"] { add_bench(edit state, trainee) }
+  for trainee in ["ann", "bo"] {
+    add_bench(edit state, trainee)
+    state.results.put((trainee, week), Valuation { weight_mg: 1, clarity: 1, light: 1, price: 0 })
+  }
+
   state.remove_member(edit tx, "ann")
   expect state.benches.all().keys() == [("bo", week)]
+  expect state.results.all().keys() == [("bo", week)]
 }

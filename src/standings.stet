@@ -1,0 +1,48 @@
+// The results of past appraisals: a week's table for the whole lab, and a trainee's own history.
+import error
+import json { Json }
+import server/http { Request, SignedIn }
+import server/verbs { Verbs }
+import ./access
+import ./state { database }
+import ./valuation { Valuation }
+import ./weeks { Week }
+
+pub fn add_routes(edit router: http.Router<Text>) {
+  router.read("GET /appraisals", history)
+  router.read("GET /standings/:week", standings)
+}
+
+type PageSize = Int where 1 <= it <= 200
+data Wanted is http.Query { from: Text = "", limit: PageSize = 50 }
+
+data PastStone { week: Week, appraisal: Valuation }
+data History is Json { appraisals: List<PastStone>, next: Text? }
+
+// The latest comes first.
+fn history(caller: SignedIn<Text>, request: Request, wanted: Wanted) -> History {
+  database.read(request, state => {
+    rows = state.results.all().under(access.viewer_for(caller).trainee()).reversed()
+    page =
+      rows.page(wanted.from, wanted.limit, ((_, week), appraisal) => PastStone { week, appraisal })
+    History { appraisals: page.items, next: page.next }
+  })
+}
+
+data Standing { trainee: Text, appraisal: Valuation }
+data Standings is Json { standings: List<Standing>, next: Text? }
+
+// The highest price comes first.
+fn standings(_: SignedIn<Text>, request: Request, week: Str, wanted: Wanted) -> Standings {
+  monday = error.found(weeks.parse(week, Clock.now()))
+  members = database.members()
+  database.read(request, state => {
+    rows = state.results.all_by(it => it.by_price).under(monday).reversed()
+    page = rows.page(wanted.from, wanted.limit, ((id, _), appraisal) => {
+      member = try members.get(id)  // A trainee's rows are deleted a moment after they leave.
+      Standing { trainee: member.name, appraisal }
+    })
+
+    Standings { standings: page.items, next: page.next }
+  })
+}
