@@ -254,7 +254,7 @@ test "nobody else can tell what a trainee has ordered" with scenarios {
   two_worlds.run(with_server, worlds => {
     (ann, bo) = (trainee("ann"), trainee("bo"))
     _ = worlds.secretly(owner: ann, outsiders: [bo, anonymous()], () => cut(ann, 0, 0, 6_000))
-    worlds.also_get(["/stones/current"])
+    worlds.also_get(["/stones/current", "/stones/current/picture.svg"])
   })
 }
 

@@ -8,6 +8,7 @@ import ./access
 import ./bench { Bench, Order, Refusal, Work }
 import ./discovery { Inspection }
 import ./lap { Cut }
+import ./picture
 import ./report { QueuedOrder, Report }
 import ./rough
 import ./state { State, database }
@@ -16,6 +17,7 @@ import ./weeks { Week }
 pub fn add_routes(edit router: http.Router<Text>) {
   router.write("POST /stones", collect)
   router.read("GET /stones/:week", show)
+  router.read("GET /stones/:week/picture.svg", draw)
   router.write("POST /stones/:week/cuts", order_cut)
   router.write("POST /stones/:week/inspections", order_inspection)
   router.write("DELETE /stones/:week/orders/:id", cancel)
@@ -48,6 +50,16 @@ fn show(caller: SignedIn<Text>, request: Request, week: Str) -> Report {
   database.read(request, state => {
     report.of(monday, error.found(access.find_bench(state, access.viewer_for(caller), monday)))
   })
+}
+
+fn draw(caller: SignedIn<Text>, request: Request, week: Str) -> Response {
+  monday = error.found(weeks.parse(week, Clock.now()))
+  svg = database.read(request, state => {
+    bench = error.found(access.find_bench(state, access.viewer_for(caller), monday))
+    copy picture.of(bench).text().bytes
+  })
+
+  http.bytes(200, "image/svg+xml", svg)
 }
 
 fn order_cut(caller: SignedIn<Text>, request: Request, week: Str, cut: Cut) -> Response {
