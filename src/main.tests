@@ -10,6 +10,7 @@ import server/scenarios {
   Reply, TestClient, anonymous, as_user, becomes_true, day, kill, move_clock, power_loss, start,
   stored_rows, wait,
 }
+import ./lap
 
 fn with_server(scenario: fn()) { scenarios.run(main, scenario) }
 
@@ -37,6 +38,17 @@ fn cut(client: TestClient, angle: Int, index: Int, depth: Int) -> Reply {
 fn inspect(client: TestClient, angle: Int, index: Int) -> Reply {
   body = json.object().put("angle", angle).put("index", index).finish()
   client.post("/stones/current/inspections", body)
+}
+
+fn cut_to_cubes(clients: [TestClient], depth: lap.Depth) {
+  for client in clients {
+    for side in samples.cube(depth) {
+      expect cut(client, side.angle, side.index, side.depth).status() == 201
+    }
+  }
+
+  move_clock(12h)
+  wait(5s)
 }
 
 test "a trainee gets one stone a week, even across a crash" with scenarios {
@@ -103,6 +115,19 @@ test "a cut takes two hours, even if the server is down for them" with scenarios
     // Setting the clock back doesn't put the material back.
     move_clock(-6h)
     expect ann.get("/stones/current").body == after.body
+  })
+}
+
+test "a stone can be measured and drawn" with scenarios {
+  with_server(() => {
+    ann = trainee("ann")
+    cut_to_cubes([ann], 9_000)
+    measured = ann.get("/stones/current/faces")
+    expect measured.int_at("faces.size") == 6
+    expect measured.json_at("faces.0.0") == "[-1000,1000,-1000]"
+    expect ann.get("/stones/current/picture.svg")
+      .header("content-type")
+      .starts_with("image/svg+xml")
   })
 }
 
@@ -250,11 +275,13 @@ test "whatever fails, an accepted order is kept and a retry doesn't place it twi
 }
 
 test "nobody else can tell what a trainee has ordered" with scenarios {
-  set_time_limit(2m)
+  set_time_limit(5m)
   two_worlds.run(with_server, worlds => {
     (ann, bo) = (trainee("ann"), trainee("bo"))
-    _ = worlds.secretly(owner: ann, outsiders: [bo, anonymous()], () => cut(ann, 0, 0, 6_000))
-    worlds.also_get(["/stones/current", "/stones/current/picture.svg"])
+
+    // Every number in a reply is tried in every route, and a cube's measurements have few.
+    cut_to_cubes([ann, bo], 8_000)
+    _ = worlds.secretly(owner: ann, outsiders: [bo, anonymous()], () => cut(ann, 0, 0, 8_500))
   })
 }
 

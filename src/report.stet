@@ -4,6 +4,7 @@ import json { Json }
 import ./bench { Bench, Work }
 import ./flaws { Flaw, Kind }
 import ./lap { Point }
+import ./shape { Corner, Shape }
 import ./valuation { Valuation }
 import ./weeks { Week }
 
@@ -49,4 +50,17 @@ pub fn of(week: Week, bench: Bench) -> Report {
       found: done.found,
     }),
   }
+}
+
+// The stone as it is now, for a trainee who plans their cuts by calculation. Each face is a list of
+// its corners, to the nearest micrometre.
+pub data Measurements is Json { faces: List<List<[Int; 3]>> }
+
+pub fn measurements(bench: Bench) -> Measurements {
+  Measurements { faces: Shape(bench.stone).faces.map(face => face.corners.map(rounded)) }
+}
+
+fn rounded(corner: Corner) -> [Int; 3] {
+  position = corner.position().map(F64.round)
+  [Int(position.x), Int(position.y), Int(position.z)]
 }

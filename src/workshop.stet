@@ -9,7 +9,7 @@ import ./bench { Bench, Order, Refusal, Work }
 import ./discovery { Inspection }
 import ./lap { Cut }
 import ./picture
-import ./report { QueuedOrder, Report }
+import ./report { Measurements, QueuedOrder, Report }
 import ./rough
 import ./state { State, database }
 import ./weeks { Week }
@@ -17,6 +17,7 @@ import ./weeks { Week }
 pub fn add_routes(edit router: http.Router<Text>) {
   router.write("POST /stones", collect)
   router.read("GET /stones/:week", show)
+  router.read("GET /stones/:week/faces", measure)
   router.read("GET /stones/:week/picture.svg", draw)
   router.write("POST /stones/:week/cuts", order_cut)
   router.write("POST /stones/:week/inspections", order_inspection)
@@ -46,20 +47,28 @@ fn collect(caller: SignedIn<Text>, request: Request) -> Response {
 fn new_seed() -> u64 { Random.bytes(8).load_le64(0) }
 
 fn show(caller: SignedIn<Text>, request: Request, week: Str) -> Report {
-  monday = error.found(weeks.parse(week, Clock.now()))
-  database.read(request, state => {
-    report.of(monday, error.found(access.find_bench(state, access.viewer_for(caller), monday)))
-  })
+  read_bench(caller, request, week, report.of)
+}
+
+fn measure(caller: SignedIn<Text>, request: Request, week: Str) -> Measurements {
+  read_bench(caller, request, week, (_, bench) => report.measurements(bench))
 }
 
 fn draw(caller: SignedIn<Text>, request: Request, week: Str) -> Response {
-  monday = error.found(weeks.parse(week, Clock.now()))
-  svg = database.read(request, state => {
-    bench = error.found(access.find_bench(state, access.viewer_for(caller), monday))
-    copy picture.of(bench).text().bytes
-  })
-
+  svg = read_bench(caller, request, week, (_, bench) => copy picture.of(bench).text().bytes)
   http.bytes(200, "image/svg+xml", svg)
+}
+
+fn read_bench<T: Copy + Owned>(
+  caller: SignedIn<Text>,
+  request: Request,
+  week: Str,
+  describe: pure fn(Week, Bench) -> T,
+) -> T {
+  monday = error.found(weeks.parse(week, Clock.now()))
+  database.read(request, state => {
+    describe(monday, error.found(access.find_bench(state, access.viewer_for(caller), monday)))
+  })
 }
 
 fn order_cut(caller: SignedIn<Text>, request: Request, week: Str, cut: Cut) -> Response {
