@@ -199,6 +199,28 @@ test "the same cuts earn the same price at the week's appraisal, and it stands" 
   })
 }
 
+test "a whole week of cuts, queued at once, is finished and appraised" with scenarios {
+  set_time_limit(2m)
+  with_server(() => {
+    move_clock(-9h + 1m)
+    ann = trainee("ann")
+
+    // These spiral around a ball, so each one keeps a face of its own.
+    for at in 0..83 {
+      expect cut(ann, 10 + at * 160 / 82, at * 37 % 96, 5_000).status() == 201
+    }
+
+    expect cut(ann, 0, 0, 9_000).contains("no_time")
+    planned_weight = ann.get("/stones/current").int_at("planned_estimate.weight_mg")
+
+    move_clock(day * 7)
+    wait(5s)
+    expect ann.get("/stones/2027-03-01").int_at("appraisal.weight_mg") == planned_weight
+    expect ann.get("/stones/2027-03-01/faces").int_at("faces.size") == 83
+    expect ann.get("/stones/2027-03-01/picture.svg").status() == 200
+  })
+}
+
 test "the standings list a week's prices from the highest, until a trainee leaves" with scenarios {
   with_server(() => {
     (ann, bo, cy) = (trainee("ann"), trainee("bo"), trainee("cy"))

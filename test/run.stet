@@ -8,7 +8,10 @@ import web
 
 data Login is Json { name: Text, password: Text }
 data Joined is Json { token: Text }
-data Collected is Json { week: Text }
+data Collected is Json { week: Text, appraisal_at: Moment }
+data Cut is Json { angle: Int, index: Int, depth: Int }
+data Order is Json { id: Text }
+data Report is Json { queue: List<Order> }
 
 // Starts the server, and waits until it says that it's ready.
 fn start() -> exec.Child {
@@ -25,12 +28,21 @@ fn main() {
   login = Login { name: "ann", password: "a long password" }
   token = api.post_json<Joined>("/join", json.encode(login)).token
   api.auth = web.bearer_from_secret(copy token, url)
-  collected = api.post_json<Collected>("/stones", "\{}")
+  Collected { week, appraisal_at } = api.post_json<Collected>("/stones", "\{}")
 
-  // The stone is really on the disk.
+  // Fill what's left of the real week. The cuts spiral around a ball, so each keeps its own face.
+  room = (appraisal_at - Clock.now() - 5m).seconds() / 7_200
+  var orders = List<Order>()
+  for at in 0..room {
+    cut = Cut { angle: 10 + at * 160 / 82, index: at * 37 % 96, depth: 5_000 }
+    orders.push(api.post_json<Order>("/stones/{week}/cuts", json.encode(cut)))
+  }
+
+  // The orders are really on the disk.
   _ = exec.stop(server, :kill, 0s)
   server = start()
-  if api.get_json<Collected>("/stones/current") != collected { panic("the stone is lost") }
+  if api.get_json<Report>("/stones/{week}").queue != orders { panic("an order is lost") }
+  for part in ["faces", "picture.svg"] { _ = api.request("/stones/{week}/{part}", web.Request {}) }
 
   // On Windows, :term is a kill.
   stopped = exec.stop(server, :term, 10s)
