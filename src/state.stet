@@ -59,13 +59,15 @@ pub State is saved_state.Stored {
     State { roughs, benches, results } = after  // A new table won't compile until it's listed here.
 
     rough_is_fixed = roughs.all_old_rows(before.roughs, _ => false)
-    tx.guard_rule("a week's rough never changes", rough_is_fixed)
+    kept_rough_is_fixed = tx.keeps_rule("a week's rough never changes", rough_is_fixed)
+    proved require kept_rough_is_fixed
 
     only_own = benches.all_changes(before.benches, ((trainee, _), _, row) => {
       trainee == tx.user_id and (row?.owner else trainee) == trainee
     })
 
-    tx.guard_rule("a trainee can change only their own bench", only_own)
+    kept_only_own = tx.keeps_rule("a trainee can change only their own bench", only_own)
+    proved require kept_only_own
 
     writer = access.writer_for(tx)
     work_stands = benches.all_changes(before.benches, (_, earlier, later) => {
