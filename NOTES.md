@@ -16,3 +16,17 @@
 5. Everyone gets the same rough in a week, and I see only the flaws that my own work has found.
 6. Work takes its full hours, one order at a time, and no order that was accepted is lost.
 7. Each stone is appraised once, when its week ends, and its price never changes afterward.
+
+## Other rules
+- The lap stops 1 mm from the centre, which is how a stone is kept from being ground away.
+- A flaw that lies exactly on a cut's plane is removed.
+- Every rough has four flaws of each kind, none within 2 mm of the centre.
+- A cut is refused unless it would remove something from the stone that the queue will leave.
+- An order that ends exactly at the appraisal is accepted, and counts.
+- Canceling an order that has begun leaves the stone unharmed, but the time that it took is lost.
+- An estimate counts only the flaws that the trainee has found, so it may be higher than the appraisal.
+- The appraisal shows the trainee all of the rough's flaws.
+- Only a stone that was collected is appraised, even if it was never cut.
+- Work goes on while the server is down, and is recorded with the times that it was due.
+- Any trainee can see the others' names and appraisals in the standings, but not their cuts or flaws.
+- Deleting an account deletes its stones, and takes it out of past standings.
