@@ -1,4 +1,3 @@
-import arrays
 import random
 import ./lap { Cut, Point }
 import ./samples { cube, cut_from, ring }
@@ -24,8 +23,8 @@ test "the weight matches the share of the block's points that the stone holds" (
   stone = cut_from(Stone {}, cuts)
   var rng = random.new(1), held = 0
   for _ in 0..28_000 {
-    [x, y, z] = arrays.map([0; 3], _ => rng.between(-9_999, 9_999))
-    if stone.holds(Point { x, y, z }) { held += 1 }
+    at = List.filled_by(3, _ => rng.between(-9_999, 9_999))
+    if stone.holds(Point { x: at[0], y: at[1], z: at[2] }) { held += 1 }
   }
 
   // Five standard deviations of the count.
