@@ -1,5 +1,7 @@
 // One trainee's work on one week's stone. Orders are carried out one at a time, in the order that
 // they were placed.
+part proofs/bench
+
 import json { Json }
 import server/store
 import ./discovery { Inspection }
@@ -44,6 +46,9 @@ pub type Bench {
     @finished[at - 1].at + @finished[at].order.work.duration() <= @finished[at].at
   }
 
+  // The whole queue will be finished by closing time.
+  claim @queue.size == 0 or last_finish(@queue, @free_at) <= @closes_at
+
   // Nothing that's done at a bench puts material back.
   claim every method {
     every point: Point {
@@ -69,10 +74,19 @@ pub type Refusal = no_time | misses_stone | no_such_order
 
 // Adds an order to the queue, and returns when it will be finished.
 pub fn Bench.place(edit self, take order: Order) -> Moment {
-  claim if succeeds { result <= @closes_at and @queue == old @queue + [old order] }
-  claim if fails { identical(self, old self) }
+  spec promised = end_of(old @queue + [old order], old @free_at)
+  spec has_time = promised <= old @closes_at and old @appraisal is none
+  spec misses = (old order).work is :cut(cut)
+    and not Shape((old self).planned_stone()).is_reached_by(cut.plane())
 
-  done_at = finish_time(order, @schedule().last() else @free_at)
+  // There are just two reasons to refuse an order.
+  claim if not has_time { fails :no_time } else if misses { fails :misses_stone } else { succeeds }
+  claim if fails { identical(self, old self) }
+  claim if succeeds {
+    result == promised and self == Bench { ..old self, queue: old @queue + [old order] }
+  }
+
+  done_at = finish_time(order, last_finish(@queue, @free_at))
   if done_at > @closes_at or @appraisal is not none { fail Refusal.no_time }
   if order.work is :cut(cut) and not Shape(@planned_stone()).is_reached_by(cut.plane()) {
     fail Refusal.misses_stone
@@ -82,12 +96,30 @@ pub fn Bench.place(edit self, take order: Order) -> Moment {
   done_at
 }
 
-// Takes an order off the queue. If it had begun, its time is lost but the stone is unharmed. Call
-// `work_until(now)` first, so that an order whose time has come can't be taken back.
+// Takes an order off the queue. If it had begun, its time is lost but the stone is unharmed.
 pub fn Bench.cancel(edit self, id: Str, now: Moment) {
-  claim @stone == old @stone and @finished == old @finished
+  // An order whose time has come can't be taken back.
+  proved require @is_caught_up(now)
+
+  // Any order that's waiting can be canceled, and the others keep their turns.
+  claim succeeds == (old @queue).any(order => order.id == id)
+  claim if fails { identical(self, old self) }
+  claim if succeeds {
+    any at in 0..(old @queue).size {
+      (old @queue)[at].id == id and @queue == (old @queue).without(at)
+    }
+  }
+
+  claim self == Bench { ..old self, queue: @queue, free_at: @free_at }
+
+  // The next order gets none of the time that was spent, but the work ends no later.
+  claim if (old @queue).first()?.id == id { @free_at >= now }
+  claim end_of(@queue, @free_at) <= end_of(old @queue, old @free_at)
 
   at = @queue.find_where(order => order.id == id) else fail Refusal.no_such_order
+  proof ends_sooner_without(@queue, at, @free_at)
+  proof ends_after_first(@queue, @free_at)
+  proof ends_sooner_if_free_sooner(@queue[1..], max(@free_at, now), end_of(@queue[..1], @free_at))
   if at == 0 { @free_at = max(@free_at, now) }
   _ = @queue.remove(at)
 }
@@ -97,24 +129,37 @@ pub fn Bench.work_until(edit self, now: Moment, rough: Rough) {
   // Every order is either finished or still waiting, and none is finished early.
   claim @orders() == (old self).orders()
   claim every at in (old @finished).size..@finished.size { @finished[at].at <= now }
-  claim not (@next_finish() is some(at) and at <= now)
+  claim @is_caught_up(now)
 
-  while @next_finish() is some(at) and at <= now {
-    order = @queue.remove(0)
-    known = @known_flaws()
-    seen = carry_out(order.work, edit @stone, rough.hidden_flaws())
-    @finished.push(Finished { order, at, found: seen.filter(flaw => not known.has(flaw)) })
-    @free_at = at
-  }
+  while @next_finish() is some(at) and at <= now { @finish_first(rough.hidden_flaws()) }
 }
 
-// Values the stone, if its week is over and that hasn't been done. Call `work_until(now)` first.
+fn Bench.finish_first(edit self, flaws: [Flaw]) {
+  require not @queue.is_empty()
+
+  claim @queue == (old @queue)[1..] and @free_at == end_of((old @queue)[..1], old @free_at)
+  claim @finished.last() is some(done)
+    and @finished == old @finished + [done]
+    and done.order == (old @queue)[0]
+    and done.at == @free_at
+
+  proof ends_after_first(@queue, @free_at)
+  known = @known_flaws()
+  order = @queue.remove(0)
+  @free_at = finish_time(order, @free_at)
+  seen = carry_out(order.work, edit @stone, flaws)
+  @finished.push(Finished { order, at: @free_at, found: seen.filter(flaw => not known.has(flaw)) })
+}
+
+// Values the stone, if its week is over and that hasn't been done.
 pub fn Bench.appraise_if_due(edit self, now: Moment, rough: Rough) {
+  proved require @is_caught_up(now)
+
   claim if now < @closes_at { identical(self, old self) }
   claim if now >= @closes_at { @appraisal is not none }
 
   if now < @closes_at or @appraisal is not none { return }
-  if not @queue.is_empty() { panic("no order is accepted that would outlast its week") }
+  proof ends_after_first(@queue, @free_at)
 
   // Every flaw that's still inside counts, whether or not the trainee has found it.
   (flaws, known) = (rough.hidden_flaws(), @known_flaws())
@@ -143,6 +188,14 @@ fn finish_time(order: Order, free_at: Moment) -> Moment {
   max(free_at, order.placed_at) + order.work.duration()
 }
 
+fn last_finish(orders: [Order], free_at: Moment) -> Moment {
+  claim result == end_of(orders, free_at)
+
+  var end = free_at
+  for order in orders { end = finish_time(order, end) }
+  end
+}
+
 // When the bench next needs attention. That's none once the stone has been appraised.
 pub fn Bench.next_due(self) -> Moment? {
   if @appraisal is not none { none } else { @next_finish() else @closes_at }
@@ -152,6 +205,9 @@ fn Bench.next_finish(self) -> Moment? { finish_time(try @queue.first(), @free_at
 
 // When each order in the queue will be finished.
 pub fn Bench.schedule(self) -> List<Moment> {
+  claim result.size == @queue.size
+  claim every at, time in result { time == end_of(@queue[..at + 1], @free_at) }
+
   var times = List<Moment>()
   for order in @queue { times.push(finish_time(order, times.last() else @free_at)) }
   times
@@ -180,3 +236,16 @@ pub fn Bench.continues(self, earlier: Bench) -> Bool {
 }
 
 spec fn Bench.orders(self) -> [Order] { @finished.map(done => done.order) + @queue }
+
+// Whether each order whose time has come has been finished, as it has after `work_until(now)`.
+pub spec fn Bench.is_caught_up(self, now: Moment) -> Bool {
+  @queue.is_empty() or now < end_of(@queue[..1], @free_at)
+}
+
+// When a bench that's free at `free_at` will have finished all of these orders.
+spec fn end_of(orders: [Order], free_at: Moment) -> Moment {
+  claim result >= free_at
+
+  last = orders.last() else return free_at
+  max(end_of(orders[..orders.size - 1], free_at), last.placed_at) + last.work.duration()
+}

@@ -47,6 +47,22 @@ test "a cut has to reach the stone that the queue will leave" {
   expect bench.ask("b", cut_top(5_001)) fails :misses_stone
 }
 
+// Twelve fill the bench's day.
+type Cuts = List<Cut> where it.size <= 12
+
+test "a cut that would grind away a point is never refused" (cuts: Cuts, point: Point) {
+  var bench = new_bench()
+  for cut in cuts {
+    plane = cut.plane()
+    takes_point =
+      bench.planned_stone().holds(point) and plane.normal.height_of(point) > plane.offset
+    _ = bench.ask("a", :cut(cut)) catch refusal {
+      expect refusal == :misses_stone and not takes_point
+      continue
+    }
+  }
+}
+
 test "an order has to be finished by the appraisal" {
   var bench = new_bench()
   expect bench.ask("a", look_from(0), 20h + 1ms) fails :no_time
