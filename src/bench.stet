@@ -6,7 +6,7 @@ import json { Json }
 import server/store
 import ./discovery { Inspection }
 import ./flaws { Flaw }
-import ./lap { Cut, Point }
+import ./lap { Cut, Plane, Point }
 import ./rough { Rough }
 import ./shape { Shape }
 import ./stone { Stone }
@@ -65,7 +65,8 @@ pub type Bench {
 pub Bench is store.Row
 
 pub fn Bench.new(rough: Rough, closes_at: Moment) -> Bench {
-  claim result.stone == rough.stone
+  claim result.is_made_from(rough) and result.closes_at == closes_at
+  claim result.orders().is_empty() and result.appraisal is none
 
   Bench { stone: rough.stone, closes_at }
 }
@@ -130,11 +131,12 @@ pub fn Bench.work_until(edit self, now: Moment, rough: Rough) {
   claim @orders() == (old self).orders()
   claim every at in (old @finished).size..@finished.size { @finished[at].at <= now }
   claim @is_caught_up(now)
+  claim if (old self).is_made_from(rough) { @is_made_from(rough) }
 
-  while @next_finish() is some(at) and at <= now { @finish_first(rough.hidden_flaws()) }
+  while @next_finish() is some(at) and at <= now { @finish_first(rough) }
 }
 
-fn Bench.finish_first(edit self, flaws: [Flaw]) {
+fn Bench.finish_first(edit self, rough: Rough) {
   require not @queue.is_empty()
 
   claim @queue == (old @queue)[1..] and @free_at == end_of((old @queue)[..1], old @free_at)
@@ -142,12 +144,13 @@ fn Bench.finish_first(edit self, flaws: [Flaw]) {
     and @finished == old @finished + [done]
     and done.order == (old @queue)[0]
     and done.at == @free_at
+  claim if (old self).is_made_from(rough) { @is_made_from(rough) }
 
   proof ends_after_first(@queue, @free_at)
   known = @known_flaws()
   order = @queue.remove(0)
   @free_at = finish_time(order, @free_at)
-  seen = carry_out(order.work, edit @stone, flaws)
+  seen = carry_out(order.work, edit @stone, rough.hidden_flaws())
   @finished.push(Finished { order, at: @free_at, found: seen.filter(flaw => not known.has(flaw)) })
 }
 
@@ -157,6 +160,16 @@ pub fn Bench.appraise_if_due(edit self, now: Moment, rough: Rough) {
 
   claim if now < @closes_at { identical(self, old self) }
   claim if now >= @closes_at { @appraisal is not none }
+  claim self == Bench { ..old self, appraisal: @appraisal }
+  claim if (old self).is_made_from(rough) { @is_made_from(rough) }
+
+  // The appraisal is of this stone with all of the rough's flaws, and it shows them all.
+  claim if old @appraisal is none and @appraisal is some(appraisal) {
+    appraisal.valuation == valuation.of(@stone, rough.hidden_flaws())
+      and every flaw in rough.hidden_flaws() {
+        @found_flaws().has(flaw) != appraisal.missed.has(flaw)
+      }
+  }
 
   if now < @closes_at or @appraisal is not none { return }
   proof ends_after_first(@queue, @free_at)
@@ -171,9 +184,8 @@ pub fn Bench.appraise_if_due(edit self, now: Moment, rough: Rough) {
 
 // Returns the flaws that the work shows.
 fn carry_out(work: Work, edit stone: Stone, flaws: [Flaw]) -> List<Flaw> {
-  claim every point: Point {
-    if stone.holds(point) { (old stone).holds(point) }
-  }
+  claim stone.planes == (old stone).planes + work.planes()
+  claim every flaw in result { flaws.has(flaw) }
 
   match work {
     :cut(cut) => {
@@ -215,6 +227,8 @@ pub fn Bench.schedule(self) -> List<Moment> {
 
 // The stone as it will be once the queue is empty.
 pub fn Bench.planned_stone(self) -> Stone {
+  claim result.planes == @stone.planes + @queue.flat_map(order => order.work.planes())
+
   var stone = copy @stone
   for order in @queue {
     if order.work is :cut(cut) { stone.grind(cut.plane()) }
@@ -224,6 +238,8 @@ pub fn Bench.planned_stone(self) -> Stone {
 }
 
 pub fn Bench.known_flaws(self) -> List<Flaw> {
+  claim result == @found_flaws() + (@appraisal?.missed else [])
+
   found = @finished.flat_map(done => done.found)
   if @appraisal is some(appraisal) { found + appraisal.missed } else { found }
 }
@@ -233,6 +249,28 @@ pub fn Bench.continues(self, earlier: Bench) -> Bool {
   @stone.planes.first_items(earlier.stone.planes.size) == earlier.stone.planes
     and @finished.first_items(earlier.finished.size) == earlier.finished
     and (earlier.appraisal is none or @appraisal == earlier.appraisal)
+}
+
+// The stone is the rough less the finished cuts, every flaw that was found is one of the rough's,
+// and any appraisal is that of this stone with all of the rough's flaws.
+pub spec fn Bench.is_made_from(self, rough: Rough) -> Bool {
+  @stone.planes == rough.stone.planes + @finished.flat_map(done => done.order.work.planes())
+    and @finished.all(done => done.found.all(flaw => rough.hidden_flaws().has(flaw)))
+    and if @appraisal is some(appraisal) {
+      valuation.of(@stone, rough.hidden_flaws()) returns _
+        and appraisal.valuation == valuation.of(@stone, rough.hidden_flaws())
+    } else {
+      true
+    }
+}
+
+spec fn Bench.found_flaws(self) -> [Flaw] { @finished.flat_map(done => done.found) }
+
+spec fn Work.planes(self) -> [Plane] {
+  match self {
+    :cut(cut) => [cut.plane()]
+    :inspection(_) => []
+  }
 }
 
 spec fn Bench.orders(self) -> [Order] { @finished.map(done => done.order) + @queue }

@@ -12,8 +12,9 @@ pub data Valuation is Json { weight_mg: Milligrams, clarity: PerMille, light: Pe
 pub fn of(stone: Stone, flaws: [Flaw]) -> Valuation uses nothing {
   // The flaws reach the price only through the clarity.
   claim result.clarity == clarity_of(stone, flaws)
-  claim result.price
-    == price_of(weight.of(Shape(stone)), result.clarity, light.returned_by(Shape(stone)))
+  claim result.weight_mg == weight.of(Shape(stone))
+  claim result.light == light.returned_by(Shape(stone))
+  claim result.price == price_of(result.weight_mg, result.clarity, result.light)
 
   shape = Shape(stone)
   (weight_mg, light) = (weight.of(shape), light.returned_by(shape))
