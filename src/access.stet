@@ -4,6 +4,7 @@ import server/private_rows { Private, Reader }
 import server/saved_state { Tx }
 import ./bench { Bench }
 import ./state { BenchKey, State }
+import ./valuation { Valuation }
 import ./weeks { Week }
 
 // Who is asking. The field is private, so that handlers can't read a row themselves.
@@ -33,11 +34,26 @@ pub fn Viewer.open(self, stored: Private<Bench>) -> Bench? {
   stored.read(@reader)
 }
 
+// Returns none unless there's a bench, it's the viewer's, and it has been appraised.
+pub fn Viewer.appraisal_in(self, stored: Private<Bench>?) -> Valuation? {
+  @open(try stored)?.appraisal?.valuation
+}
+
 // Returns none if the viewer didn't collect that week's stone.
 pub fn find_bench(state: State, viewer: Viewer, week: Week) -> Bench? {
+  claim identical(result, bench_at(state, viewer.key(week)))
+
   viewer.open(try state.benches.get(viewer.key(week)))
 }
 
 pub fn save_bench(edit state: State, viewer: Viewer, week: Week, take bench: Bench) {
+  claim identical(bench_at(state, viewer.key(week)), some(old bench))
+  claim state.benches.differs_only_at((old state).benches, viewer.key(week))
+
   state.benches.put(viewer.key(week), Private(viewer.reader.owner, bench))
+}
+
+// The bench that's stored under this key for its trainee. Only proofs can look at one like this.
+pub spec fn bench_at(state: State, key: BenchKey) -> Bench? {
+  (try state.benches.row(key)).read(private_rows.read_as(key.0))
 }

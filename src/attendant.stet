@@ -2,8 +2,9 @@
 import server/http
 import server/jobs
 import server/saved_state { Operator, Tx }
-import ./access
+import ./access { Viewer }
 import ./state { BenchKey, State, database }
+import ./weeks { Week }
 
 pub fn add_to(edit router: http.Router<Text>) {
   database.background(edit router, operator => {
@@ -18,10 +19,27 @@ pub fn add_to(edit router: http.Router<Text>) {
 fn attend(edit state: State, edit tx: Tx, operator: Operator, key: BenchKey) {
   (trainee, week) = key
   tx.act_for(operator, trainee)
-  viewer = access.writer_for(tx)
+  catch_up(edit state, access.writer_for(tx), week, tx.now)
+}
+
+// Finishes the orders that are due at one bench, and then appraises its stone if the week is over.
+pub fn catch_up(edit state: State, viewer: Viewer, week: Week, now: Moment) {
+  spec key = viewer.key(week)
+
+  claim state.carries_on(old state, key)
+
+  // Nothing that's due is left undone.
+  claim access.bench_at(state, key) is some(bench) and bench.is_caught_up(now)
+  claim if access.bench_at(state, key) is some(bench) and now >= bench.closes_at {
+    bench.appraisal is some(appraisal) and state.results.row(key) == appraisal.valuation
+  }
+
   var bench = access.find_bench(state, viewer, week) else panic("a row that's due is there")
-  bench.work_until(tx.now, state.rough_of(week))
-  bench.appraise_if_due(tx.now, state.rough_of(week))
-  if bench.appraisal is some(appraisal) { state.results.insert(key, appraisal.valuation) }
+  bench.work_until(now, state.rough_of(week))
+  bench.appraise_if_due(now, state.rough_of(week))
+  if bench.appraisal is some(appraisal) {
+    state.results.insert(viewer.key(week), appraisal.valuation)
+  }
+
   access.save_bench(edit state, viewer, week, bench)
 }

@@ -56,6 +56,9 @@ pub type Bench {
     }
   }
 
+  // Finished work is never undone.
+  claim every method { @continues(old self) }
+
   // Once a stone has been appraised, neither it nor its price ever changes.
   claim if @appraisal is not none { @queue.is_empty() }
   claim every method {
@@ -131,6 +134,7 @@ pub fn Bench.work_until(edit self, now: Moment, rough: Rough) {
   claim @orders() == (old self).orders()
   claim every at in (old @finished).size..@finished.size { @finished[at].at <= now }
   claim @is_caught_up(now)
+  claim @appraisal == old @appraisal and @closes_at == old @closes_at
   claim if (old self).is_made_from(rough) { @is_made_from(rough) }
 
   while @next_finish() is some(at) and at <= now { @finish_first(rough) }
@@ -210,6 +214,9 @@ fn last_finish(orders: [Order], free_at: Moment) -> Moment {
 
 // When the bench next needs attention. That's none once the stone has been appraised.
 pub fn Bench.next_due(self) -> Moment? {
+  claim if @appraisal is none { result is some(at) and at <= @closes_at }
+
+  proof ends_after_first(@queue, @free_at)
   if @appraisal is not none { none } else { @next_finish() else @closes_at }
 }
 

@@ -44,6 +44,26 @@ pub fn State.rough_of(self, week: Week) -> Rough {
   @roughs.get(week) else panic("a rough is saved with the week's first bench")
 }
 
+// Whether this is `earlier` after some work at one bench, with any new appraisal posted.
+pub spec fn State.carries_on(self, earlier: State, key: BenchKey) -> Bool {
+  was = access.bench_at(earlier, key) else return false
+  bench = access.bench_at(self, key) else return false
+  rough = earlier.roughs.row(key.1) else return false
+  is_posted = if identical(@results, earlier.results) {
+    bench.appraisal == was.appraisal
+  } else {
+    @results.differs_only_at(earlier.results, key)
+      and @results.row(key) == bench.appraisal?.valuation
+  }
+
+  identical(@roughs, earlier.roughs)
+    and @benches.differs_only_at(earlier.benches, key)
+    and bench.continues(was)
+    and bench.closes_at == was.closes_at
+    and (bench.is_made_from(rough) or not was.is_made_from(rough))
+    and is_posted
+}
+
 // Deletes a removed trainee's rows. The library calls it as that trainee.
 pub fn State.remove_member(edit self, edit tx: Tx, _member_id: Str) {
   // A new table won't compile until it's listed here.
@@ -77,13 +97,24 @@ pub State is saved_state.Stored {
       new_bench.continues(old_bench)
     })
 
-    tx.guard_rule("finished work is never undone", work_stands)
+    kept_work_stands = tx.keeps_rule("finished work is never undone", work_stands)
+    proved require kept_work_stands
 
     true_results = results.all_changes(before.results, ((trainee, week), _, result_row) => {
       trainee == tx.user_id
         and result_row == access.find_bench(after, writer, week)?.appraisal?.valuation
     })
 
-    tx.guard_rule("the standings show just what was appraised", true_results)
+    kept_true_results = tx.keeps_rule("the standings show just what was appraised", true_results)
+    proved require kept_true_results
+
+    // The rule above misses a bench that's appraised or removed while its result is left alone.
+    all_posted = benches.all_changes(before.benches, (key, earlier, later) => {
+      earned = writer.appraisal_in(later)
+      earned == writer.appraisal_in(earlier) or results.get(key) == earned
+    })
+
+    kept_all_posted = tx.keeps_rule("every appraisal is in the standings", all_posted)
+    proved require kept_all_posted
   }
 }

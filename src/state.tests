@@ -40,11 +40,16 @@ test "a trainee can change only their own bench" {
   expect not is_allowed("bo", state => state.benches.put(("bo", week), Private("ann", new_bench())))
 }
 
-// Returns whether the rules let Ann's bench go from one state to the other.
+fn put_with_result(edit state: State, bench: Bench) {
+  state.benches.put(("ann", week), Private("ann", bench))
+  if bench.appraisal is some(appraisal) { state.results.put(("ann", week), appraisal.valuation) }
+}
+
+// Returns whether the rules let Ann's bench go from one state to the other, with its result posted.
 fn may_become(earlier: Bench, later: Bench) -> Bool {
   var before = State {}, after = State {}, tx = saved_state.fake_tx("ann", weeks.end_of(week))
-  before.benches.put(("ann", week), Private("ann", earlier))
-  after.benches.put(("ann", week), Private("ann", later))
+  put_with_result(edit before, earlier)
+  put_with_result(edit after, later)
   saved_state.run_rules(before, after, edit tx)
   tx.broken_rule is none
 }
@@ -79,6 +84,24 @@ test "the standings show just what was appraised" {
 
   expect is_saved == (user == "ann" and shown == earned)
   expect not is_allowed("ann", state => state.results.put(("ann", week), earned))
+}
+
+test "an appraisal can't be left out of the standings, or outlast its bench there" {
+  var appraised = new_bench(), before = State {}, tx = saved_state.fake_tx("ann", Moment.epoch())
+  appraised.appraise_if_due(weeks.end_of(week), rough.invent(1, 2))
+  expect is_allowed("ann", state => put_with_result(edit state, appraised))
+  expect not is_allowed("ann", state => state.benches.put(("ann", week), Private("ann", appraised)))
+
+  put_with_result(edit before, appraised)
+  var after = copy before
+  if each(true, false) {
+    after.benches.remove(("ann", week))
+  } else {
+    after.results.remove(("ann", week))
+  }
+
+  saved_state.run_rules(before, after, edit tx)
+  expect tx.broken_rule is not none
 }
 
 test "a removed trainee's rows are deleted, and nobody else's are" {

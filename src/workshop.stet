@@ -2,9 +2,8 @@
 import error
 import json { Json }
 import server/http { Created, Reply, Request, Response, SignedIn }
-import server/saved_state { Tx }
 import server/verbs { Verbs }
-import ./access
+import ./access { Viewer }
 import ./bench { Bench, Order, Refusal, Work }
 import ./discovery { Inspection }
 import ./lap { Cut }
@@ -87,32 +86,41 @@ fn order_inspection(
 fn place_order(caller: SignedIn<Text>, request: Request, week: Str, work: Work) -> Response {
   database.write(request, caller, (state, tx) => {
     order = Order { id: tx.new_id(), work, placed_at: tx.now }
-    due_at = change_bench(edit state, tx, week, bench => bench.place(order))
-    Created(QueuedOrder { id: order.id, work, due_at }).respond()
+    monday = error.found(weeks.parse(week, tx.now))
+    Created(add_to_queue(edit state, access.writer_for(tx), monday, order)).respond()
   })
+}
+
+pub fn add_to_queue(edit state: State, viewer: Viewer, week: Week, order: Order) -> QueuedOrder {
+  claim if succeeds { state.carries_on(old state, viewer.key(week)) }
+
+  var bench = bench_as_of(state, viewer, week, order.placed_at)
+  due_at = bench.place(order) catch refusal { fail explained(refusal) }
+  access.save_bench(edit state, viewer, week, bench)
+  QueuedOrder { id: order.id, work: order.work, due_at }
 }
 
 fn cancel(caller: SignedIn<Text>, request: Request, week: Str, id: Str) -> Response {
   database.write(request, caller, (state, tx) => {
-    change_bench(edit state, tx, week, bench => bench.cancel(id, tx.now))
+    monday = error.found(weeks.parse(week, tx.now))
+    take_off_queue(edit state, access.writer_for(tx), monday, id, tx.now)
     http.empty(204)
   })
 }
 
-fn change_bench<T>(
-  edit state: State,
-  tx: Tx,
-  week: Str,
-  change: fn(edit Bench) -> T fails Refusal,
-) -> T {
-  (viewer, monday) = (access.writer_for(tx), error.found(weeks.parse(week, tx.now)))
-  var bench = error.found(access.find_bench(state, viewer, monday))
+pub fn take_off_queue(edit state: State, viewer: Viewer, week: Week, id: Str, now: Moment) {
+  claim if succeeds { state.carries_on(old state, viewer.key(week)) }
 
-  // The attendant may be running late, and that mustn't change the answer.
-  bench.work_until(tx.now, state.rough_of(monday))
-  answer = change(edit bench) catch refusal { fail explained(refusal) }
-  access.save_bench(edit state, viewer, monday, bench)
-  answer
+  var bench = bench_as_of(state, viewer, week, now)
+  bench.cancel(id, now) catch refusal { fail explained(refusal) }
+  access.save_bench(edit state, viewer, week, bench)
+}
+
+// The attendant may be running late, and that mustn't change the answer.
+fn bench_as_of(state: State, viewer: Viewer, week: Week, now: Moment) -> Bench {
+  var bench = error.found(access.find_bench(state, viewer, week))
+  bench.work_until(now, state.rough_of(week))
+  bench
 }
 
 fn explained(refusal: Refusal) -> error.Error {
