@@ -47,6 +47,11 @@ pub fn find_bench(state: State, viewer: Viewer, week: Week) -> Bench? {
 }
 
 pub fn save_bench(edit state: State, viewer: Viewer, week: Week, take bench: Bench) {
+  // A bench begins as its week's rough, and stays true to it. The rough itself never changes.
+  proved require state.roughs.row(week) is some(rough)
+    and (bench.is_made_from(rough)
+      or (bench_at(state, viewer.key(week)) is some(was) and not was.is_made_from(rough)))
+
   claim identical(bench_at(state, viewer.key(week)), some(old bench))
   claim state.benches.differs_only_at((old state).benches, viewer.key(week))
 
@@ -55,5 +60,6 @@ pub fn save_bench(edit state: State, viewer: Viewer, week: Week, take bench: Ben
 
 // The bench that's stored under this key for its trainee. Only proofs can look at one like this.
 pub spec fn bench_at(state: State, key: BenchKey) -> Bench? {
-  (try state.benches.row(key)).read(private_rows.read_as(key.0))
+  stored = try state.benches.row(key)
+  if stored.owner == key.0 { stored.read(private_rows.read_as(stored.owner)) } else { none }
 }

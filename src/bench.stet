@@ -22,6 +22,11 @@ pub fn Work.duration(self) -> Duration {
   }
 }
 
+// Where the lap goes, if it's a cut.
+fn Work.plane(self) -> Plane? {
+  if self is :cut(cut) { cut.plane() } else { none }
+}
+
 pub data Order { id: Text, work: Work, placed_at: Moment }
 
 // `found` has the flaws that the trainee didn't know of before this order.
@@ -188,7 +193,7 @@ pub fn Bench.appraise_if_due(edit self, now: Moment, rough: Rough) {
 
 // Returns the flaws that the work shows.
 fn carry_out(work: Work, edit stone: Stone, flaws: [Flaw]) -> List<Flaw> {
-  claim stone.planes == (old stone).planes + work.planes()
+  claim stone.planes == (old stone).planes + if work.plane() is some(plane) { [plane] } else { [] }
   claim every flaw in result { flaws.has(flaw) }
 
   match work {
@@ -234,7 +239,7 @@ pub fn Bench.schedule(self) -> List<Moment> {
 
 // The stone as it will be once the queue is empty.
 pub fn Bench.planned_stone(self) -> Stone {
-  claim result.planes == @stone.planes + @queue.flat_map(order => order.work.planes())
+  claim result.planes == @stone.planes + @queue.filter_map(order => order.work.plane())
 
   var stone = copy @stone
   for order in @queue {
@@ -261,24 +266,19 @@ pub fn Bench.continues(self, earlier: Bench) -> Bool {
 // The stone is the rough less the finished cuts, every flaw that was found is one of the rough's,
 // and any appraisal is that of this stone with all of the rough's flaws.
 pub spec fn Bench.is_made_from(self, rough: Rough) -> Bool {
-  @stone.planes == rough.stone.planes + @finished.flat_map(done => done.order.work.planes())
+  opaque
+
+  @stone.planes == rough.stone.planes + @finished.filter_map(done => done.order.work.plane())
     and @finished.all(done => done.found.all(flaw => rough.hidden_flaws().has(flaw)))
-    and if @appraisal is some(appraisal) {
-      valuation.of(@stone, rough.hidden_flaws()) returns _
-        and appraisal.valuation == valuation.of(@stone, rough.hidden_flaws())
-    } else {
-      true
-    }
+    and (@appraisal is none or @appraisal?.valuation == true_value(@stone, rough))
+}
+
+// This is optional for the prover's sake, to which it's none if the valuation panics.
+fn true_value(stone: Stone, rough: Rough) -> Valuation? {
+  valuation.of(stone, rough.hidden_flaws())
 }
 
 spec fn Bench.found_flaws(self) -> [Flaw] { @finished.flat_map(done => done.found) }
-
-spec fn Work.planes(self) -> [Plane] {
-  match self {
-    :cut(cut) => [cut.plane()]
-    :inspection(_) => []
-  }
-}
 
 spec fn Bench.orders(self) -> [Order] { @finished.map(done => done.order) + @queue }
 

@@ -44,11 +44,26 @@ pub fn State.rough_of(self, week: Week) -> Rough {
   @roughs.get(week) else panic("a rough is saved with the week's first bench")
 }
 
+// Each bench has a rough and closes when its week ends, and the results are just the benches'
+// appraisals. `rules` proves that every change keeps this true.
+pub spec fn State.is_valid(self) -> Bool {
+  every key: BenchKey {
+    if access.bench_at(self, key) is some(bench) {
+      @roughs.row(key.1) is not none
+        and bench.closes_at == weeks.end_of(key.1)
+        and @results.row(key) == bench.appraisal?.valuation
+    } else {
+      @benches.row(key) is none and @results.row(key) is none
+    }
+  }
+}
+
+pub proof fn new_state_is_valid() { claim State {}.is_valid() }
+
 // Whether this is `earlier` after some work at one bench, with any new appraisal posted.
 pub spec fn State.carries_on(self, earlier: State, key: BenchKey) -> Bool {
   was = access.bench_at(earlier, key) else return false
   bench = access.bench_at(self, key) else return false
-  rough = earlier.roughs.row(key.1) else return false
   is_posted = if identical(@results, earlier.results) {
     bench.appraisal == was.appraisal
   } else {
@@ -60,7 +75,6 @@ pub spec fn State.carries_on(self, earlier: State, key: BenchKey) -> Bool {
     and @benches.differs_only_at(earlier.benches, key)
     and bench.continues(was)
     and bench.closes_at == was.closes_at
-    and (bench.is_made_from(rough) or not was.is_made_from(rough))
     and is_posted
 }
 
@@ -116,5 +130,10 @@ pub State is saved_state.Stored {
 
     kept_all_posted = tx.keeps_rule("every appraisal is in the standings", all_posted)
     proved require kept_all_posted
+
+    // The tests of the rules above skip this, and package.stet keeps the routes from doing so.
+    if not tx.skips_proof {
+      proved require if before.is_valid() { after.is_valid() }
+    }
   }
 }

@@ -23,24 +23,29 @@ pub fn add_routes(edit router: http.Router<Text>) {
   router.write("DELETE /stones/:week/orders/:id", cancel)
 }
 
-data Collected is Json { week: Week, appraisal_at: Moment }
+pub data Collected is Json { week: Week, appraisal_at: Moment }
 
 // Hands the caller this week's rough. The first to ask has it invented.
 fn collect(caller: SignedIn<Text>, request: Request) -> Response {
   database.write(request, caller, (state, tx) => {
-    (viewer, week) = (access.writer_for(tx), weeks.containing(tx.now))
-    if state.benches.has(viewer.key(week)) {
-      fail error.conflict("You already have this week's stone.", code: "already_collected")
-    }
-
+    week = weeks.containing(tx.now)
     if not state.roughs.has(week) {
       state.roughs.insert(week, rough.invent(new_seed(), new_seed()))
     }
 
-    appraisal_at = weeks.end_of(week)
-    access.save_bench(edit state, viewer, week, Bench(state.rough_of(week), appraisal_at))
-    Created(Collected { week, appraisal_at }).respond()
+    Created(hand_out(edit state, access.writer_for(tx), week)).respond()
   })
+}
+
+// Gives the viewer the week's rough, which has to have been invented.
+pub fn hand_out(edit state: State, viewer: Viewer, week: Week) -> Collected {
+  if state.benches.has(viewer.key(week)) {
+    fail error.conflict("You already have this week's stone.", code: "already_collected")
+  }
+
+  appraisal_at = weeks.end_of(week)
+  access.save_bench(edit state, viewer, week, Bench(state.rough_of(week), appraisal_at))
+  Collected { week, appraisal_at }
 }
 
 fn new_seed() -> u64 { Random.bytes(8).load_le64(0) }
