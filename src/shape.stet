@@ -1,5 +1,7 @@
 // Slices a stone's planes into faces. Every corner is an exact fraction, so a cut that passes right
 // through a corner or along an edge can't leave a crack or a sliver.
+part proofs/shape
+
 import vectors { Vec3, vec3 }
 import ./lap { Direction, Plane }
 import ./stone { Stone, walls }
@@ -18,7 +20,10 @@ pub type Shape { pub readonly faces: List<Face> }
 pub fn Shape.new(stone: Stone) -> Shape {
   claim is_closed(result.faces)
 
-  planes = innermost_planes(stone)
+  bounded_by(innermost_planes(stone))
+}
+
+fn bounded_by(planes: [Plane]) -> Shape {
   faces = planes.filter_map(plane => face_on(plane, planes))
   if not is_closed(faces) { panic("exact slicing leaves no gaps") }
   Shape { faces }
@@ -50,9 +55,15 @@ fn is_closed(faces: [Face]) -> Bool {
 
 // The stone's planes and the block's, with only the deepest of those that face the same way.
 fn innermost_planes(stone: Stone) -> List<Plane> {
+  claim result.strictly_sorted(faces_earlier)
+  claim every plane: Plane {
+    result.has(plane) == is_innermost(plane, stone.planes + walls)
+  }
+
   var planes = copy stone.planes
   planes.extend(walls)
   planes.sort_by(plane => (plane.normal.x, plane.normal.y, plane.normal.z, plane.offset))
+  proof dedup_keeps_innermost(planes)
   planes.dedup_by(plane => plane.normal)
   planes
 }

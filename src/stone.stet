@@ -27,6 +27,11 @@ fn is_in_block(point: Point) -> Bool {
   point.x.abs() < reach and point.y.abs() < reach and point.z.abs() < reach
 }
 
+// Whether the stones have the same planes, in whatever order, and however often each is repeated.
+pub spec fn Stone.is_cut_like(self, other: Stone) -> Bool {
+  @planes.all(plane => other.planes.has(plane)) and other.planes.all(plane => @planes.has(plane))
+}
+
 pub fn Stone.grind(edit self, plane: Plane) {
   // A cut never adds material.
   claim every point: Point {

@@ -2,6 +2,7 @@
 // its arguments, so the same stone always earns the same price.
 import json { Json }
 import ./flaws { Flaw }
+import ./lap { Point }
 import ./light { PerMille }
 import ./shape { Shape }
 import ./stone { Stone }
@@ -38,6 +39,19 @@ fn clarity_of(stone: Stone, flaws: [Flaw]) -> PerMille {
 
   blemish = flaws.sum(flaw => if stone.holds(flaw.at) { flaw.kind.blemish } else { 0 })
   1_000 * halving_blemish / (halving_blemish + blemish)
+}
+
+// The same cuts earn the same price in any order, on any rough.
+pub proof fn order_of_cuts_is_ignored(one: Stone, other: Stone, flaws: [Flaw]) {
+  require one.is_cut_like(other)
+
+  claim if of(one, flaws) returns first {
+    if of(other, flaws) returns second { first == second }
+  }
+
+  shape.order_of_cuts_is_ignored(one, other)
+  prove every point: Point { one.holds(point) == other.holds(point) }
+  prove clarity_of(one, flaws) == clarity_of(other, flaws)
 }
 
 // The flaws that have been ground away make no difference.

@@ -1,12 +1,11 @@
 import random
 import ./lap { Cut, Point }
-import ./rough
+import ./rough { Rough }
 import ./samples { brilliant, cut_from, ring }
 
 expect price_of(2_000, 500, 700) == 4_900
 
-fn value_after(cuts: [Cut]) -> Valuation {
-  sample = rough.invent(1, 2)
+fn value_after(cuts: [Cut], sample: Rough = rough.invent(1, 2)) -> Valuation {
   of(cut_from(sample.stone, cuts), sample.hidden_flaws())
 }
 
@@ -17,10 +16,16 @@ test "known cuts on a known rough earn a known price" {
     == Valuation { weight_mg: 1_541, clarity: 338, light: 652, price: 2_214 }
 }
 
-test "the same cuts earn the same price in any order, or done twice" (cuts: List<Cut>, seed: u64) {
+test "the same cuts earn the same price in any order, or done twice" (
+  cuts: List<Cut>,
+  outline_seed: u64,
+  flaw_seed: u64,
+  seed: u64,
+) {
+  sample = rough.invent(outline_seed, flaw_seed)
   var shuffled = cuts + cuts.first_items(2), rng = random.new(seed)
   rng.shuffle(edit shuffled)
-  expect value_after(shuffled) == value_after(cuts)
+  expect value_after(shuffled, sample) == value_after(cuts, sample)
 }
 
 test "a flaw counts until the lap reaches it" {
