@@ -36,6 +36,8 @@ pub fn Point.distance_squared(self) -> Int { @x * @x + @y * @y + @z * @z }
 pub type Component = Int where -unit <= it <= unit
 pub data Direction { x: Component, y: Component, z: Component }
 
+pub fn Direction.is_zero(self) -> Bool { @x == 0 and @y == 0 and @z == 0 }
+
 pub fn Direction.vector(self) -> Vec3<F64> { vec3(F64(@x), F64(@y), F64(@z)) }
 
 // A plane's distance from the centre, times `unit`.
@@ -78,6 +80,20 @@ test "no direction is close to rounding the other way" {
     for index in 0..96 {
       (x, y, z) = unrounded_direction(angle, index)
       expect [x, y, z].all(component => (component - component.round()).abs() < 0.499_999)
+    }
+  }
+}
+
+// Slicing relies on this.
+test "no direction is zero, and two that point the same way are equal" {
+  var by_way = Map<(Int, Int, Int), Direction>()
+  for angle in 0..=180 {
+    for index in 0..96 {
+      normal = direction(angle, index)
+      expect not normal.is_zero()
+      common = normal.x.gcd(normal.y).gcd(normal.z)
+      way = (normal.x / common, normal.y / common, normal.z / common)
+      expect by_way.get_or_insert(way, normal) == normal
     }
   }
 }

@@ -1,6 +1,6 @@
 // Slices a stone's planes into faces. Every corner is an exact fraction, so a cut that passes right
 // through a corner or along an edge can't leave a crack or a sliver.
-part proofs/shape
+part proofs/shape, proofs/corners
 
 import vectors { Vec3, vec3 }
 import ./lap { Direction, Plane }
@@ -20,10 +20,28 @@ pub type Shape { pub readonly faces: List<Face> }
 pub fn Shape.new(stone: Stone) -> Shape {
   claim is_closed(result.faces)
 
-  bounded_by(innermost_planes(stone))
+  // Each face is flat, and no corner is beyond a cut or outside the block.
+  claim every face in result.faces { face.is_flat() }
+  claim every face in result.faces {
+    every plane in stone.planes + walls { face.is_within(plane) }
+  }
+
+  planes = innermost_planes(stone)
+  shape = bounded_by(planes)
+  prove every face in shape.faces {
+    every plane in stone.planes + walls { face.is_within(plane) }
+  } by {
+    innermost_planes_suffice(face, plane, stone.planes + walls)
+  }
+
+  shape
 }
 
 fn bounded_by(planes: [Plane]) -> Shape {
+  claim every face in result.faces {
+    face.is_flat() and every plane in planes { face.is_within(plane) }
+  }
+
   faces = planes.filter_map(plane => face_on(plane, planes))
   if not is_closed(faces) { panic("exact slicing leaves no gaps") }
   Shape { faces }
@@ -74,8 +92,18 @@ data Edge { start: Corner, border: Plane }
 
 // Returns none if the other planes leave no area on this one.
 fn face_on(plane: Plane, planes: [Plane]) -> Face? {
+  require not plane.normal.is_zero()
+
+  claim never panics
+  claim if result is some(face) {
+    face.plane == plane and face.is_flat() and every other in planes { face.is_within(other) }
+  }
+
   var outline = outline_across_block(plane)
-  for knife in planes {
+  for at, knife in planes {
+    invariant is_outline(outline, plane)
+    invariant every other in planes[..at] { is_within(outline, other) }
+
     if outline.any(edge => edge.start.side_of(knife) > 0) {
       if outline.all(edge => edge.start.side_of(knife) >= 0) { return none }
       outline = trimmed(outline, plane, knife)
@@ -87,6 +115,11 @@ fn face_on(plane: Plane, planes: [Plane]) -> Face? {
 
 // The parallelogram where the plane crosses the four walls around the axis that it faces most.
 fn outline_across_block(plane: Plane) -> List<Edge> {
+  proved require not plane.normal.is_zero()
+
+  claim never panics
+  claim is_outline(result, plane)
+
   normal = [plane.normal.x, plane.normal.y, plane.normal.z]
   axis = normal.find_max_by(component => component.abs()) else panic("there are three axes")
   (first, second) = ((axis + 1) % 3, (axis + 2) % 3)
@@ -100,9 +133,34 @@ fn outline_across_block(plane: Plane) -> List<Edge> {
 
 // The part of an outline on `plane` that the knife leaves. It has corners on both of its sides.
 fn trimmed(outline: [Edge], plane: Plane, knife: Plane) -> List<Edge> {
+  proved require is_outline(outline, plane)
+  proved require outline.any(edge => edge.start.beyond(knife) < 0)
+
+  claim never panics
+  claim is_outline(result, plane) and is_within(result, knife)
+  claim every other: Plane {
+    if is_within(outline, other) { is_within(result, other) }
+  }
+
   var kept = List<Edge>()
   for at, edge in outline {
+    invariant is_trimmed_to(
+      kept,
+      outline[0].start,
+      outline[at % outline.size].start,
+      at,
+      plane,
+      knife,
+    )
+    invariant kept.size > 0 or outline[..at].all(done => done.start.beyond(knife) >= 0)
+    invariant is_within(kept, knife)
+    invariant every other: Plane {
+      if is_within(outline, other) { is_within(kept, other) }
+    }
+
     end = outline[(at + 1) % outline.size].start
+    prove edge.runs_to(end, plane)
+    proof crossing_edge(edge, end, plane, knife)
     match (edge.start.side_of(knife), end.side_of(knife)) {
       (-1, 1) => {
         kept.push(edge)
@@ -120,6 +178,9 @@ fn trimmed(outline: [Edge], plane: Plane, knife: Plane) -> List<Edge> {
 
 // 1 if the corner is beyond the plane, 0 if it's on it, and -1 if it's on the stone's side.
 fn Corner.side_of(self, plane: Plane) -> Int {
+  claim never panics
+  claim result == if @beyond(plane) > 0 { 1 } else if @beyond(plane) == 0 { 0 } else { -1 }
+
   normal = plane.normal
   height = i128(@x) * normal.x + i128(@y) * normal.y + i128(@z) * normal.z
   limit = i128(@w) * plane.offset
@@ -128,14 +189,30 @@ fn Corner.side_of(self, plane: Plane) -> Int {
 
 // The one point on all three planes, by Cramer's rule.
 fn meeting_of(a: Plane, b: Plane, c: Plane) -> Corner {
+  proved require volume(a, b, c) != 0
+
+  claim never panics
+  claim result.beyond(a) == 0 and result.beyond(b) == 0 and result.beyond(c) == 0
+
   (bc, ca, ab) = (cross(b.normal, c.normal), cross(c.normal, a.normal), cross(a.normal, b.normal))
   x = a.offset * bc.0 + b.offset * ca.0 + c.offset * ab.0
   y = a.offset * bc.1 + b.offset * ca.1 + c.offset * ab.1
   z = a.offset * bc.2 + b.offset * ca.2 + c.offset * ab.2
   w = a.normal.x * bc.0 + a.normal.y * bc.1 + a.normal.z * bc.2
-  if w == 0 { panic("an edge that crosses a plane isn't parallel to it") }
+  prove w == volume(a, b, c)
+  prove Exactly { x, y, z, w }.beyond(a) == 0
+  prove Exactly { x, y, z, w }.beyond(b) == 0
+  prove Exactly { x, y, z, w }.beyond(c) == 0
 
   common = x.gcd(y).gcd(z).gcd(w) * w.sign()
+  proof divides_in_turn(x.gcd(y).gcd(z).gcd(w), x.gcd(y).gcd(z), x.gcd(y))
+  proof divides_in_turn(x.gcd(y).gcd(z).gcd(w), x.gcd(y).gcd(z), z)
+  proof divides_in_turn(x.gcd(y).gcd(z).gcd(w), x.gcd(y), x)
+  proof divides_in_turn(x.gcd(y).gcd(z).gcd(w), x.gcd(y), y)
+  prove x % common == 0 and y % common == 0 and z % common == 0 and w % common == 0
+  proof stays_on_plane_when_reduced(Exactly { x, y, z, w }, common, a)
+  proof stays_on_plane_when_reduced(Exactly { x, y, z, w }, common, b)
+  proof stays_on_plane_when_reduced(Exactly { x, y, z, w }, common, c)
   Corner { x: x / common, y: y / common, z: z / common, w: w / common }
 }
 

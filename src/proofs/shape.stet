@@ -12,6 +12,31 @@ pub proof fn order_of_cuts_is_ignored(one: Stone, other: Stone) {
   same_members_sorted(innermost_planes(one), innermost_planes(other), faces_earlier)
 }
 
+pub spec fn Face.is_flat(self) -> Bool {
+  not @corners.is_empty() and @corners.all(corner => corner.beyond(@plane) == 0)
+}
+
+pub spec fn Face.is_within(self, plane: Plane) -> Bool {
+  @corners.all(corner => corner.beyond(plane) <= 0)
+}
+
+proof fn innermost_planes_suffice(face: Face, plane: Plane, planes: [Plane]) {
+  require planes.has(plane)
+  require every other in planes {
+    if is_innermost(other, planes) { face.is_within(other) }
+  }
+
+  decreases plane.offset
+
+  claim face.is_within(plane)
+
+  if planes.first_where(other => other.normal == plane.normal and other.offset < plane.offset)
+      is some(deeper) {
+    innermost_planes_suffice(face, deeper, planes)
+    prove every corner in face.corners { corner.beyond(plane) <= corner.beyond(deeper) }
+  }
+}
+
 spec fn is_innermost(plane: Plane, planes: [Plane]) -> Bool {
   planes.has(plane)
     and planes.all(other => other.normal != plane.normal or plane.offset <= other.offset)
