@@ -52,6 +52,10 @@ pub fn save_bench(edit state: State, viewer: Viewer, week: Week, take bench: Ben
     and (bench.is_made_from(rough)
       or (bench_at(state, viewer.key(week)) is some(was) and not was.is_made_from(rough)))
 
+  // Its queue never leads to a stone that can't be sliced.
+  proved require bench.plan_is_closed()
+    or (bench_at(state, viewer.key(week)) is some(was) and not was.plan_is_closed())
+
   claim identical(bench_at(state, viewer.key(week)), some(old bench))
   claim state.benches.differs_only_at((old state).benches, viewer.key(week))
 

@@ -61,6 +61,12 @@ pub type Bench {
     }
   }
 
+  // A stone that can't be sliced couldn't be appraised, so no order or cancellation may lead to
+  // one.
+  claim every method {
+    if (old self).plan_is_closed() { @plan_is_closed() }
+  }
+
   // Finished work is never undone.
   claim every method { @continues(old self) }
 
@@ -75,7 +81,9 @@ pub Bench is store.Row
 pub fn Bench.new(rough: Rough, closes_at: Moment) -> Bench {
   claim result.is_made_from(rough) and result.closes_at == closes_at
   claim result.orders().is_empty() and result.appraisal is none
+  claim result.plan_is_closed()
 
+  check_closed(rough.stone)
   Bench { stone: rough.stone, closes_at }
 }
 
@@ -97,8 +105,11 @@ pub fn Bench.place(edit self, take order: Order) -> Moment {
 
   done_at = finish_time(order, last_finish(@queue, @free_at))
   if done_at > @closes_at or @appraisal is not none { fail Refusal.no_time }
-  if order.work is :cut(cut) and not Shape(@planned_stone()).is_reached_by(cut.plane()) {
-    fail Refusal.misses_stone
+  if order.work is :cut(cut) {
+    var planned = @planned_stone()
+    if not Shape(planned).is_reached_by(cut.plane()) { fail Refusal.misses_stone }
+    planned.grind(cut.plane())
+    check_closed(planned)
   }
 
   @queue.push(order)
@@ -131,6 +142,15 @@ pub fn Bench.cancel(edit self, id: Str, now: Moment) {
   proof ends_sooner_if_free_sooner(@queue[1..], max(@free_at, now), end_of(@queue[..1], @free_at))
   if at == 0 { @free_at = max(@free_at, now) }
   _ = @queue.remove(at)
+  check_closed(@planned_stone())
+}
+
+// Panics if the stone's faces don't close. That would be a bug in the slicing, and it should fail
+// the request that asked for such a stone, before anything is saved.
+fn check_closed(stone: Stone) {
+  claim closed_shape(stone) is not none
+
+  _ = Shape(stone)
 }
 
 // Finishes each order whose time has come. The result is the same however late this is called.
@@ -139,6 +159,7 @@ pub fn Bench.work_until(edit self, now: Moment, rough: Rough) {
   claim @orders() == (old self).orders()
   claim every at in (old @finished).size..@finished.size { @finished[at].at <= now }
   claim @is_caught_up(now)
+  claim @planned_planes() == (old self).planned_planes()
   claim @appraisal == old @appraisal and @closes_at == old @closes_at
   claim if (old self).is_made_from(rough) { @is_made_from(rough) }
 
@@ -153,6 +174,7 @@ fn Bench.finish_first(edit self, rough: Rough) {
     and @finished == old @finished + [done]
     and done.order == (old @queue)[0]
     and done.at == @free_at
+  claim @planned_planes() == (old self).planned_planes()
   claim if (old self).is_made_from(rough) { @is_made_from(rough) }
 
   proof ends_after_first(@queue, @free_at)
@@ -239,7 +261,7 @@ pub fn Bench.schedule(self) -> List<Moment> {
 
 // The stone as it will be once the queue is empty.
 pub fn Bench.planned_stone(self) -> Stone {
-  claim result.planes == @stone.planes + @queue.filter_map(order => order.work.plane())
+  claim result.planes == @planned_planes()
 
   var stone = copy @stone
   for order in @queue {
@@ -273,7 +295,20 @@ pub spec fn Bench.is_made_from(self, rough: Rough) -> Bool {
     and (@appraisal is none or @appraisal?.valuation == true_value(@stone, rough))
 }
 
-// This is optional for the prover's sake, to which it's none if the valuation panics.
+// The stone that the queue will leave has been sliced, and its faces closed.
+pub spec fn Bench.plan_is_closed(self) -> Bool {
+  every plan: Stone {
+    if plan.planes == @planned_planes() { closed_shape(plan) is not none }
+  }
+}
+
+spec fn Bench.planned_planes(self) -> [Plane] {
+  @stone.planes + @queue.filter_map(order => order.work.plane())
+}
+
+// These two are only for proofs, to which an optional is none if the call panics.
+fn closed_shape(stone: Stone) -> Shape? { Shape(stone) }
+
 fn true_value(stone: Stone, rough: Rough) -> Valuation? {
   valuation.of(stone, rough.hidden_flaws())
 }

@@ -1,3 +1,5 @@
+import sim
+import tasks
 import ./samples { cube, cut_from }
 
 const opening = Moment.from_seconds(1_800_000_000)
@@ -61,6 +63,14 @@ test "a cut that would grind away a point is never refused" (cuts: Cuts, point: 
       continue
     }
   }
+}
+
+test "a stone whose faces don't close never reaches a bench" {
+  // No cut makes this plane, which doubles the cube's top face.
+  double = Plane { normal: lap.Direction { x: 0, y: 0, z: 5_000 }, offset: 25_000_000 }
+  broken = Rough(Stone { planes: sample_rough().stone.planes + [double] }, [])
+  sim.allow_panics(1)
+  expect tasks.isolated(() => Bench(broken, opening)) fails _
 }
 
 test "an order has to be finished by the appraisal" {

@@ -4,7 +4,7 @@ import json { Json }
 import vectors { Vec3 }
 import ./flaws { Flaw }
 import ./lap { Angle, Direction, Index, Plane, Point }
-import ./shape { Face, Shape }
+import ./shape { Face }
 import ./stone { Stone }
 
 // Where the loupe looks from.
@@ -30,8 +30,7 @@ const window_depth = 1_000.0
 pub fn by_cut(stone: Stone, plane: Plane, flaws: [Flaw]) -> List<Flaw> {
   claim every flaw in result { flaws.has(flaw) and stone.holds(flaw.at) }
 
-  shape = Shape(stone)
-  face = shape.faces.first_where(face => face.plane == plane) else return []
+  face = shape.face_left_by(plane, stone) else return []
   flaws.filter(flaw => stone.holds(flaw.at) and distance_to(face, flaw.at.vector()) <= window_depth)
 }
 

@@ -23,7 +23,7 @@ import ./workshop
 // them. That takes this claim and those in access.stet.
 claim never uses private_rows.read_as except [access.viewer_for, access.writer_for]
 
-// So every bench that's saved meets the `proved require` in `save_bench`.
+// So every bench that's saved meets each `proved require` in `save_bench`.
 claim never uses private_rows.Private.new except [access.save_bench]
 
 // Only finished work and the appraisal look at a rough's flaws.

@@ -47,6 +47,15 @@ fn bounded_by(planes: [Plane]) -> Shape {
   Shape { faces }
 }
 
+// The face that a cut at this plane has left on the stone, found without slicing the rest.
+pub fn face_left_by(plane: Plane, stone: Stone) -> Face? {
+  require not plane.normal.is_zero()
+
+  claim never panics
+
+  face_on(plane, innermost_planes(stone))
+}
+
 // Whether a lap at this plane would remove anything.
 pub fn Shape.is_reached_by(self, plane: Plane) -> Bool {
   @faces.any(face => face.corners.any(corner => corner.side_of(plane) > 0))

@@ -39,14 +39,19 @@ test "a shape with a face missing, doubled or turned over isn't closed" {
 // Making the shape has already checked that it's closed.
 fn expect_surface_of(cuts: [Cut]) {
   stone = cut_from(Stone {}, cuts)
-  for face in Shape(stone).faces {
+  shape = Shape(stone)
+  for face in shape.faces {
     for corner in face.corners {
       expect corner.side_of(face.plane) == 0
       expect (stone.planes + walls).all(plane => corner.side_of(plane) <= 0)
     }
   }
 
-  expect shape_of(cuts.reversed()).faces == Shape(stone).faces
+  for plane in stone.planes {
+    expect face_left_by(plane, stone) == shape.faces.first_where(face => face.plane == plane)
+  }
+
+  expect shape_of(cuts.reversed()).faces == shape.faces
 }
 
 test "any cuts leave a closed surface on the stone, whatever their order" (cuts: List<Cut>) {
@@ -55,6 +60,17 @@ test "any cuts leave a closed surface on the stone, whatever their order" (cuts:
 
 test "so do cuts that repeat and share corners" (cuts: List<CoarseCut>) {
   expect_surface_of(cuts.map(coarse => coarse.cut()))
+}
+
+// Real gems are cut in rings, whose faces meet exactly in the same tips and edges.
+data Ring { count: Int where 1 <= it <= 16, angle: lap.Angle, depth: lap.Depth, is_turned: Bool }
+type Rings = List<Ring> where it.size <= 6
+
+test "so do rings of cuts" (rings: Rings) {
+  expect_surface_of(rings.flat_map(each_ring => {
+    Ring { count, angle, depth, is_turned } = each_ring
+    ring(count, angle, depth, if is_turned { 48 / count } else { 0 })
+  }))
 }
 
 test "so do cuts that are nearly parallel" {

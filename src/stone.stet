@@ -53,6 +53,39 @@ pub proof fn keeps_its_core(stone: Stone, point: Point) {
   claim stone.holds(point)
 }
 
+// It has no hollow and never falls in two, since it holds every point between two that it holds.
+// Here `point` is `near / (near + far)` of the way from `from` to `to`.
+pub proof fn is_convex(stone: Stone, from: Point, to: Point, point: Point, near: Int, far: Int) {
+  require stone.holds(from), stone.holds(to), near > 0, far > 0
+  require (near + far) * point.x == far * from.x + near * to.x
+  require (near + far) * point.y == far * from.y + near * to.y
+  require (near + far) * point.z == far * from.z + near * to.z
+
+  claim stone.holds(point)
+
+  prove every plane in stone.planes { plane.spares(point) } by {
+    spec normal = plane.normal
+    blend_is_below(
+      normal.height_of(point),
+      normal.height_of(from),
+      normal.height_of(to),
+      near,
+      far,
+      plane.offset,
+    )
+  }
+}
+
+proof fn blend_is_below(blend: Int, from: Int, to: Int, near: Int, far: Int, limit: Int) {
+  require near > 0,
+    far > 0,
+    from < limit,
+    to < limit,
+    (near + far) * blend == far * from + near * to
+
+  claim blend < limit
+}
+
 test "a cut takes what the lap touches, and leaves what it doesn't" {
   var stone = Stone {}
   stone.grind(lap.Cut { angle: 0, index: 0, depth: 7_000 }.plane())

@@ -16,6 +16,16 @@ pub proof fn same_cuts_earn_same_price(one: Bench, other: Bench, rough: Rough) {
   valuation.order_of_cuts_is_ignored(one.stone, other.stone, rough.hidden_flaws())
 }
 
+// When a stone comes to be appraised, slicing it doesn't panic.
+pub proof fn is_closed_at_appraisal(bench: Bench, now: Moment) {
+  require bench.plan_is_closed(), bench.is_caught_up(now), now >= bench.closes_at
+
+  claim bench.queue.is_empty() and Shape(bench.stone) returns _
+
+  ends_after_first(bench.queue, bench.free_at)
+  prove bench.stone.planes == bench.planned_planes()
+}
+
 spec fn Bench.has_cuts_of(self, other: Bench) -> Bool {
   every theirs in other.finished {
     theirs.order.work is :inspection(_)
