@@ -4,13 +4,17 @@ import json
 import tasks
 import server/access_test { Customer }
 import server/request_search
+import server/rules
 import server/two_worlds
 import ./samples
 import server/scenarios {
   Reply, TestClient, anonymous, as_user, becomes_true, day, kill, move_clock, power_loss, start,
   stored_rows, wait,
 }
-import ./lap
+import ./flaws { Flaw, Kind }
+import ./lap { Coordinate, Point }
+import ./stone { Stone }
+import ./weeks
 
 fn with_server(scenario: fn()) { scenarios.run(main, scenario) }
 
@@ -305,6 +309,92 @@ test "nobody else can tell what a trainee has ordered" with scenarios {
     cut_to_cubes([ann, bo], 8_000)
     _ = worlds.secretly(owner: ann, outsiders: [bo, anonymous()], () => cut(ann, 0, 0, 8_500))
   })
+}
+
+fn flaw(kind: Kind, x: Coordinate, y: Coordinate, z: Coordinate) -> Flaw {
+  Flaw { kind, at: Point { x, y, z } }
+}
+
+// In the scene below, Ann sees the first through the loupe, and the second beneath a new face.
+const top_flaw = flaw(:cloud, 0, 0, 3_000)
+const side_flaw = flaw(:crystal, 3_500, 0, 0)
+
+// The others are one that she grinds away, one just too deep to see, one that her queue will
+// uncover, one that it will grind away, and one that her canceled inspection would have found.
+const flawed = [
+  flaw(:feather, 4_500, 0, 0),
+  top_flaw,
+  flaw(:feather, 2_900, 0, 0),
+  flaw(:pinpoint, 0, 0, -3_500),
+  side_flaw,
+  flaw(:crystal, 0, 0, -4_500),
+  flaw(:cloud, -3_000, 0, 0),
+]
+
+// Runs the real server, after saving the week's rough that the setting ROUGH names.
+fn main_with_rough() -> u8 {
+  if Env.get("ROUGH") is some(name) {
+    save_rough(if name == "flawed" { flawed } else { [top_flaw, side_flaw] }) catch _ { return 1 }
+  }
+
+  main()
+}
+
+fn save_rough(flaws: [Flaw]) {
+  planted = rough.Rough(samples.cut_from(Stone {}, samples.cube(5_000)), flaws)
+  with saved_state.Store = database.open() {
+    database.change(rules.no_caller(), (state, tx) => {
+      state.roughs.insert(weeks.containing(tx.now), planted)
+    })
+  }
+}
+
+fn collect_from(client: TestClient, rough_name: Str) -> Reply {
+  kill()
+  start(["ROUGH={rough_name}"])
+  client.post("/stones", "")
+}
+
+test "until the appraisal, nothing that a trainee is sent depends on an unfound flaw"
+    with scenarios {
+  set_time_limit(5m)
+  two_worlds.run(
+    scene => scenarios.run(main_with_rough, scene),
+    worlds => {
+      (ann, bo) = (sign_up("ann"), sign_up("bo"))
+      _ = worlds.secretly_either(
+        owner: bo,
+        outsiders: [ann, anonymous()],
+        () => collect_from(bo, "flawed"),
+        () => collect_from(bo, "clear"),
+      )
+
+      // Bo finds some of the flaws that Ann doesn't.
+      expect inspect(bo, 180, 0).status() == 201
+      expect ann.post("/stones", "").status() == 201 and ann.post("/stones", "").status() == 409
+      expect inspect(ann, 0, 0).status() == 201 and cut(ann, 90, 0, 6_000).status() == 201
+      expect cut(ann, 90, 0, 5_500).contains("misses_stone")
+      abandoned = inspect(ann, 90, 48).text_at("id")
+      look_at_stone(ann)
+
+      move_clock(9h)
+      wait(5s)
+      expect ann.delete("/stones/current/orders/{abandoned}").status() == 204
+      expect ann.delete("/stones/current/orders/{abandoned}").status() == 404
+      look_at_stone(ann)
+
+      move_clock(day * 6 + 3h)  // That leaves three hours.
+      expect inspect(ann, 180, 0).contains("no_time") and cut(ann, 180, 0, 6_000).status() == 201
+      expect ann.get("/stones/current").int_at("flaws.size") == 2
+      look_at_stone(ann)
+    },
+  )
+}
+
+fn look_at_stone(client: TestClient) {
+  for part in ["", "/faces", "/picture.svg"] {
+    expect client.get("/stones/current{part}").status() == 200
+  }
 }
 
 // A trainee who has one stone that's been appraised, and one on the bench.
