@@ -1,6 +1,6 @@
 // One trainee's work on one week's stone. Orders are carried out one at a time, in the order that
 // they were placed.
-part proofs/bench
+part proofs/bench, proofs/unfound
 
 import json { Json }
 import server/store
@@ -159,11 +159,16 @@ pub fn Bench.work_until(edit self, now: Moment, rough: Rough) {
   claim @orders() == (old self).orders()
   claim every at in (old @finished).size..@finished.size { @finished[at].at <= now }
   claim @is_caught_up(now)
+  claim identical(some(self), (old self).after_work(now, rough))
   claim @planned_planes() == (old self).planned_planes()
   claim @appraisal == old @appraisal and @closes_at == old @closes_at
   claim if (old self).is_made_from(rough) { @is_made_from(rough) }
 
-  while @next_finish() is some(at) and at <= now { @finish_first(rough) }
+  while @next_finish() is some(at) and at <= now {
+    invariant identical(@after_work(now, rough), (old self).after_work(now, rough))
+
+    @finish_first(rough)
+  }
 }
 
 fn Bench.finish_first(edit self, rough: Rough) {
@@ -174,6 +179,11 @@ fn Bench.finish_first(edit self, rough: Rough) {
     and @finished == old @finished + [done]
     and done.order == (old @queue)[0]
     and done.at == @free_at
+    and done.order.work.sight() is some(sight)
+    and done.found
+      == leaving_out((old self).found_flaws(), sight.finds(@stone, rough.hidden_flaws()))
+  claim @stone.planes
+    == (old @stone).planes + (old @queue)[..1].filter_map(order => order.work.plane())
   claim @planned_planes() == (old self).planned_planes()
   claim if (old self).is_made_from(rough) { @is_made_from(rough) }
 
@@ -216,7 +226,7 @@ pub fn Bench.appraise_if_due(edit self, now: Moment, rough: Rough) {
 // Returns the flaws that the work shows.
 fn carry_out(work: Work, edit stone: Stone, flaws: [Flaw]) -> List<Flaw> {
   claim stone.planes == (old stone).planes + if work.plane() is some(plane) { [plane] } else { [] }
-  claim every flaw in result { flaws.has(flaw) }
+  claim work.sight() is some(sight) and result == sight.finds(stone, flaws)
 
   match work {
     :cut(cut) => {

@@ -12,6 +12,9 @@ pub data Inspection is Json { angle: Angle, index: Index }
 
 pub fn by_inspection(stone: Stone, inspection: Inspection, flaws: [Flaw]) -> List<Flaw> {
   claim every flaw in result { flaws.has(flaw) and stone.holds(flaw.at) }
+  claim result == flaws.filter(
+    flaw => loupe_shows(stone, lap.direction(inspection.angle, inspection.index), flaw.at)
+  )
 
   toward_loupe = lap.direction(inspection.angle, inspection.index)
   flaws.filter(flaw => stone.holds(flaw.at) and is_in_view(flaw.at, toward_loupe))
@@ -29,6 +32,7 @@ const window_depth = 1_000.0
 // The flaws near the face that a cut at `plane` has just left on the stone.
 pub fn by_cut(stone: Stone, plane: Plane, flaws: [Flaw]) -> List<Flaw> {
   claim every flaw in result { flaws.has(flaw) and stone.holds(flaw.at) }
+  claim result == flaws.filter(flaw => cut_shows(stone, plane, flaw.at))
 
   face = shape.face_left_by(plane, stone) else return []
   flaws.filter(flaw => stone.holds(flaw.at) and distance_to(face, flaw.at.vector()) <= window_depth)
@@ -36,6 +40,10 @@ pub fn by_cut(stone: Stone, plane: Plane, flaws: [Flaw]) -> List<Flaw> {
 
 // This is to the face itself, and not to its plane, so a nick opens only a small window.
 fn distance_to(face: Face, point: Vec3<F64>) -> F64 {
+  require not face.corners.is_empty()
+
+  claim never panics
+
   normal = face.plane.normal.vector()
   corners = face.corners.map(corner => corner.position())
   var is_beneath = true, to_border = F64.infinity()
@@ -47,4 +55,20 @@ fn distance_to(face: Face, point: Vec3<F64>) -> F64 {
   }
 
   if is_beneath { (corners[0] - point).dot(normal).abs() / normal.length() } else { to_border }
+}
+
+// Whether a flaw is found depends only on where it is, and not on the other flaws.
+pub spec fn loupe_shows(stone: Stone, toward_loupe: Direction, point: Point) -> Bool {
+  opaque
+
+  stone.holds(point) and is_in_view(point, toward_loupe)
+}
+
+pub spec fn cut_shows(stone: Stone, plane: Plane, point: Point) -> Bool {
+  opaque
+
+  stone.holds(point)
+    and not plane.normal.is_zero()
+    and shape.face_left_by(plane, stone) is some(face)
+    and distance_to(face, point.vector()) <= window_depth
 }

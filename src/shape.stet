@@ -52,6 +52,7 @@ pub fn face_left_by(plane: Plane, stone: Stone) -> Face? {
   require not plane.normal.is_zero()
 
   claim never panics
+  claim if result is some(face) { face.is_flat() }
 
   face_on(plane, innermost_planes(stone))
 }
