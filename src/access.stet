@@ -48,7 +48,7 @@ pub fn find_bench(state: State, viewer: Viewer, week: Week) -> Bench? {
 
 pub fn save_bench(edit state: State, viewer: Viewer, week: Week, take bench: Bench) {
   // A bench begins as its week's rough, and stays true to it. The rough itself never changes.
-  proved require state.roughs.row(week) is some(rough)
+  proved require state.rough_at(week) is some(rough)
     and (bench.is_made_from(rough)
       or (bench_at(state, viewer.key(week)) is some(was) and not was.is_made_from(rough)))
 

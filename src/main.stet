@@ -15,6 +15,7 @@ import ./accounts
 import ./attendant
 import ./bench
 import ./rough
+import ./secrecy
 import ./standings
 import ./state { database }
 import ./workshop
@@ -25,6 +26,13 @@ claim never uses private_rows.read_as except [access.viewer_for, access.writer_f
 
 // So every bench that's saved meets each `proved require` in `save_bench`.
 claim never uses private_rows.Private.new except [access.save_bench]
+
+// Nothing else can read a rough, and secrecy.stet proves that these give away no unfound flaw.
+claim never uses state.State.rough_of except [
+  workshop.hand_out,
+  workshop.bench_as_of,
+  attendant.catch_up,
+]
 
 // Only finished work and the appraisal look at a rough's flaws.
 claim never uses rough.Rough.hidden_flaws except [

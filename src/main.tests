@@ -344,7 +344,7 @@ fn save_rough(flaws: [Flaw]) {
   planted = rough.Rough(samples.cut_from(Stone {}, samples.cube(5_000)), flaws)
   with saved_state.Store = database.open() {
     database.change(rules.no_caller(), (state, tx) => {
-      state.roughs.insert(weeks.containing(tx.now), planted)
+      state.add_rough(weeks.containing(tx.now), planted)
     })
   }
 }

@@ -28,7 +28,8 @@ pub ResultIndexes is store.Indexes<BenchKey, Valuation> {
 }
 
 pub type State {
-  pub roughs: store.Table<Week, Rough> = store.Table(),
+  // This is private, so that main.stet can list the code that reads a rough.
+  roughs: store.Table<Week, Rough> = store.Table(),
   pub benches: store.Table<BenchKey, Private<Bench>, store.InMemory, BenchIndexes> = store.Table(),
 
   // The part of each appraisal that the whole lab may see.
@@ -42,6 +43,21 @@ pub const database = saved_state.Database<State>.new()
 // The rough of a week in which someone has a bench.
 pub fn State.rough_of(self, week: Week) -> Rough {
   @roughs.get(week) else panic("a rough is saved with the week's first bench")
+}
+
+pub fn State.has_rough(self, week: Week) -> Bool { @roughs.has(week) }
+
+pub fn State.add_rough(edit self, week: Week, take rough: Rough) { @roughs.insert(week, rough) }
+
+pub spec fn State.rough_at(self, week: Week) -> Rough? { @roughs.row(week) }
+
+// Whether the two have the same rows, apart from their roughs.
+pub spec fn State.looks_like(self, other: State) -> Bool {
+  State { roughs: _, benches, results } = self  // A new table won't compile until it's listed here.
+  every key: BenchKey {
+    identical(benches.row(key), other.benches.row(key))
+      and results.row(key) == other.results.row(key)
+  }
 }
 
 // Each bench has a rough and closes when its week ends, and the results are just the benches'

@@ -29,9 +29,7 @@ pub data Collected is Json { week: Week, appraisal_at: Moment }
 fn collect(caller: SignedIn<Text>, request: Request) -> Response {
   database.write(request, caller, (state, tx) => {
     week = weeks.containing(tx.now)
-    if not state.roughs.has(week) {
-      state.roughs.insert(week, rough.invent(new_seed(), new_seed()))
-    }
+    if not state.has_rough(week) { state.add_rough(week, rough.invent(new_seed(), new_seed())) }
 
     Created(hand_out(edit state, access.writer_for(tx), week)).respond()
   })
@@ -122,7 +120,7 @@ pub fn take_off_queue(edit state: State, viewer: Viewer, week: Week, id: Str, no
 }
 
 // The attendant may be running late, and that mustn't change the answer.
-fn bench_as_of(state: State, viewer: Viewer, week: Week, now: Moment) -> Bench {
+pub fn bench_as_of(state: State, viewer: Viewer, week: Week, now: Moment) -> Bench {
   var bench = error.found(access.find_bench(state, viewer, week))
   bench.work_until(now, state.rough_of(week))
   bench
