@@ -253,7 +253,6 @@ fn last_finish(orders: [Order], free_at: Moment) -> Moment {
 pub fn Bench.next_due(self) -> Moment? {
   claim if @appraisal is none { result is some(at) and at <= @closes_at }
 
-  proof ends_after_first(@queue, @free_at)
   if @appraisal is not none { none } else { @next_finish() else @closes_at }
 }
 

@@ -111,6 +111,7 @@ fn face_on(plane: Plane, planes: [Plane]) -> Face? {
 
   var outline = outline_across_block(plane)
   for at, knife in planes {
+    // The outline stays one ring of edges on the plane, inside each knife so far.
     invariant is_outline(outline, plane)
     invariant every other in planes[..at] { is_within(outline, other) }
 
@@ -163,13 +164,8 @@ fn trimmed(outline: [Edge], plane: Plane, knife: Plane) -> List<Edge> {
       knife,
     )
     invariant kept.size > 0 or outline[..at].all(done => done.start.beyond(knife) >= 0)
-    invariant is_within(kept, knife)
-    invariant every other: Plane {
-      if is_within(outline, other) { is_within(kept, other) }
-    }
 
     end = outline[(at + 1) % outline.size].start
-    prove edge.runs_to(end, plane)
     proof crossing_edge(edge, end, plane, knife)
     match (edge.start.side_of(knife), end.side_of(knife)) {
       (-1, 1) => {
@@ -210,9 +206,6 @@ fn meeting_of(a: Plane, b: Plane, c: Plane) -> Corner {
   z = a.offset * bc.2 + b.offset * ca.2 + c.offset * ab.2
   w = a.normal.x * bc.0 + a.normal.y * bc.1 + a.normal.z * bc.2
   prove w == volume(a, b, c)
-  prove Exactly { x, y, z, w }.beyond(a) == 0
-  prove Exactly { x, y, z, w }.beyond(b) == 0
-  prove Exactly { x, y, z, w }.beyond(c) == 0
 
   common = x.gcd(y).gcd(z).gcd(w) * w.sign()
   proof divides_in_turn(x.gcd(y).gcd(z).gcd(w), x.gcd(y).gcd(z), x.gcd(y))

@@ -11,8 +11,6 @@ pub proof fn same_cuts_earn_same_price(one: Bench, other: Bench, rough: Rough) {
     first.valuation == second.valuation
   }
 
-  has_planes_of(one, other, rough)
-  has_planes_of(other, one, rough)
   valuation.order_of_cuts_is_ignored(one.stone, other.stone, rough.hidden_flaws())
 }
 
@@ -23,7 +21,6 @@ pub proof fn is_closed_at_appraisal(bench: Bench, now: Moment) {
   claim bench.queue.is_empty() and Shape(bench.stone) returns _
 
   ends_after_first(bench.queue, bench.free_at)
-  prove bench.stone.planes == bench.planned_planes()
 }
 
 spec fn Bench.has_cuts_of(self, other: Bench) -> Bool {
@@ -31,28 +28,6 @@ spec fn Bench.has_cuts_of(self, other: Bench) -> Bool {
     theirs.order.work is :inspection(_)
       or @finished.any(ours => ours.order.work == theirs.order.work)
   }
-}
-
-proof fn has_planes_of(one: Bench, other: Bench, rough: Rough) {
-  require one.is_made_from(rough), other.is_made_from(rough), one.has_cuts_of(other)
-
-  claim other.stone.planes.all(plane => one.stone.planes.has(plane))
-
-  planes_are_those_cut(one.finished)
-  planes_are_those_cut(other.finished)
-  prove every theirs in other.finished {
-    if theirs.order.work.plane() is some(plane) { one.stone.planes.has(plane) }
-  }
-}
-
-proof fn planes_are_those_cut(finished: [Finished]) {
-  spec planes = finished.filter_map(done => done.order.work.plane())
-
-  claim every done in finished {
-    if done.order.work.plane() is some(plane) { planes.has(plane) }
-  }
-
-  claim every plane in planes { finished.any(done => done.order.work.plane() == plane) }
 }
 
 proof fn ends_after_first(orders: [Order], free_at: Moment) {

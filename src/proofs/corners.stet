@@ -121,8 +121,6 @@ proof fn crossing_edge(edge: Edge, end: Corner, plane: Plane, knife: Plane) {
 
   if crosses or (from == 0 and to > 0) {
     spec way = edge.start.exactly().toward(end.exactly())
-    rise_along(edge.start.exactly(), end.exactly(), plane)
-    rise_along(edge.start.exactly(), end.exactly(), edge.border)
     rise_along(edge.start.exactly(), end.exactly(), knife)
     prove way.dot(normal_of(knife)) != 0
     line_leaves_plane(way, normal_of(plane), normal_of(edge.border), normal_of(knife))
@@ -206,13 +204,14 @@ proof fn lies_between(
   // This blend of the two ends is on all three planes, so it's the point.
   spec (s, t) = (outer.beyond(knife), -inner.beyond(knife))
   spec mixed = blend(inner, s, outer, t)
+
+  // The blend is as far beyond any plane as the same blend of the ends' distances.
   blend_is_linear(inner, s, outer, t, a)
   blend_is_linear(inner, s, outer, t, b)
   blend_is_linear(inner, s, outer, t, knife)
   blend_is_linear(inner, s, outer, t, other)
   prove mixed.w > 0 and mixed.beyond(other) <= 0
   meet_only_once(point, mixed, a, b, knife)
-  rise_along(point, mixed, other)
   prove point.w * mixed.beyond(other) == mixed.w * point.beyond(other)
 }
 
@@ -253,7 +252,4 @@ proof fn stays_on_plane_when_reduced(point: Exactly, common: Int, plane: Plane) 
   }
 
   claim reduced.beyond(plane) == 0
-
-  blend_is_linear(reduced, common, reduced, 0, plane)
-  prove blend(reduced, common, reduced, 0) == point
 }

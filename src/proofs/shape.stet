@@ -33,7 +33,6 @@ proof fn innermost_planes_suffice(face: Face, plane: Plane, planes: [Plane]) {
   if planes.first_where(other => other.normal == plane.normal and other.offset < plane.offset)
       is some(deeper) {
     innermost_planes_suffice(face, deeper, planes)
-    prove every corner in face.corners { corner.beyond(plane) <= corner.beyond(deeper) }
   }
 }
 
