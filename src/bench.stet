@@ -324,7 +324,8 @@ fn true_value(stone: Stone, rough: Rough) -> Valuation? {
 
 spec fn Bench.found_flaws(self) -> [Flaw] { @finished.flat_map(done => done.found) }
 
-spec fn Bench.orders(self) -> [Order] { @finished.map(done => done.order) + @queue }
+// Every order that was accepted and not canceled, whether it's finished or still waiting.
+pub spec fn Bench.orders(self) -> [Order] { @finished.map(done => done.order) + @queue }
 
 // Whether each order whose time has come has been finished, as it has after `work_until(now)`.
 pub spec fn Bench.is_caught_up(self, now: Moment) -> Bool {

@@ -97,6 +97,11 @@ fn place_order(caller: SignedIn<Text>, request: Request, week: Str, work: Work) 
 pub fn add_to_queue(edit state: State, viewer: Viewer, week: Week, order: Order) -> QueuedOrder {
   claim if succeeds { state.carries_on(old state, viewer.key(week)) }
 
+  // An order that's accepted is saved, after all of the earlier ones.
+  claim if succeeds {
+    orders_of(state, viewer, week) == orders_of(old state, viewer, week) + [order]
+  }
+
   var bench = bench_as_of(state, viewer, week, order.placed_at)
   due_at = bench.place(order) catch refusal { fail explained(refusal) }
   access.save_bench(edit state, viewer, week, bench)
@@ -114,6 +119,14 @@ fn cancel(caller: SignedIn<Text>, request: Request, week: Str, id: Str) -> Respo
 pub fn take_off_queue(edit state: State, viewer: Viewer, week: Week, id: Str, now: Moment) {
   claim if succeeds { state.carries_on(old state, viewer.key(week)) }
 
+  // Only the order with that id is dropped.
+  spec had = orders_of(old state, viewer, week)
+  claim if succeeds {
+    any at in 0..had.size {
+      had[at].id == id and orders_of(state, viewer, week) == had.without(at)
+    }
+  }
+
   var bench = bench_as_of(state, viewer, week, now)
   bench.cancel(id, now) catch refusal { fail explained(refusal) }
   access.save_bench(edit state, viewer, week, bench)
@@ -124,6 +137,11 @@ pub fn bench_as_of(state: State, viewer: Viewer, week: Week, now: Moment) -> Ben
   var bench = error.found(access.find_bench(state, viewer, week))
   bench.work_until(now, state.rough_of(week))
   bench
+}
+
+spec fn orders_of(state: State, viewer: Viewer, week: Week) -> [Order] {
+  bench = access.bench_at(state, viewer.key(week)) else return []
+  bench.orders()
 }
 
 fn explained(refusal: Refusal) -> error.Error {
