@@ -14,8 +14,10 @@
 3. A flaw counts against my price only while it lies inside what remains.
 4. The same cuts on the same rough always earn the same whole-number price.
 5. Everyone gets the same rough in a week, and I see only the flaws that my own work has found.
+   Until the appraisal, nothing that I'm sent depends on the others.
 6. Work takes its full hours, one order at a time, and no order that was accepted is lost.
-7. Each stone is appraised once, when its week ends, and its price never changes afterward.
+7. Each stone is appraised once, with all of its flaws, when its week ends. The result is posted in
+   the standings, and never changes afterward.
 
 ## Other rules
 - The lap stops 1 mm from the centre, which is how a stone is kept from being ground away.

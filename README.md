@@ -66,31 +66,56 @@ one from each side, find them all.
 
 ## What's proved, and what isn't
 
+The proofs take the store's word that it saves and reads rows faithfully. They're about calls that
+return, and say nothing of a panic unless that's stated. Those about saved data show that no route or
+job can break a rule, and don't recheck rows that were saved before the rule was written.
+
 **Proved**
-- A cut never adds material. It takes the points that the lap reaches and no others, and nothing done
-  at a bench puts one back. Turning an angle and an index into the lap's plane is only tested.
-- However it's cut, a stone keeps a solid core.
-- A flaw that's been ground away makes no difference to clarity, and a stone is flawless exactly when
-  none is left inside. Flaws affect the price only through clarity, and a cut never lowers that.
-- A valuation depends only on the stone and the flaws, and not on a clock or on chance.
-- No order is finished sooner than its hours after it was placed, or after the order before it. As
-  time passes, orders are finished in turn and none is dropped. That the hours are 2 and 4 is only
-  tested.
-- A stone isn't appraised before its closing time, and once it has been, no work at the bench changes
-  it or its price.
-- No route changes a week's rough or another trainee's bench, and a bench is read only for its owner.
-  Only carrying out orders and appraising look at the hidden flaws.
+- **A cut never adds material.** It takes the points that the lap reaches and no others. A saved stone
+  is always its week's rough less its finished cuts, and no change to a bench undoes finished work or
+  an appraisal. A bench can be deleted whole, as it is when its trainee leaves.
+- **A stone is one solid.** However it's cut, it keeps a solid core, and holds every point between
+  two of its points, so it has no hollow and never falls apart. Each face is flat, with no corner
+  beyond a cut, and finding a face never panics. That the faces close is checked, as below.
+- **Only the flaws inside count.** One that's been ground away makes no difference to clarity, and a
+  stone is flawless exactly when none is left inside. Flaws affect the price only through clarity, and
+  a cut never lowers that.
+- **The same cuts earn the same price.** Two trainees who finish the same cuts on any one rough get
+  the same appraisal, whatever the order or the times of those cuts, and whatever else they inspect or
+  cancel. A valuation reads no clock and no random number.
+- **Unfound flaws stay secret.** Take two roughs that differ only in flaws that a trainee's work hasn't
+  found. Until the week ends, collecting the stone and carrying out its orders give the same answers
+  and refusals, and save the same benches and results. No other code can read a rough, so that covers
+  every reply and picture. It doesn't cover how long a reply takes, or working out the random seed
+  from the flaws that were found.
+- **Work takes its hours.** No order is finished sooner than its hours after it was placed, or after
+  the order before it. Orders are finished in turn, and the queue always ends by closing time.
+- **No order is lost.** A bench refuses one only if it wouldn't be finished in time, the stone has been
+  appraised, or it's a cut that reaches none of the planned stone's corners. One that's accepted is
+  saved after the others. Any order that's waiting can be canceled, which drops no other.
+- **The appraisal is true and final.** It's the valuation of that stone with all of the rough's flaws.
+  It isn't made before the week ends, and is made when the bench is next attended to after that. From
+  then on, neither the stone nor its price changes. The stored results are exactly the appraisals.
+- **Trainees are kept apart.** No route changes a week's rough or another trainee's bench, and a bench
+  is read only for its owner.
 
 **Checked on every call**
-- The faces seal one closed solid, each time a stone is sliced.
-- No change to the stored data undoes finished work or an appraisal, or posts a result that differs
-  from the appraisal.
+- The faces seal one closed solid, each time a whole stone is sliced. No proof says that this check
+  always passes. But the stone that a queue will leave is sliced before a bench is handed out, or a
+  cut is accepted, or an order is canceled, and it's proved that no saved bench skips that. So a
+  slicing bug would fail that one request with a 500, and couldn't keep a stone from its appraisal.
+  After a cancellation, the stones on the way to the planned one are only checked as they're read.
+- The rules in `State.rules` are proved, and also guard each change to the stored data.
 
 **Only tested**
-- That slicing always succeeds and gives the right faces, that the weight is right and never rises,
-  and that the rays follow the laws of optics.
-- That the same cuts earn the same price in any order, for any trainee.
-- Which flaws a cut or an inspection finds, and that replies show no others.
-- That everyone gets the same rough, and that every stone is appraised, with all its flaws, when its
-  week ends.
+- That slicing always closes and leaves out no face, and so that a cut which would take something is
+  never refused as a miss.
+- That the weight is right and never rises, that the rays follow the laws of optics, and that neither
+  calculation panics.
+- Turning an angle and an index into the lap's plane. Every setting is tried, to see that it gives a
+  direction that slicing can use.
+- That the hours are 2 and 4, and how far a new face or the loupe lets a trainee see.
+- That replies, pictures and the standings show the stored data faithfully. One scene also compares
+  all that a trainee is sent on two roughs that differ only in unfound flaws.
+- That the server attends to each bench when it's due.
 - That orders and appraisals survive crashes, disk faults, retries and requests that arrive together.
