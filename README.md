@@ -114,7 +114,8 @@ job can break a rule, and don't recheck rows that were saved before the rule was
   calculation panics.
 - Turning an angle and an index into the lap's plane. Every setting is tried, to see that it gives a
   direction that slicing can use.
-- That the hours are 2 and 4, and how far a new face or the loupe lets a trainee see.
+- The numbers in the formulas for price and clarity, that the hours are 2 and 4, and how far
+  a new face or the loupe lets a trainee see.
 - That replies, pictures and the standings show the stored data faithfully. One scene also compares
   all that a trainee is sent on two roughs that differ only in unfound flaws.
 - That the server attends to each bench when it's due.

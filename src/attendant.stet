@@ -26,7 +26,7 @@ fn attend(edit state: State, edit tx: Tx, operator: Operator, key: BenchKey) {
 pub fn catch_up(edit state: State, viewer: Viewer, week: Week, now: Moment) {
   spec key = viewer.key(week)
 
-  claim state.carries_on(old state, key)
+  claim state.carries_on(old state, key, now)
 
   // Nothing that's due is left undone.
   claim access.bench_at(state, key) is some(bench) and bench.is_caught_up(now)

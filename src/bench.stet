@@ -294,6 +294,12 @@ pub fn Bench.continues(self, earlier: Bench) -> Bool {
     and (earlier.appraisal is none or @appraisal == earlier.appraisal)
 }
 
+// Whether all that's been finished or appraised since the earlier bench, if any, was due by `now`.
+pub fn Bench.is_on_time(self, earlier: Bench?, now: Moment) -> Bool {
+  (@appraisal == earlier?.appraisal or @closes_at <= now)
+    and every at in (earlier?.finished.size else 0)..@finished.size { @finished[at].at <= now }
+}
+
 // The stone is the rough less the finished cuts, every flaw that was found is one of the rough's,
 // and any appraisal is that of this stone with all of the rough's flaws.
 pub spec fn Bench.is_made_from(self, rough: Rough) -> Bool {

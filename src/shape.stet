@@ -59,6 +59,8 @@ pub fn face_left_by(plane: Plane, stone: Stone) -> Face? {
 
 // Whether a lap at this plane would remove anything.
 pub fn Shape.is_reached_by(self, plane: Plane) -> Bool {
+  claim result == not @faces.all(face => face.is_within(plane))
+
   @faces.any(face => face.corners.any(corner => corner.side_of(plane) > 0))
 }
 

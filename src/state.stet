@@ -77,7 +77,7 @@ pub spec fn State.is_valid(self) -> Bool {
 pub proof fn new_state_is_valid() { claim State {}.is_valid() }
 
 // Whether this is `earlier` after some work at one bench, with any new appraisal posted.
-pub spec fn State.carries_on(self, earlier: State, key: BenchKey) -> Bool {
+pub spec fn State.carries_on(self, earlier: State, key: BenchKey, now: Moment) -> Bool {
   was = access.bench_at(earlier, key) else return false
   bench = access.bench_at(self, key) else return false
   is_posted = if identical(@results, earlier.results) {
@@ -90,6 +90,7 @@ pub spec fn State.carries_on(self, earlier: State, key: BenchKey) -> Bool {
   identical(@roughs, earlier.roughs)
     and @benches.differs_only_at(earlier.benches, key)
     and bench.continues(was)
+    and bench.is_on_time(was, now)
     and bench.closes_at == was.closes_at
     and is_posted
 }
@@ -129,6 +130,18 @@ pub State is saved_state.Stored {
 
     kept_work_stands = tx.keeps_rule("finished work is never undone", work_stands)
     proved require kept_work_stands
+
+    on_time = benches.all_changes(before.benches, (_, earlier, later) => {
+      new_row = later else return true
+      new_bench = writer.open(new_row) else return false
+      new_bench.is_on_time(
+        if earlier is some(old_row) { writer.open(old_row) } else { none },
+        tx.now,
+      )
+    })
+
+    kept_on_time = tx.keeps_rule("nothing is finished or appraised early", on_time)
+    proved require kept_on_time
 
     true_results = results.all_changes(before.results, ((trainee, week), _, result_row) => {
       trainee == tx.user_id

@@ -14,7 +14,7 @@ fn is_allowed(user_id: Str, make_edit: fn(edit State)) -> Bool {
   var before = State {}
   before.roughs.insert(week, rough.invent(1, 2))
   add_bench(edit before, "ann")
-  var after = copy before, tx = saved_state.fake_tx(user_id, week.start_of_day())
+  var after = copy before, tx = saved_state.fake_tx(user_id, weeks.end_of(week))
   make_edit(edit after)
   saved_state.run_rules(before, after, edit tx)
   tx.broken_rule is none
@@ -46,8 +46,8 @@ fn put_with_result(edit state: State, bench: Bench) {
 }
 
 // Returns whether the rules let Ann's bench go from one state to the other, with its result posted.
-fn may_become(earlier: Bench, later: Bench) -> Bool {
-  var before = State {}, after = State {}, tx = saved_state.fake_tx("ann", weeks.end_of(week))
+fn may_become(earlier: Bench, later: Bench, now: Moment = weeks.end_of(week)) -> Bool {
+  var before = State {}, after = State {}, tx = saved_state.fake_tx("ann", now)
   put_with_result(edit before, earlier)
   put_with_result(edit after, later)
   saved_state.run_rules(before, after, edit tx)
@@ -70,6 +70,18 @@ test "nor is an appraisal, and a stone isn't swapped for another" {
   appraised.appraise_if_due(weeks.end_of(week), rough.invent(1, 2))
   expect may_become(new_bench(), appraised) and not may_become(appraised, new_bench())
   expect not may_become(new_bench(), Bench(rough.invent(3, 2), weeks.end_of(week)))
+}
+
+test "nothing is finished or appraised early" {
+  var worked = new_bench(), appraised = new_bench()
+  work = bench.Work.inspection(Inspection { angle: 0, index: 0 })
+  due_at = worked.place(Order { id: "a", work, placed_at: week.start_of_day() })
+  worked.work_until(due_at, rough.invent(1, 2))
+  expect may_become(new_bench(), worked, due_at)
+  expect not may_become(new_bench(), worked, due_at - 1ms)
+
+  appraised.appraise_if_due(weeks.end_of(week), rough.invent(1, 2))
+  expect not may_become(new_bench(), appraised, weeks.end_of(week) - 1ms)
 }
 
 test "the standings show just what was appraised" {

@@ -95,7 +95,9 @@ fn place_order(caller: SignedIn<Text>, request: Request, week: Str, work: Work) 
 }
 
 pub fn add_to_queue(edit state: State, viewer: Viewer, week: Week, order: Order) -> QueuedOrder {
-  claim if succeeds { state.carries_on(old state, viewer.key(week)) }
+  claim if succeeds {
+    state.carries_on(old state, viewer.key(week), order.placed_at)
+  }
 
   // An order that's accepted is saved, after all of the earlier ones.
   claim if succeeds {
@@ -117,7 +119,7 @@ fn cancel(caller: SignedIn<Text>, request: Request, week: Str, id: Str) -> Respo
 }
 
 pub fn take_off_queue(edit state: State, viewer: Viewer, week: Week, id: Str, now: Moment) {
-  claim if succeeds { state.carries_on(old state, viewer.key(week)) }
+  claim if succeeds { state.carries_on(old state, viewer.key(week), now) }
 
   // Only the order with that id is dropped.
   spec had = orders_of(old state, viewer, week)
