@@ -18,6 +18,10 @@ const flaw_count = 16
 // Flaws stay clear of the core, so that any of them can be ground out, at a cost.
 const nearest_flaw = 2 * lap.core_radius
 
+pub fn at_random() -> Rough { invent(new_seed(), new_seed()) }
+
+fn new_seed() -> u64 { Random.bytes(8).load_le64(0) }
+
 // There are two seeds so that the outline, which everyone sees, says nothing about the flaws.
 pub fn invent(outline_seed: u64, flaw_seed: u64) -> Rough {
   stone = pebble(outline_seed)

@@ -11,3 +11,31 @@ test "one outline can hide different flaws" {
   expect invent(1, 2) == invent(1, 2)
   expect invent(1, 2).stone == invent(1, 3).stone and invent(1, 2).flaws != invent(1, 3).flaws
 }
+
+// Answers each call by its seed and its turn, but has other luck on the turn that's `rerolled`.
+type Dice { seed: u64, rerolled: Int? = none, turns: Int = 0 }
+
+fn Dice.roll(edit self) -> random.Rng {
+  @turns += 1
+  random.stream(@seed, if @rerolled == @turns { 0 } else { @turns })
+}
+
+Dice is Random {
+  fn below(edit self, n: Int) -> Int { @roll().below(n) }
+  fn bytes(edit self, n: Int) -> List<u8> { @roll().bytes(n) }
+}
+
+// Whether other luck could have made the same rough, but with just this flaw somewhere else.
+fn could_be_elsewhere(seed: u64, unfound: Int) -> Bool {
+  var dice = Dice { seed }
+  rough = with Random = edit dice { at_random() }
+  for turn in 1..=dice.turns {
+    other = with Random = Dice { seed, rerolled: turn } { at_random() }
+    moved = rough.flaws.filter(flaw => not other.flaws.has(flaw))
+    if other.stone == rough.stone and moved == [rough.flaws[unfound]] { return true }
+  }
+
+  false
+}
+
+test "the outline and fifteen flaws don't give away the last" { expect could_be_elsewhere(1, 15) }

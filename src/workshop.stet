@@ -29,7 +29,7 @@ pub data Collected is Json { week: Week, appraisal_at: Moment }
 fn collect(caller: SignedIn<Text>, request: Request) -> Response {
   database.write(request, caller, (state, tx) => {
     week = weeks.containing(tx.now)
-    if not state.has_rough(week) { state.add_rough(week, rough.invent(new_seed(), new_seed())) }
+    if not state.has_rough(week) { state.add_rough(week, rough.at_random()) }
 
     Created(hand_out(edit state, access.writer_for(tx), week)).respond()
   })
@@ -45,8 +45,6 @@ pub fn hand_out(edit state: State, viewer: Viewer, week: Week) -> Collected {
   access.save_bench(edit state, viewer, week, Bench(state.rough_of(week), appraisal_at))
   Collected { week, appraisal_at }
 }
-
-fn new_seed() -> u64 { Random.bytes(8).load_le64(0) }
 
 fn show(caller: SignedIn<Text>, request: Request, week: Str) -> Report {
   read_bench(caller, request, week, report.of)
