@@ -2,6 +2,7 @@
 // lists what must always hold, and README.md says what checks each rule.
 
 import cores
+import random
 import settings
 import system
 import server/auth
@@ -39,6 +40,11 @@ claim never uses rough.Rough.hidden_flaws except [
   bench.Bench.work_until,
   bench.Bench.appraise_if_due,
 ]
+
+// A seeded generator's numbers give away the ones that follow, so only a rough's outline, which
+// everyone sees, may come from one.
+claim never uses random.new except [rough.pebble]
+claim never uses random.stream
 
 fn add_routes(edit router: http.Router<Text>) {
   accounts.add_routes(edit router)

@@ -38,7 +38,7 @@ pub fn invent(outline_seed: u64, flaw_seed: u64) -> Rough {
 const belts = [(12, 2), (40, 5), (72, 7), (108, 7), (140, 5), (168, 2)]
 
 // A lumpy stone that's about 14 mm across.
-fn pebble(seed: u64) -> Stone {
+pub fn pebble(seed: u64) -> Stone {
   var stone = Stone {}, rng = random.new(seed)
   for (angle, count) in belts {
     first = rng.below(96)

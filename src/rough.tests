@@ -38,4 +38,6 @@ fn could_be_elsewhere(seed: u64, unfound: Int) -> Bool {
   false
 }
 
-test "the outline and fifteen flaws don't give away the last" { expect could_be_elsewhere(1, 15) }
+test "the outline and fifteen flaws don't give away the other" {
+  expect could_be_elsewhere(1, each(0..flaw_count))
+}
