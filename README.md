@@ -86,8 +86,7 @@ job can break a rule, and don't recheck rows that were saved before the rule was
 - **Unfound flaws stay secret.** Take two roughs that differ only in flaws that a trainee's work hasn't
   found. Until the week ends, collecting the stone and carrying out its orders give the same answers
   and refusals, and save the same benches and results. No other code can read a rough, so that covers
-  every reply and picture. It doesn't cover how long a reply takes, or working out the random seed
-  from the flaws that were found.
+  every reply and picture. It doesn't cover how long a reply takes.
 - **Work takes its hours.** No order is finished sooner than its hours after it was placed, or after
   the order before it. Orders are finished in turn, and the queue always ends by closing time.
 - **No order is lost.** A bench refuses one only if it wouldn't be finished in time, the stone has been
@@ -118,5 +117,7 @@ job can break a rule, and don't recheck rows that were saved before the rule was
   a new face or the loupe lets a trainee see.
 - That replies, pictures and the standings show the stored data faithfully. One scene also compares
   all that a trainee is sent on two roughs that differ only in unfound flaws.
+- That the flaws which were found don't say where another is. Each is drawn afresh, and the compiler
+  checks that only the outline comes from a seeded generator.
 - That the server attends to each bench when it's due.
 - That orders and appraisals survive crashes, disk faults, retries and requests that arrive together.

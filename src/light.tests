@@ -1,6 +1,5 @@
 import ./lap { Cut }
-import ./rough
-import ./samples { brilliant, cube, cut_from, ring }
+import ./samples { brilliant, cube, cut_from, ring, seeded_rough }
 import ./stone { Stone }
 
 fn shape_of(cuts: [Cut]) -> Shape { Shape(cut_from(Stone {}, cuts)) }
@@ -48,7 +47,7 @@ test "a gem returns most when its pavilion is neither too steep nor too flat" {
   expect (returned_by(shape_of(brilliant(pavilion_angle))) - expected).abs() <= 25
 }
 
-test "a rough returns little" { expect returned_by(Shape(rough.invent(1, 2).stone)) < 200 }
+test "a rough returns little" { expect returned_by(Shape(seeded_rough(1, 2).stone)) < 200 }
 
 // Light that enters its top falls straight through. But each of the four rocked beams also enters
 // a side, bounces off the bottom and fills one patch, which makes 4/5 of a sixteenth.

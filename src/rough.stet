@@ -1,5 +1,5 @@
 // The invented stone that every trainee receives in one week.
-import random { Rng }
+import random
 import server/store
 import ./flaws { Flaw, Kind }
 import ./lap { Cut, Point }
@@ -18,17 +18,13 @@ const flaw_count = 16
 // Flaws stay clear of the core, so that any of them can be ground out, at a cost.
 const nearest_flaw = 2 * lap.core_radius
 
-pub fn at_random() -> Rough { invent(new_seed(), new_seed()) }
+pub fn invent() -> Rough { hide_flaws_in(pebble(Random.bytes(8).load_le64(0))) }
 
-fn new_seed() -> u64 { Random.bytes(8).load_le64(0) }
-
-// There are two seeds so that the outline, which everyone sees, says nothing about the flaws.
-pub fn invent(outline_seed: u64, flaw_seed: u64) -> Rough {
-  stone = pebble(outline_seed)
-  var rng = random.new(flaw_seed)
+// Each flaw is drawn afresh, so neither the outline nor the other flaws say where it is.
+pub fn hide_flaws_in(take stone: Stone) -> Rough {
   flaws = List.filled_by(flaw_count, at => Flaw {
     kind: Kind.all[at % Kind.all.size],
-    at: point_for_flaw(stone, edit rng),
+    at: point_for_flaw(stone),
   })
 
   Rough { stone, flaws }
@@ -56,11 +52,11 @@ pub fn pebble(seed: u64) -> Stone {
   stone
 }
 
-fn point_for_flaw(stone: Stone, edit rng: Rng) -> Point {
+fn point_for_flaw(stone: Stone) -> Point {
   claim stone.holds(result)
 
   loop {
-    point = Point { x: coordinate(edit rng), y: coordinate(edit rng), z: coordinate(edit rng) }
+    point = Point { x: coordinate(), y: coordinate(), z: coordinate() }
     if stone.holds(point) and point.distance_squared() >= nearest_flaw * nearest_flaw {
       return point
     }
@@ -68,4 +64,4 @@ fn point_for_flaw(stone: Stone, edit rng: Rng) -> Point {
 }
 
 // Flaws gather toward the middle, where they aren't simply lost with the stone's skin.
-fn coordinate(edit rng: Rng) -> lap.Coordinate { rng.between(-4_500, 4_500) }
+fn coordinate() -> lap.Coordinate { Random.below(9_001) - 4_500 }

@@ -1,15 +1,17 @@
+import ./samples { seeded_rough }
 import ./shape { Shape }
 import ./weight
 
 test "a rough is a sizable stone with its flaws inside" (outline_seed: u64, flaw_seed: u64) {
-  rough = invent(outline_seed, flaw_seed)
+  rough = seeded_rough(outline_seed, flaw_seed)
   expect 3_500 < weight.of(Shape(rough.stone)) < 7_000
   expect rough.flaws.size == 16 and rough.flaws.all(flaw => rough.stone.holds(flaw.at))
 }
 
 test "one outline can hide different flaws" {
-  expect invent(1, 2) == invent(1, 2)
-  expect invent(1, 2).stone == invent(1, 3).stone and invent(1, 2).flaws != invent(1, 3).flaws
+  expect seeded_rough(1, 2) == seeded_rough(1, 2)
+  expect seeded_rough(1, 2).stone == seeded_rough(1, 3).stone
+    and seeded_rough(1, 2).flaws != seeded_rough(1, 3).flaws
 }
 
 // Answers each call by its seed and its turn, but has other luck on the turn that's `rerolled`.
@@ -28,9 +30,9 @@ Dice is Random {
 // Whether other luck could have made the same rough, but with just this flaw somewhere else.
 fn could_be_elsewhere(seed: u64, unfound: Int) -> Bool {
   var dice = Dice { seed }
-  rough = with Random = edit dice { at_random() }
+  rough = with Random = edit dice { invent() }
   for turn in 1..=dice.turns {
-    other = with Random = Dice { seed, rerolled: turn } { at_random() }
+    other = with Random = Dice { seed, rerolled: turn } { invent() }
     moved = rough.flaws.filter(flaw => not other.flaws.has(flaw))
     if other.stone == rough.stone and moved == [rough.flaws[unfound]] { return true }
   }

@@ -1,5 +1,7 @@
 // Stones and cuts that several modules' tests use.
+import random
 import ./lap { Angle, Cut, Depth }
+import ./rough { Rough }
 import ./stone { Stone }
 
 pub fn cut_from(take stone: Stone, cuts: [Cut]) -> Stone {
@@ -27,4 +29,18 @@ pub data CoarseCut { angle: Int where 0 <= it <= 4, index: Int where 0 <= it < 8
 
 pub fn CoarseCut.cut(self) -> Cut {
   Cut { angle: @angle * 45, index: @index * 12, depth: if @is_deep { 5_000 } else { 0 } }
+}
+
+type SeededRandom { rng: random.Rng }
+
+SeededRandom is Random {
+  fn below(edit self, n: Int) -> Int { @rng.below(n) }
+  fn bytes(edit self, n: Int) -> List<u8> { @rng.bytes(n) }
+}
+
+// A rough like the lab's, which the same seeds make again.
+pub fn seeded_rough(outline_seed: u64, flaw_seed: u64) -> Rough {
+  with Random = SeededRandom { rng: random.new(flaw_seed) } {
+    rough.hide_flaws_in(rough.pebble(outline_seed))
+  }
 }

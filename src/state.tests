@@ -4,7 +4,7 @@ import time
 import ./bench { Order }
 import ./discovery { Inspection }
 import ./lap { Cut }
-import ./rough
+import ./samples { seeded_rough }
 import ./weeks
 
 const week = time.Date { year: 2027, month: 3, day: 1 }
@@ -12,7 +12,7 @@ const week = time.Date { year: 2027, month: 3, day: 1 }
 // Returns whether the rules let `user_id` make this edit, to a State in which Ann has a bench.
 fn is_allowed(user_id: Str, make_edit: fn(edit State)) -> Bool {
   var before = State {}
-  before.roughs.insert(week, rough.invent(1, 2))
+  before.roughs.insert(week, seeded_rough(1, 2))
   add_bench(edit before, "ann")
   var after = copy before, tx = saved_state.fake_tx(user_id, weeks.end_of(week))
   make_edit(edit after)
@@ -20,7 +20,7 @@ fn is_allowed(user_id: Str, make_edit: fn(edit State)) -> Bool {
   tx.broken_rule is none
 }
 
-fn new_bench() -> Bench { Bench(rough.invent(1, 2), weeks.end_of(week)) }
+fn new_bench() -> Bench { Bench(seeded_rough(1, 2), weeks.end_of(week)) }
 
 fn add_bench(edit state: State, trainee: Str) {
   state.benches.put((trainee, week), Private(trainee, new_bench()))
@@ -28,8 +28,8 @@ fn add_bench(edit state: State, trainee: Str) {
 
 test "a week's rough never changes" {
   next_week = time.Date { ..week, day: 8 }
-  expect is_allowed("ann", state => state.roughs.put(next_week, rough.invent(1, 3)))
-  expect not is_allowed("ann", state => state.roughs.put(week, rough.invent(1, 3)))
+  expect is_allowed("ann", state => state.roughs.put(next_week, seeded_rough(1, 3)))
+  expect not is_allowed("ann", state => state.roughs.put(week, seeded_rough(1, 3)))
   expect not is_allowed("ann", state => state.roughs.remove(week))
 }
 
@@ -61,32 +61,32 @@ test "finished work is never undone" {
     bench.Work.inspection(Inspection { angle: 0, index: 0 }),
   )
   _ = worked.place(Order { id: "a", work, placed_at: week.start_of_day() })
-  worked.work_until(weeks.end_of(week), rough.invent(1, 2))
+  worked.work_until(weeks.end_of(week), seeded_rough(1, 2))
   expect may_become(new_bench(), worked) and not may_become(worked, new_bench())
 }
 
 test "nor is an appraisal, and a stone isn't swapped for another" {
   var appraised = new_bench()
-  appraised.appraise_if_due(weeks.end_of(week), rough.invent(1, 2))
+  appraised.appraise_if_due(weeks.end_of(week), seeded_rough(1, 2))
   expect may_become(new_bench(), appraised) and not may_become(appraised, new_bench())
-  expect not may_become(new_bench(), Bench(rough.invent(3, 2), weeks.end_of(week)))
+  expect not may_become(new_bench(), Bench(seeded_rough(3, 2), weeks.end_of(week)))
 }
 
 test "nothing is finished or appraised early" {
   var worked = new_bench(), appraised = new_bench()
   work = bench.Work.inspection(Inspection { angle: 0, index: 0 })
   due_at = worked.place(Order { id: "a", work, placed_at: week.start_of_day() })
-  worked.work_until(due_at, rough.invent(1, 2))
+  worked.work_until(due_at, seeded_rough(1, 2))
   expect may_become(new_bench(), worked, due_at)
   expect not may_become(new_bench(), worked, due_at - 1ms)
 
-  appraised.appraise_if_due(weeks.end_of(week), rough.invent(1, 2))
+  appraised.appraise_if_due(weeks.end_of(week), seeded_rough(1, 2))
   expect not may_become(new_bench(), appraised, weeks.end_of(week) - 1ms)
 }
 
 test "the standings show just what was appraised" {
   var appraised = new_bench()
-  appraised.appraise_if_due(weeks.end_of(week), rough.invent(1, 2))
+  appraised.appraise_if_due(weeks.end_of(week), seeded_rough(1, 2))
   earned = appraised.appraisal?.valuation else panic("it was due")
   (user, shown) = each(("ann", earned), ("ann", Valuation { ..earned, price: 1 }), ("bo", earned))
   is_saved = is_allowed(user, state => {
@@ -100,7 +100,7 @@ test "the standings show just what was appraised" {
 
 test "an appraisal can't be left out of the standings, or outlast its bench there" {
   var appraised = new_bench(), before = State {}, tx = saved_state.fake_tx("ann", Moment.epoch())
-  appraised.appraise_if_due(weeks.end_of(week), rough.invent(1, 2))
+  appraised.appraise_if_due(weeks.end_of(week), seeded_rough(1, 2))
   expect is_allowed("ann", state => put_with_result(edit state, appraised))
   expect not is_allowed("ann", state => state.benches.put(("ann", week), Private("ann", appraised)))
 

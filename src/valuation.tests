@@ -1,11 +1,11 @@
 import random
 import ./lap { Cut, Point }
 import ./rough { Rough }
-import ./samples { brilliant, cut_from, ring }
+import ./samples { brilliant, cut_from, ring, seeded_rough }
 
 expect price_of(2_000, 500, 700) == 4_900
 
-fn value_after(cuts: [Cut], sample: Rough = rough.invent(1, 2)) -> Valuation {
+fn value_after(cuts: [Cut], sample: Rough = seeded_rough(1, 2)) -> Valuation {
   of(cut_from(sample.stone, cuts), sample.hidden_flaws())
 }
 
@@ -22,7 +22,7 @@ test "the same cuts earn the same price in any order, or done twice" (
   flaw_seed: u64,
   seed: u64,
 ) {
-  sample = rough.invent(outline_seed, flaw_seed)
+  sample = seeded_rough(outline_seed, flaw_seed)
   var shuffled = cuts + cuts.first_items(2), rng = random.new(seed)
   rng.shuffle(edit shuffled)
   expect value_after(shuffled, sample) == value_after(cuts, sample)

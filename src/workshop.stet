@@ -29,7 +29,7 @@ pub data Collected is Json { week: Week, appraisal_at: Moment }
 fn collect(caller: SignedIn<Text>, request: Request) -> Response {
   database.write(request, caller, (state, tx) => {
     week = weeks.containing(tx.now)
-    if not state.has_rough(week) { state.add_rough(week, rough.at_random()) }
+    if not state.has_rough(week) { state.add_rough(week, rough.invent()) }
 
     Created(hand_out(edit state, access.writer_for(tx), week)).respond()
   })
