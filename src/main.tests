@@ -257,6 +257,16 @@ test "the standings list a week's prices from the highest, until a trainee leave
   })
 }
 
+test "standings that are still being appraised don't pass for final ones" with scenarios {
+  with_server(() => {
+    ann = trainee("ann")
+    nobody_took_part = ann.get("/standings/2027-02-22").body
+    move_clock(day * 7)
+    early = ann.get("/standings/2027-03-01")
+    expect early.int_at("standings.size") == 0 and early.body != nobody_took_part
+  })
+}
+
 test "whatever fails as the week ends, the work is finished and then appraised" with scenarios {
   with_server(() => {
     ann = trainee("ann")
