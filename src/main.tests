@@ -267,6 +267,24 @@ test "standings that are still being appraised don't pass for final ones" with s
   })
 }
 
+test "whatever fails, the standings list everyone or say that they aren't final" with scenarios {
+  with_server(() => {
+    lab = ["ann", "bo", "cy"].map(name => trainee(name))
+    replies = simulate(() => {
+      kill()
+      move_clock(day * 7)
+      start([])
+      tasks.map_index(lab.size, at => lab[at].get("/standings/2027-03-01"))
+    })
+
+    for reply in replies {
+      if reply.end is :status(200) {
+        expect reply.contains(`"is_final":false`) == (reply.int_at("standings.size") < lab.size)
+      }
+    }
+  })
+}
+
 test "whatever fails as the week ends, the work is finished and then appraised" with scenarios {
   with_server(() => {
     ann = trainee("ann")
