@@ -59,7 +59,7 @@ one from each side, find them all.
 | `POST /stones/:week/cuts`, `/inspections` | Queues an order. 409 is `no_time` or `misses_stone` |
 | `DELETE /stones/:week/orders/:id` | Cancels an order that isn't finished |
 | `GET /appraisals` | Your past results, from the latest |
-| `GET /standings/:week` | Everyone's results, from the highest price |
+| `GET /standings/:week` | Everyone's results, from the highest price. `is_final` is false until the week is over and its last stone has been appraised |
 
 `:week` is `current`, or a Monday's date such as `2027-03-01`. The last two routes take `?limit=`, and
 `?from=` with the `next` of the page before. To make a write safe to retry, send an `idempotency-key`.
@@ -94,7 +94,8 @@ job can break a rule, and don't recheck rows that were saved before the rule was
   saved after the others. Any order that's waiting can be canceled, which drops no other.
 - **The appraisal is true and final.** It's the valuation of that stone with all of the rough's flaws.
   It isn't made before the week ends, and is made when the bench is next attended to after that. From
-  then on, neither the stone nor its price changes. The stored results are exactly the appraisals.
+  then on, neither the stone nor its price changes. The stored results are exactly the appraisals,
+  and a week's standings are only called final once each of its stones has a result.
 - **Trainees are kept apart.** No route changes a week's rough or another trainee's bench, and a bench
   is read only for its owner.
 

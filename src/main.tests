@@ -264,6 +264,12 @@ test "standings that are still being appraised don't pass for final ones" with s
     move_clock(day * 7)
     early = ann.get("/standings/2027-03-01")
     expect early.int_at("standings.size") == 0 and early.body != nobody_took_part
+
+    // The new week is open though nobody has a stone yet, and its stones don't hold up the last.
+    expect ann.get("/standings/current").json_at("is_final") == "false"
+    expect ann.post("/stones", "").status() == 201
+    wait(5s)
+    expect ann.get("/standings/2027-03-01").json_at("is_final") == "true"
   })
 }
 

@@ -4,7 +4,7 @@ import json { Json }
 import server/http { Request, SignedIn }
 import server/verbs { Verbs }
 import ./access
-import ./state { database }
+import ./state { State, database }
 import ./valuation { Valuation }
 import ./weeks { Week }
 
@@ -30,11 +30,12 @@ fn history(caller: SignedIn<Text>, request: Request, wanted: Wanted) -> History 
 }
 
 data Standing { trainee: Text, appraisal: Valuation }
-data Standings is Json { standings: List<Standing>, next: Text? }
+data Standings is Json { is_final: Bool, standings: List<Standing>, next: Text? }
 
 // The highest price comes first.
 fn standings(_: SignedIn<Text>, request: Request, week: Str, wanted: Wanted) -> Standings {
-  monday = error.found(weeks.parse(week, Clock.now()))
+  now = Clock.now()
+  monday = error.found(weeks.parse(week, now))
   members = database.members()
   database.read(request, state => {
     rows = state.results.all_by(it => it.by_price).under(monday).reversed()
@@ -43,6 +44,20 @@ fn standings(_: SignedIn<Text>, request: Request, week: Str, wanted: Wanted) -> 
       Standing { trainee: member.name, appraisal }
     })
 
-    Standings { standings: page.items, next: page.next }
+    Standings { is_final: is_final(state, monday, now), standings: page.items, next: page.next }
   })
+}
+
+// Stones are appraised one at a time, so the standings take a while to fill after the week ends.
+fn is_final(state: State, week: Week, now: Moment) -> Bool {
+  // Final standings leave out nobody who collected a stone.
+  claim if result and state.is_valid() {
+    every trainee: Text {
+      if state.benches.row((trainee, week)) is not none {
+        state.results.row((trainee, week)) is not none
+      }
+    }
+  }
+
+  now >= weeks.end_of(week) and state.benches.count_by(it => it.unappraised, week) == 0
 }

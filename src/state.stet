@@ -11,11 +11,13 @@ import ./weeks { Week }
 // A trainee's id and a week.
 pub type BenchKey = (Text, Week)
 
-pub data BenchIndexes { due: store.Due }
+pub data BenchIndexes { due: store.Due, unappraised: store.Index<Week> }
 
 pub BenchIndexes is store.Indexes<BenchKey, Private<Bench>> {
-  fn add_keys(edit self, _key: BenchKey, stored: Private<Bench>) {
-    @due.add(stored.read_for_index(@due).next_due())
+  fn add_keys(edit self, key: BenchKey, stored: Private<Bench>) {
+    bench = stored.read_for_index(@due)
+    @due.add(bench.next_due())
+    if bench.appraisal is none { @unappraised.add(key.1) }
   }
 }
 
