@@ -257,6 +257,12 @@ test "the standings list a week's prices from the highest, until a trainee leave
   })
 }
 
+test "a date that isn't a Monday has no standings" with scenarios {
+  with_server(() => {
+    expect sign_up("ann").get("/standings/2027-02-28").status() == 404
+  })
+}
+
 test "standings that are still being appraised don't pass for final ones" with scenarios {
   with_server(() => {
     ann = trainee("ann")
