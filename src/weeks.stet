@@ -11,6 +11,8 @@ pub fn end_of(week: Week) -> Moment { week.start_of_day() + 168h }
 
 // Reads a week from a path, where it's a date or "current".
 pub fn parse(name: Str, now: Moment) -> Week? {
+  claim if result is some(week) { week.weekday() == 1 }
+
   if name == "current" { containing(now) } else { time.Date.parse(name) }
 }
 
