@@ -9,11 +9,12 @@ pub fn containing(moment: Moment) -> Week { time.date(moment).monday() }
 // The moment of the week's appraisal, which is also when the next week begins.
 pub fn end_of(week: Week) -> Moment { week.start_of_day() + 168h }
 
-// Reads a week from a path, where it's a date or "current".
+// Reads a week from a path, where it's a Monday's date or "current".
 pub fn parse(name: Str, now: Moment) -> Week? {
   claim if result is some(week) { week.weekday() == 1 }
 
-  if name == "current" { containing(now) } else { time.Date.parse(name) }
+  date = if name == "current" { containing(now) } else { try time.Date.parse(name) }
+  if date.weekday() == 1 { date } else { none }
 }
 
 test "a week turns at midnight on Monday" {
