@@ -88,7 +88,8 @@ job can break a rule, and don't recheck rows that were saved before the rule was
   and refusals, and save the same benches and results. No other code can read a rough, so that covers
   every reply and picture. It doesn't cover how long a reply takes.
 - **Work takes its hours.** No order is finished sooner than its hours after it was placed, or after
-  the order before it. Orders are finished in turn, and the queue always ends by closing time.
+  the order before it. No route can backdate one. Orders are finished in turn, and the queue always
+  ends by closing time.
 - **No order is lost.** A bench refuses one only if it wouldn't be finished in time, the stone has been
   appraised, or it's a cut that reaches none of the planned stone's corners. One that's accepted is
   saved after the others. Any order that's waiting can be canceled, which drops no other.

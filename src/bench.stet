@@ -300,6 +300,11 @@ pub fn Bench.is_on_time(self, earlier: Bench?, now: Moment) -> Bool {
     and every at in (earlier?.finished.size else 0)..@finished.size { @finished[at].at <= now }
 }
 
+// Whether each order that isn't among the earlier ones is timed from `now`.
+pub spec fn Bench.backdates_nothing(self, earlier: [Order], now: Moment) -> Bool {
+  every order in @orders() { order.placed_at == now or earlier.has(order) }
+}
+
 // The stone is the rough less the finished cuts, every flaw that was found is one of the rough's,
 // and any appraisal is that of this stone with all of the rough's flaws.
 pub spec fn Bench.is_made_from(self, rough: Rough) -> Bool {

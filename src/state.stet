@@ -3,7 +3,7 @@ import server/private_rows { Private }
 import server/saved_state { Tx }
 import server/store
 import ./access
-import ./bench { Bench }
+import ./bench { Bench, Order }
 import ./rough { Rough }
 import ./valuation { Valuation }
 import ./weeks { Week }
@@ -78,6 +78,20 @@ pub spec fn State.is_valid(self) -> Bool {
 
 pub proof fn new_state_is_valid() { claim State {}.is_valid() }
 
+// Whether every order that's been placed since `earlier` is timed from `now`.
+spec fn State.backdates_nothing(self, earlier: State, now: Moment) -> Bool {
+  every key: BenchKey {
+    if access.bench_at(self, key) is some(bench) {
+      bench.backdates_nothing(earlier.orders_at(key), now)
+    }
+  }
+}
+
+pub spec fn State.orders_at(self, key: BenchKey) -> [Order] {
+  bench = access.bench_at(self, key) else return []
+  bench.orders()
+}
+
 // Whether this is `earlier` after some work at one bench, with any new appraisal posted.
 pub spec fn State.carries_on(self, earlier: State, key: BenchKey, now: Moment) -> Bool {
   was = access.bench_at(earlier, key) else return false
@@ -93,6 +107,7 @@ pub spec fn State.carries_on(self, earlier: State, key: BenchKey, now: Moment) -
     and @benches.differs_only_at(earlier.benches, key)
     and bench.continues(was)
     and bench.is_on_time(was, now)
+    and bench.backdates_nothing(was.orders(), now)
     and bench.closes_at == was.closes_at
     and is_posted
 }
@@ -165,6 +180,7 @@ pub State is saved_state.Stored {
     // The tests of the rules above skip this, and package.stet keeps the routes from doing so.
     if not tx.skips_proof {
       proved require if before.is_valid() { after.is_valid() }
+      proved require after.backdates_nothing(before, tx.now)
     }
   }
 }

@@ -1,7 +1,6 @@
 // These tests break each rule in `State.rules` on purpose. The routes never do, so nothing else
 // would notice if a rule were weakened or removed.
 import time
-import ./bench { Order }
 import ./discovery { Inspection }
 import ./lap { Cut }
 import ./samples { seeded_rough }

@@ -99,7 +99,7 @@ pub fn add_to_queue(edit state: State, viewer: Viewer, week: Week, order: Order)
 
   // An order that's accepted is saved, after all of the earlier ones.
   claim if succeeds {
-    orders_of(state, viewer, week) == orders_of(old state, viewer, week) + [order]
+    state.orders_at(viewer.key(week)) == (old state).orders_at(viewer.key(week)) + [order]
   }
 
   var bench = bench_as_of(state, viewer, week, order.placed_at)
@@ -120,10 +120,10 @@ pub fn take_off_queue(edit state: State, viewer: Viewer, week: Week, id: Str, no
   claim if succeeds { state.carries_on(old state, viewer.key(week), now) }
 
   // Only the order with that id is dropped.
-  spec had = orders_of(old state, viewer, week)
+  spec had = (old state).orders_at(viewer.key(week))
   claim if succeeds {
     any at in 0..had.size {
-      had[at].id == id and orders_of(state, viewer, week) == had.without(at)
+      had[at].id == id and state.orders_at(viewer.key(week)) == had.without(at)
     }
   }
 
@@ -137,11 +137,6 @@ pub fn bench_as_of(state: State, viewer: Viewer, week: Week, now: Moment) -> Ben
   var bench = error.found(access.find_bench(state, viewer, week))
   bench.work_until(now, state.rough_of(week))
   bench
-}
-
-spec fn orders_of(state: State, viewer: Viewer, week: Week) -> [Order] {
-  bench = access.bench_at(state, viewer.key(week)) else return []
-  bench.orders()
 }
 
 fn explained(refusal: Refusal) -> error.Error {
