@@ -92,7 +92,8 @@ job can break a rule, and don't recheck rows that were saved before the rule was
   ends by closing time.
 - **No order is lost.** A bench refuses one only if it wouldn't be finished in time, the stone has been
   appraised, or it's a cut that reaches none of the planned stone's corners. One that's accepted is
-  saved after the others. Any order that's waiting can be canceled, which drops no other.
+  saved after the others. Any order that's waiting can be canceled, which drops no other. No route
+  cancels one whose time has come, and attending to a bench drops none.
 - **The appraisal is true and final.** It's the valuation of that stone with all of the rough's flaws.
   It isn't made before the week ends, and is made when the bench is next attended to after that. From
   then on, neither the stone nor its price changes. The stored results are exactly the appraisals,

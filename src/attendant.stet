@@ -27,6 +27,7 @@ pub fn catch_up(edit state: State, viewer: Viewer, week: Week, now: Moment) {
   spec key = viewer.key(week)
 
   claim state.carries_on(old state, key, now)
+  claim state.orders_at(key) == (old state).orders_at(key)
 
   // Nothing that's due is left undone.
   claim access.bench_at(state, key) is some(bench) and bench.is_caught_up(now)

@@ -158,7 +158,7 @@ pub fn Bench.work_until(edit self, now: Moment, rough: Rough) {
   // Every order is either finished or still waiting, and none is finished early.
   claim @orders() == (old self).orders()
   claim every at in (old @finished).size..@finished.size { @finished[at].at <= now }
-  claim @is_caught_up(now)
+  claim @is_caught_up(now) and @finished.size == (old self).finished_by(now)
   claim identical(some(self), (old self).after_work(now, rough))
   claim @planned_planes() == (old self).planned_planes()
   claim @appraisal == old @appraisal and @closes_at == old @closes_at
@@ -166,6 +166,7 @@ pub fn Bench.work_until(edit self, now: Moment, rough: Rough) {
 
   while @next_finish() is some(at) and at <= now {
     invariant identical(@after_work(now, rough), (old self).after_work(now, rough))
+    invariant @finished_by(now) == (old self).finished_by(now)
 
     @finish_first(rough)
   }
@@ -305,6 +306,17 @@ pub spec fn Bench.backdates_nothing(self, earlier: [Order], now: Moment) -> Bool
   every order in @orders() { order.placed_at == now or earlier.has(order) }
 }
 
+// Whether this bench still has each of the earlier one's orders whose time had come by `now`.
+pub spec fn Bench.keeps_due_orders(self, earlier: Bench, now: Moment) -> Bool {
+  count = earlier.finished_by(now)
+  @orders().first_items(count) == earlier.orders().first_items(count)
+}
+
+// How many orders will have been finished by `now`.
+spec fn Bench.finished_by(self, now: Moment) -> Int {
+  @finished.size + count_due(@queue, @free_at, now)
+}
+
 // The stone is the rough less the finished cuts, every flaw that was found is one of the rough's,
 // and any appraisal is that of this stone with all of the rough's flaws.
 pub spec fn Bench.is_made_from(self, rough: Rough) -> Bool {
@@ -349,4 +361,11 @@ spec fn end_of(orders: [Order], free_at: Moment) -> Moment {
 
   last = orders.last() else return free_at
   max(end_of(orders[..orders.size - 1], free_at), last.placed_at) + last.work.duration()
+}
+
+spec fn count_due(orders: [Order], free_at: Moment, now: Moment) -> Int {
+  claim 0 <= result <= orders.size
+
+  if orders.is_empty() or now < end_of(orders[..1], free_at) { return 0 }
+  1 + count_due(orders[1..], end_of(orders[..1], free_at), now)
 }

@@ -87,6 +87,15 @@ spec fn State.backdates_nothing(self, earlier: State, now: Moment) -> Bool {
   }
 }
 
+// Whether no bench has lost an order since `earlier` whose time had come by `now`.
+spec fn State.keeps_due_orders(self, earlier: State, now: Moment) -> Bool {
+  every key: BenchKey {
+    if access.bench_at(self, key) is some(bench) and access.bench_at(earlier, key) is some(was) {
+      bench.keeps_due_orders(was, now)
+    }
+  }
+}
+
 pub spec fn State.orders_at(self, key: BenchKey) -> [Order] {
   bench = access.bench_at(self, key) else return []
   bench.orders()
@@ -108,6 +117,7 @@ pub spec fn State.carries_on(self, earlier: State, key: BenchKey, now: Moment) -
     and bench.continues(was)
     and bench.is_on_time(was, now)
     and bench.backdates_nothing(was.orders(), now)
+    and bench.keeps_due_orders(was, now)
     and bench.closes_at == was.closes_at
     and is_posted
 }
@@ -181,6 +191,7 @@ pub State is saved_state.Stored {
     if not tx.skips_proof {
       proved require if before.is_valid() { after.is_valid() }
       proved require after.backdates_nothing(before, tx.now)
+      proved require after.keeps_due_orders(before, tx.now)
     }
   }
 }
