@@ -122,5 +122,5 @@ job can break a rule, and don't recheck rows that were saved before the rule was
   all that a trainee is sent on two roughs that differ only in unfound flaws.
 - That the flaws which were found don't say where another is. Each is drawn afresh, and the compiler
   checks that only the outline comes from a seeded generator.
-- That the server attends to each bench when it's due.
+- That the server attends to each bench when it's due. The time that it's given for that is proved.
 - That orders and appraisals survive crashes, disk faults, retries and requests that arrive together.

@@ -133,7 +133,7 @@ pub fn Bench.cancel(edit self, id: Str, now: Moment) {
   claim self == Bench { ..old self, queue: @queue, free_at: @free_at }
 
   // The next order gets none of the time that was spent, but the work ends no later.
-  claim if (old @queue).first()?.id == id { @free_at >= now }
+  claim if (old @queue).first()?.id == id { @free_at >= now } else { @free_at == old @free_at }
   claim end_of(@queue, @free_at) <= end_of(old @queue, old @free_at)
 
   at = @queue.find_where(order => order.id == id) else fail Refusal.no_such_order
@@ -253,6 +253,12 @@ fn last_finish(orders: [Order], free_at: Moment) -> Moment {
 // When the bench next needs attention. That's none once the stone has been appraised.
 pub fn Bench.next_due(self) -> Moment? {
   claim if @appraisal is none { result is some(at) and at <= @closes_at }
+
+  // That time has come just when there's an order to finish or a stone to appraise.
+  claim every now: Moment {
+    (result is some(at) and at <= now)
+      == (not @is_caught_up(now) or (@appraisal is none and @closes_at <= now))
+  }
 
   if @appraisal is not none { none } else { @next_finish() else @closes_at }
 }
