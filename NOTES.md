@@ -1,6 +1,10 @@
 # Notes
 
 ## Open questions
+- **Who counts as a trainee?** Here anyone can sign up, as often as they like. So a player can find
+  the flaws with other accounts, and spend none of their own hours on it. They can also undo a bad
+  cut by deleting their account and joining again under the same name, which costs them only their
+  past results. The alternative is for the lab to issue the accounts.
 - **Does a trainee keep a stone after its appraisal?** The brief doesn't say. Here the appraisal ends
   the week, and the next week has a new rough. Otherwise one bad cut would end a trainee's game, and
   nobody would need to inspect a rough whose flaws had become common knowledge.
@@ -30,5 +34,8 @@
 - The appraisal shows the trainee all of the rough's flaws.
 - Only a stone that was collected is appraised, even if it was never cut.
 - Work goes on while the server is down, and is recorded with the times that it was due.
+- A stone's report can lag behind work that's due, as it does for a few seconds after a restart. An
+  order whose time has come can't be canceled, even if it's still shown in the queue.
+- The standings show the appraisals so far, and say that they aren't final, until the last is made.
 - Any trainee can see the others' names and appraisals in the standings, but not their cuts or flaws.
 - Deleting an account deletes its stones, and takes it out of past standings.

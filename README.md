@@ -85,8 +85,9 @@ job can break a rule, and don't recheck rows that were saved before the rule was
   cancel. A valuation reads no clock and no random number.
 - **Unfound flaws stay secret.** Take two roughs that differ only in flaws that a trainee's work hasn't
   found. Until the week ends, collecting the stone and carrying out its orders give the same answers
-  and refusals, and save the same benches and results. No other code can read a rough, so that covers
-  every reply and picture. It doesn't cover how long a reply takes.
+  and refusals, and save the same benches and results. No other code may call the function that reads
+  a rough, so that covers every reply and picture. It doesn't cover how long a reply takes, or a new
+  way to read the roughs that's added to src/state.stet, where they're kept.
 - **Work takes its hours.** No order is finished sooner than its hours after it was placed, or after
   the order before it. No route can backdate one. Orders are finished in turn, and the queue always
   ends by closing time.
@@ -118,6 +119,7 @@ job can break a rule, and don't recheck rows that were saved before the rule was
   direction that slicing can use.
 - The numbers in the formulas for price and clarity, that the hours are 2 and 4, and how far
   a new face or the loupe lets a trainee see.
+- That a route gives the bench the order that was sent, and adds no refusal of a valid one.
 - That replies, pictures and the standings show the stored data faithfully. One scene also compares
   all that a trainee is sent on two roughs that differ only in unfound flaws.
 - That the flaws which were found don't say where another is. Each is drawn afresh, and the compiler
