@@ -1,16 +1,7 @@
 # Notes
 
 ## Open questions
-- **Who counts as a trainee?** Here anyone can sign up, as often as they like. So a player can find
-  the flaws with other accounts, and spend none of their own hours on it. They can also undo a bad
-  cut by deleting their account and joining again under the same name, which costs them only their
-  past results. The alternative is for the lab to issue the accounts.
-- **Does a trainee keep a stone after its appraisal?** The brief doesn't say. Here the appraisal ends
-  the week, and the next week has a new rough. Otherwise one bad cut would end a trainee's game, and
-  nobody would need to inspect a rough whose flaws had become common knowledge.
-- **Where is a cut's depth measured from?** Here it's from the lap's resting place, and not from the
-  stone's surface. So a cut means the same face whatever was cut before it, and the same cuts earn
-  the same price in any order.
+None.
 
 ## What must always hold
 1. A cut never adds material to my stone, and a finished cut is never undone.
@@ -22,8 +13,14 @@
 6. Work takes its full hours, one order at a time, and no order that was accepted is lost.
 7. Each stone is appraised once, with all of its flaws, when its week ends. The result is posted in
    the standings, and never changes afterward.
+8. A name collects one stone a week at most, so leaving and rejoining never undoes a cut.
+9. With a roster, nobody joins without a listed name and its code, and no unlisted name collects a
+   stone.
 
 ## Other rules
+- The appraisal ends a stone, and each week has a new rough.
+- A cut's depth is measured from the lap's resting place, and not from the stone's surface. So a cut
+  means the same face whatever was cut before it.
 - The lap stops 1 mm from the centre, which is how a stone is kept from being ground away.
 - A flaw that lies exactly on a cut's plane is removed.
 - Every rough has four flaws of each kind, none within 2 mm of the centre.
@@ -38,4 +35,10 @@
   order whose time has come can't be canceled, even if it's still shown in the queue.
 - The standings show the appraisals so far, and say that they aren't final, until the last is made.
 - Any trainee can see the others' names and appraisals in the standings, but not their cuts or flaws.
-- Deleting an account deletes its stones, and takes it out of past standings.
+- Deleting an account deletes its stones, and takes it out of past standings. The name can rejoin at
+  once. The workshop remembers only that it has collected, and forgets that when the week ends.
+- A stone that was collected before the workshop remembered names counts only for its account.
+- Two names are the same when sign-up would call the second one taken.
+- An account whose name isn't on the roster can do everything but collect, and a stone that it
+  already has is worked and appraised as usual.
+- No code appears in a reply, a log or a start-up message.
