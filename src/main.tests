@@ -2,14 +2,15 @@
 // 2027-03-01, just after 09:00 UTC.
 import json
 import tasks
+import time
 import server/access_test { Customer }
 import server/request_search
 import server/rules
 import server/two_worlds
 import ./samples
 import server/scenarios {
-  Reply, TestClient, anonymous, as_user, becomes_true, day, kill, move_clock, power_loss, start,
-  stored_rows, wait,
+  Reply, TestClient, anonymous, as_user, becomes_true, checkpoint, day, kill, move_clock,
+  power_loss, start, stored_rows, wait,
 }
 import ./flaws { Flaw, Kind }
 import ./lap { Coordinate, Point }
@@ -67,6 +68,38 @@ test "a trainee gets one stone a week, even across a crash" with scenarios {
     move_clock(day * 7)
     expect ann.post("/stones", "").text_at("week") == "2027-03-08"
   })
+}
+
+fn leave(client: TestClient, name: Str) {
+  expect client.call("DELETE", "/me", "password={name}+password", :form).status() == 204
+}
+
+fn refusal(reply: Reply) -> Text { "{reply.status()} {reply.text_at("error")}" }
+
+test "leaving and rejoining doesn't earn a second stone" with scenarios {
+  with_server(() => {
+    leave(trainee("ann"), "ann")
+    ann = sign_up("Ann")
+    expect refusal(ann.post("/stones", "")) == "409 already_collected"
+    expect ann.get("/stones/current").status() == 404
+    expect ann.get("/appraisals").int_at("appraisals.size") == 0
+
+    kill()
+    start([])
+    expect refusal(ann.post("/stones", "")) == "409 already_collected"
+    set_clock("2027-03-07T23:59:00Z")
+    wait(5s)
+    expect refusal(ann.post("/stones", "")) == "409 already_collected"
+
+    set_clock("2027-03-08T00:00:00Z")
+    expect ann.post("/stones", "").status() == 201
+    past = ann.get("/standings/2027-03-01")
+    expect past.json_at("is_final") == "true" and past.int_at("standings.size") == 0
+  })
+}
+
+fn set_clock(to: Str) {
+  move_clock((time.parse(to) else panic("it's a time")) - Moment.from_ms(checkpoint().at))
 }
 
 test "when two requests collect a stone at once, only one succeeds" with scenarios {
