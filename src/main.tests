@@ -102,6 +102,48 @@ fn set_clock(to: Str) {
   move_clock((time.parse(to) else panic("it's a time")) - Moment.from_ms(checkpoint().at))
 }
 
+// Five different names, each spelled in two ways.
+const spellings = [
+  ["ann", "zoé", "voß", "voss", "\u{6cc}\u{200c}\u{646}"],
+  ["ANN", "ZOE\u{301}", "VOẞ", "Voss", "\u{6cc}\u{646}"],
+]
+
+type Spelling = Int where 0 <= it < 2
+type Event = all_collect | all_rejoin(Spelling) | power_cut | three_days_pass
+
+test "whatever becomes of its account, a name gets exactly one stone a week" (events: [Event; 10])
+    with scenarios {
+  set_time_limit(3m)
+  with_server(() => {
+    var lab = spellings[0].map(name => name.percent_encode())
+    for name in lab { _ = sign_up(name) }
+
+    var days = 0, weeks_served = Set<Int>()
+    for event in events {
+      match event {
+        :all_collect => {
+          expected = if weeks_served.add(days / 7) { 201 } else { 409 }
+          for name in lab { expect log_in(name).post("/stones", "").status() == expected }
+        }
+        :all_rejoin(spelling) => {
+          for name in lab { leave(log_in(name), name) }
+          lab = spellings[spelling].map(name => name.percent_encode())
+          for name in lab { _ = sign_up(name) }
+        }
+        :power_cut => {
+          power_loss()
+          start([])
+        }
+        :three_days_pass => {
+          move_clock(day * 3)
+          wait(3s)
+          days += 3
+        }
+      }
+    }
+  })
+}
+
 test "when two requests collect a stone at once, only one succeeds" with scenarios {
   with_server(() => {
     ann = sign_up("ann")
