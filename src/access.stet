@@ -3,6 +3,7 @@ import server/http
 import server/private_rows { Private, Reader }
 import server/saved_state { Tx }
 import ./bench { Bench }
+import ./names { NameKey }
 import ./state { BenchKey, State }
 import ./valuation { Valuation }
 import ./weeks { Week }
@@ -22,6 +23,9 @@ pub fn writer_for(tx: Tx) -> Viewer {
 
   Viewer { reader: private_rows.read_as(tx.user_id) }
 }
+
+// The name of the account that a change is for, or none if there's no such account.
+pub fn writer_name(tx: Tx) -> NameKey? { names.key_of(try tx.members.get(tx.user_id)?.name) }
 
 pub fn Viewer.trainee(self) -> Str { @reader.owner }
 

@@ -1,9 +1,10 @@
-// What the lab does by itself as time passes: it finishes orders, and appraises each week's stones.
+// What the lab does by itself as time passes: it finishes orders, and at the end of a week it
+// appraises the stones and forgets who collected them.
 import server/http
 import server/jobs
 import server/saved_state { Operator, Tx }
 import ./access { Viewer }
-import ./state { BenchKey, State, database }
+import ./state { BenchKey, ReceiptKey, State, database }
 import ./weeks { Week }
 
 pub fn add_to(edit router: http.Router<Text>) {
@@ -14,7 +15,13 @@ pub fn add_to(edit router: http.Router<Text>) {
       (state, tx, key) => { attend(edit state, edit tx, operator, key) },
     )
   })
+
+  router.background(() => {
+    jobs.when_due(database, state => state.receipts.times(it => it.expires), forget_receipt)
+  })
 }
+
+fn forget_receipt(edit state: State, edit _tx: Tx, key: ReceiptKey) { state.receipts.remove(key) }
 
 fn attend(edit state: State, edit tx: Tx, operator: Operator, key: BenchKey) {
   (trainee, week) = key

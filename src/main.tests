@@ -102,6 +102,39 @@ fn set_clock(to: Str) {
   move_clock((time.parse(to) else panic("it's a time")) - Moment.from_ms(checkpoint().at))
 }
 
+test "leaving before collecting doesn't use up the week's stone" with scenarios {
+  with_server(() => {
+    leave(sign_up("ann"), "ann")
+    ann = trainee("ann")
+    move_clock(day * 7)
+    leave(ann, "ann")
+    expect sign_up("ann").post("/stones", "").status() == 201
+  })
+}
+
+test "all that's kept of a trainee who left is a receipt, until the week ends" with scenarios {
+  with_server(() => {
+    leave(trainee("annabel"), "annabel")
+    wait(1m)
+    kept = stored_rows().filter(row => "{row.key} {row.value}".contains("annabel"))
+    expect kept.map(row => row.table) == ["receipts"] and stored_rows("benches").is_empty()
+
+    move_clock(day * 7)
+    expect becomes_true(1m, () => stored_rows("receipts").is_empty())
+  })
+}
+
+test "whatever fails, collecting while leaving and rejoining earns one stone" with scenarios {
+  with_server(() => {
+    ann = sign_up("ann")
+    (first, _) = simulate(() => tasks.all(() => ann.post("/stones", ""), () => ann.delete("/me")))
+    _ = ann.call("DELETE", "/me", `{"password":"ann password"}`)  // A fault may have stopped it.
+    second = sign_up("ann").post("/stones", "")
+    if first.end is :status(201) { expect refusal(second) == "409 already_collected" }
+    if first.end is :status(400..=499) { expect second.status() == 201 }
+  })
+}
+
 // Five different names, each spelled in two ways.
 const spellings = [
   ["ann", "zoé", "voß", "voss", "\u{6cc}\u{200c}\u{646}"],

@@ -4,6 +4,7 @@ import server/saved_state { Tx }
 import server/store
 import ./access
 import ./bench { Bench, Order }
+import ./names { NameKey }
 import ./rough { Rough }
 import ./valuation { Valuation }
 import ./weeks { Week }
@@ -29,6 +30,14 @@ pub ResultIndexes is store.Indexes<BenchKey, Valuation> {
   }
 }
 
+pub type ReceiptKey = (NameKey, Week)
+
+pub data ReceiptIndexes { expires: store.Due }
+
+pub ReceiptIndexes is store.Indexes<ReceiptKey, ()> {
+  fn add_keys(edit self, key: ReceiptKey, _receipt: ()) { @expires.add(weeks.end_of(key.1)) }
+}
+
 pub type State {
   // This is private, so that main.stet can list the code that reads a rough.
   roughs: store.Table<Week, Rough> = store.Table(),
@@ -36,6 +45,9 @@ pub type State {
 
   // The part of each appraisal that the whole lab may see.
   pub results: store.Table<BenchKey, Valuation, store.InMemory, ResultIndexes> = store.Table(),
+
+  // A receipt says only that a name has collected a week's stone.
+  pub receipts: store.Table<ReceiptKey, (), store.InMemory, ReceiptIndexes> = store.Table(),
 }
 
 pub State is store.Tables
@@ -55,8 +67,10 @@ pub spec fn State.rough_at(self, week: Week) -> Rough? { @roughs.row(week) }
 
 // Whether the two have the same rows, apart from their roughs.
 pub spec fn State.looks_like(self, other: State) -> Bool {
-  State { roughs: _, benches, results } = self  // A new table won't compile until it's listed here.
-  every key: BenchKey {
+  // A new table won't compile until it's listed here.
+  State { roughs: _, benches, results, receipts } = self
+  same_receipts = every key: ReceiptKey { receipts.row(key) == other.receipts.row(key) }
+  same_receipts and every key: BenchKey {
     identical(benches.row(key), other.benches.row(key))
       and results.row(key) == other.results.row(key)
   }
@@ -122,10 +136,11 @@ pub spec fn State.carries_on(self, earlier: State, key: BenchKey, now: Moment) -
     and is_posted
 }
 
-// Deletes a removed trainee's rows. The library calls it as that trainee.
+// Deletes a removed trainee's rows. The library calls it as that trainee. Their name's receipt
+// stays, or they could rejoin for a second stone.
 pub fn State.remove_member(edit self, edit tx: Tx, _member_id: Str) {
   // A new table won't compile until it's listed here.
-  State { roughs: _, benches: _, results: _ } = self
+  State { roughs: _, benches: _, results: _, receipts: _ } = self
   _ = @benches.remove_range(:under(tx.user_id))
   _ = @results.remove_range(:under(tx.user_id))
 }
@@ -134,7 +149,8 @@ pub State is saved_state.Stored {
   keeps_members = true
 
   fn rules(before: State, after: State, edit tx: Tx) {
-    State { roughs, benches, results } = after  // A new table won't compile until it's listed here.
+    // A new table won't compile until it's listed here.
+    State { roughs, benches, results, receipts: _ } = after
 
     rough_is_fixed = roughs.all_old_rows(before.roughs, _ => false)
     kept_rough_is_fixed = tx.keeps_rule("a week's rough never changes", rough_is_fixed)

@@ -7,6 +7,7 @@ import ./access { Viewer }
 import ./bench { Bench, Order, Refusal, Work }
 import ./discovery { Inspection }
 import ./lap { Cut }
+import ./names { NameKey }
 import ./picture
 import ./report { Measurements, QueuedOrder, Report }
 import ./rough
@@ -28,11 +29,22 @@ pub data Collected is Json { week: Week, appraisal_at: Moment }
 // Hands the caller this week's rough. The first to ask has it invented.
 fn collect(caller: SignedIn<Text>, request: Request) -> Response {
   database.write(request, caller, (state, tx) => {
+    name = access.writer_name(tx) else panic("a write is refused once its account is gone")
     week = weeks.containing(tx.now)
     if not state.has_rough(week) { state.add_rough(week, rough.invent()) }
 
-    Created(hand_out(edit state, access.writer_for(tx), week)).respond()
+    collected = hand_out(edit state, access.writer_for(tx), week)
+    sign_receipt(edit state, name, week)
+    Created(collected).respond()
   })
+}
+
+fn sign_receipt(edit state: State, name: NameKey, week: Week) {
+  if state.receipts.has((name, week)) {
+    fail error.conflict("This name has already had this week's stone.", code: "already_collected")
+  }
+
+  state.receipts.insert((name, week), ())
 }
 
 // Gives the viewer the week's rough, which has to have been invented.
