@@ -21,7 +21,10 @@ pub fn add_to(edit router: http.Router<Text>) {
   })
 }
 
-fn forget_receipt(edit state: State, edit _tx: Tx, key: ReceiptKey) { state.receipts.remove(key) }
+fn forget_receipt(edit state: State, edit tx: Tx, key: ReceiptKey) {
+  if key.1 >= weeks.containing(tx.now) { panic("a receipt is only due once its week is over") }
+  state.receipts.remove(key)
+}
 
 fn attend(edit state: State, edit tx: Tx, operator: Operator, key: BenchKey) {
   (trainee, week) = key

@@ -150,7 +150,7 @@ pub State is saved_state.Stored {
 
   fn rules(before: State, after: State, edit tx: Tx) {
     // A new table won't compile until it's listed here.
-    State { roughs, benches, results, receipts: _ } = after
+    State { roughs, benches, results, receipts } = after
 
     rough_is_fixed = roughs.all_old_rows(before.roughs, _ => false)
     kept_rough_is_fixed = tx.keeps_rule("a week's rough never changes", rough_is_fixed)
@@ -202,6 +202,24 @@ pub State is saved_state.Stored {
 
     kept_all_posted = tx.keeps_rule("every appraisal is in the standings", all_posted)
     proved require kept_all_posted
+
+    this_week = weeks.containing(tx.now)
+    one_stone = benches.all_changes(before.benches, ((_, week), earlier, later) => {
+      if earlier is not none or later is none { return true }
+      name = access.writer_name(tx) else return false
+      week == this_week and not before.receipts.has((name, week)) and receipts.has((name, week))
+    })
+
+    kept_one_stone = tx.keeps_rule("each stone takes a new receipt for this week", one_stone)
+    proved require kept_one_stone
+
+    true_receipts = receipts.all_changes(before.receipts, ((name, week), _, later) => {
+      if later is none { return week < this_week }
+      access.writer_name(tx) == name and benches.has(writer.key(week))
+    })
+
+    kept_true_receipts = tx.keeps_rule("a receipt needs a stone, and lasts its week", true_receipts)
+    proved require kept_true_receipts
 
     // The tests of the rules above skip this, and package.stet keeps the routes from doing so.
     if not tx.skips_proof {

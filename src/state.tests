@@ -1,6 +1,7 @@
 // These tests break each rule in `State.rules` on purpose. The routes never do, so nothing else
 // would notice if a rule were weakened or removed.
 import time
+import server/members
 import ./discovery { Inspection }
 import ./lap { Cut }
 import ./samples { seeded_rough }
@@ -8,21 +9,42 @@ import ./weeks
 
 const week = time.Date { year: 2027, month: 3, day: 1 }
 
-// Returns whether the rules let `user_id` make this edit, to a State in which Ann has a bench.
-fn is_allowed(user_id: Str, make_edit: fn(edit State)) -> Bool {
+// Returns the first rule that this edit breaks, of a State in which Ann has a bench and a receipt.
+// The edit is given the id of the user who makes it.
+fn rule_broken(take tx: Tx, make_edit: fn(edit State, Str)) -> Text? {
   var before = State {}
   before.roughs.insert(week, seeded_rough(1, 2))
-  add_bench(edit before, "ann")
-  var after = copy before, tx = saved_state.fake_tx(user_id, weeks.end_of(week))
-  make_edit(edit after)
+  collect(edit before, "ann", "ann")
+  var after = copy before
+  make_edit(edit after, tx.user_id)
   saved_state.run_rules(before, after, edit tx)
-  tx.broken_rule is none
+  tx.broken_rule.map(rule => "{rule}")
+}
+
+fn at_closing(user_id: Str) -> Tx { saved_state.fake_tx(user_id, weeks.end_of(week)) }
+
+fn is_allowed(user_id: Str, make_edit: fn(edit State)) -> Bool {
+  rule_broken(at_closing(user_id), (state, _) => make_edit(edit state)) is none
+}
+
+// A change by a new account with this name.
+fn newcomer(name: Str, now: Moment = week.start_of_day()) -> Tx {
+  var joining = saved_state.fake_tx("", now)
+  member = members.add_account(edit joining, name, members.no_password(), database)
+  var tx = saved_state.fake_tx(member.id, now)
+  tx.members = joining.members
+  tx
 }
 
 fn new_bench() -> Bench { Bench(seeded_rough(1, 2), weeks.end_of(week)) }
 
 fn add_bench(edit state: State, trainee: Str) {
   state.benches.put((trainee, week), Private(trainee, new_bench()))
+}
+
+fn collect(edit state: State, trainee: Str, name: Str) {
+  add_bench(edit state, trainee)
+  state.receipts.put((names.key_of(name), week), ())
 }
 
 test "a week's rough never changes" {
@@ -33,10 +55,40 @@ test "a week's rough never changes" {
 }
 
 test "a trainee can change only their own bench" {
-  expect is_allowed("bo", state => add_bench(edit state, "bo"))
-  expect not is_allowed("bo", state => add_bench(edit state, "cy"))
-  expect not is_allowed("bo", state => state.benches.remove(("ann", week)))
-  expect not is_allowed("bo", state => state.benches.put(("bo", week), Private("ann", new_bench())))
+  rule = "a trainee can change only their own bench"
+  expect rule_broken(newcomer("bo"), (state, id) => collect(edit state, id, "bo")) is none
+  expect rule_broken(newcomer("bo"), (state, _) => add_bench(edit state, "cy")) == rule
+  expect rule_broken(newcomer("bo"), (state, _) => state.benches.remove(("ann", week))) == rule
+
+  anns = Private("ann", new_bench())
+  expect rule_broken(newcomer("bo"), (state, id) => state.benches.put((id, week), anns)) == rule
+}
+
+test "each stone takes a new receipt for this week" {
+  rule = "each stone takes a new receipt for this week"
+  expect rule_broken(newcomer("ann"), (state, id) => collect(edit state, id, "Ann")) == rule
+  expect rule_broken(newcomer("ann"), (state, id) => collect(edit state, id, "bo")) == rule
+  expect rule_broken(newcomer("bo"), (state, id) => add_bench(edit state, id)) == rule
+
+  late = newcomer("cy", weeks.end_of(week))
+  expect rule_broken(late, (state, id) => collect(edit state, id, "cy")) == rule
+}
+
+test "a receipt needs a stone, and lasts its week" {
+  rule = "a receipt needs a stone, and lasts its week"
+  ann = newcomer("ann", weeks.end_of(week) - 1ms)
+  expect rule_broken(ann, (state, _) => state.receipts.clear()) == rule
+  expect is_allowed("", state => state.receipts.clear())
+
+  expect rule_broken(
+    newcomer("bo"),
+    (state, _) => state.receipts.put((names.key_of("bo"), week), ()),
+  ) == rule
+  signs_for_two = rule_broken(newcomer("bo"), (state, id) => {
+    for name in ["bo", "cy"] { collect(edit state, id, name) }
+  })
+
+  expect signs_for_two == rule
 }
 
 fn put_with_result(edit state: State, bench: Bench) {
@@ -88,12 +140,13 @@ test "the standings show just what was appraised" {
   appraised.appraise_if_due(weeks.end_of(week), seeded_rough(1, 2))
   earned = appraised.appraisal?.valuation else panic("it was due")
   (user, shown) = each(("ann", earned), ("ann", Valuation { ..earned, price: 1 }), ("bo", earned))
-  is_saved = is_allowed(user, state => {
+  broken = rule_broken(at_closing(user), (state, _) => {
     state.benches.put((user, week), Private(user, appraised))
     state.results.put(("ann", week), shown)
   })
 
-  expect is_saved == (user == "ann" and shown == earned)
+  expect (broken is none) == (user == "ann" and shown == earned)
+  expect broken is none or broken == "the standings show just what was appraised"
   expect not is_allowed("ann", state => state.results.put(("ann", week), earned))
 }
 
