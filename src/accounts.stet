@@ -1,8 +1,10 @@
 // Signing up, logging in and leaving.
+import error
 import server/account
 import server/http { Anyone, NoLimit, Request, Response, SignedIn }
 import server/members
 import server/verbs { Verbs }
+import ./roster
 import ./state { database, State }
 
 pub fn add_routes(edit router: http.Router<Text>) {
@@ -18,9 +20,11 @@ pub fn add_routes(edit router: http.Router<Text>) {
   members.on_removed(edit router, database, State.remove_member)
 }
 
-// server/members limits the rate of these two itself.
+// server/members limits the rate of these two itself, though it never sees a wrong code.
 fn join(_: Anyone<NoLimit>, request: Request) -> Response {
-  members.sign_up_by_name(request, database)
+  // The roster comes first, or sign-up's 409 would tell a stranger which names are taken.
+  login = members.Login(admitted_name(request), account.password_in(request))
+  members.sign_up_and_log_in(request, login, database, (_, new) => new.to_member().to_response())
 }
 
 fn log_in(_: Anyone<NoLimit>, request: Request) -> Response {
@@ -35,4 +39,15 @@ fn log_out(caller: SignedIn<Text>, request: Request) -> Response {
 fn leave(caller: SignedIn<Text>, request: Request) -> Response {
   password = account.password_if_sent(request)
   members.delete_account(request, caller, password, database, password_grace: 600s)
+}
+
+// The name that a request may join under. With a roster, a name or a code that's missing or
+// unreadable gets the same answer as a wrong one.
+fn admitted_name(request: Request) -> Text {
+  listed = roster.in_force() else return account.text_in(request, "name")
+  not_enrolled = error.forbidden("Joining takes a listed name and its code.", code: "not_enrolled")
+  name = account.text_in(request, "name") catch _ { fail not_enrolled }
+  code = account.text_in(request, "code") catch _ { fail not_enrolled }
+  if not listed.admits(name, code) { fail not_enrolled }
+  name
 }

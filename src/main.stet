@@ -15,6 +15,7 @@ import ./access
 import ./accounts
 import ./attendant
 import ./bench
+import ./roster
 import ./rough
 import ./secrecy
 import ./standings
@@ -58,17 +59,19 @@ fn sign_in(request: http.SignInRequest) -> auth.SignIn<Text> {
   members.identify_caller(request, database.members())
 }
 
-// HOSTS lists the names that the server answers to, and DATA is the folder for its data.
+// HOSTS lists the names that the server answers to, DATA is the folder for its data, and ROSTER is
+// the file that says who may join.
 fn main() {
   system.private_file_modes()  // so that this machine's other users can't read what it saves
   host = settings.host("HOST") else "127.0.0.1"
   port = settings.port("PORT") else 8080
+  lab_roster = roster.from_settings()
 
   http_config = http.Config { max_body: 65_536, logged_params: ["week", "id"] }
 
   // Check the settings first, since opening the data may upgrade it, and that can't be undone.
   http_config.validate(host)
-  with saved_state.Store = database.open() {
+  with settings.Given = settings.give(lab_roster), saved_state.Store = database.open() {
     cores.each(config.core_count(port), _ => {
       http.serve(
         host,

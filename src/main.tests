@@ -9,8 +9,9 @@ import server/rules
 import server/two_worlds
 import ./samples
 import server/scenarios {
-  Reply, TestClient, anonymous, as_user, becomes_true, checkpoint, day, kill, move_clock,
-  power_loss, start, stored_rows, wait,
+  CommandResult, Reply, TestClient, anonymous, as_user, becomes_true, checkpoint,
+  count_writes_containing, day, kill, main_host, move_clock, power_loss, run_command, start,
+  stored_rows, wait, write_file,
 }
 import ./flaws { Flaw, Kind }
 import ./lap { Coordinate, Point }
@@ -588,3 +589,111 @@ test "an old session needs the password to delete the account" with scenarios {
     expect ann.call("DELETE", "/me", `{"password":"ann password"}`).status() == 204
   })
 }
+
+const anns_code = "quartz-7391-lap"
+const bos_code = "garnet-2208-dop"
+const the_roster = "quartz-7391-lap ann\ngarnet-2208-dop bo li\n"
+
+fn start_with_roster(contents: Str) {
+  write_file("roster.txt", contents)
+  start(["ROSTER=roster.txt"])
+}
+
+fn join(name: Str, code: Str? = none) -> Reply {
+  form = "name={name.percent_encode()}&password={name.percent_encode()}+password"
+  anonymous().post("/join", if code is some(sent) { "{form}&code={sent}" } else { form }, :form)
+}
+
+// Joins as Ann, with any JSON value for her code.
+fn join_by_json(code: Str) -> Reply {
+  anonymous().post("/join", `{"name":"ann","password":"ann password","code":` + code + `}`)
+}
+
+test "without a roster, a code is ignored" with scenarios {
+  with_server(() => {
+    expect join_by_json(each(`"anything"`, "7", "null")).status() == 200
+  })
+}
+
+test "with a roster, joining takes a listed name and its own code" with scenarios {
+  with_server(() => {
+    since = checkpoint()
+    start_with_roster(the_roster)
+    var refused: List<Reply> = [
+      join("ann"),
+      join("ann", bos_code),
+      join("cyd", anns_code),
+      join("\u{430}nn", anns_code),
+    ]
+    for name in ["ann", "cyd", "%D0%B0nn"] {
+      expect anonymous().post("/login", "name={name}&password={name}+password", :form).status()
+        == 401
+    }
+
+    admitted = [join("Ann", anns_code), join("bo li", bos_code), join("ann", anns_code)]
+    expect admitted[0].status() == 200 and admitted[1].status() == 200
+    expect refusal(admitted[2]) == "409 taken"
+
+    // The answer is the same though the name is taken, or the request has other mistakes.
+    refused.extend([join("ann", bos_code), join("a/b", anns_code), join(anns_code, "ann")])
+    for code in ["7", "null", `"\u0000"`, "[\"{anns_code}\"]"] { refused.push(join_by_json(code)) }
+    for body in [`{"name":"ann"}`, `{}`, anns_code] {
+      refused.push(anonymous().post("/join", body))
+    }
+
+    for reply in refused {
+      expect refusal(reply) == "403 not_enrolled" and reply.body == refused[0].body
+    }
+
+    wait(1m)
+    for code in [anns_code, bos_code] {
+      expect not (refused + admitted).any(reply => reply.contains(code))
+      expect since.places_reached(code) == [] and not since.output().contains(code)
+      expect count_writes_containing(code) == 0
+    }
+  })
+}
+
+test "an empty roster isn't the same as none" with scenarios {
+  with_server(() => {
+    start_with_roster("")
+    expect refusal(join("ann", anns_code)) == "403 not_enrolled"
+  })
+}
+
+test "a code works again after leaving, for one account and no second stone" with scenarios {
+  with_server(() => {
+    start_with_roster(the_roster)
+    ann = as_user("ann").with_login(join("ann", anns_code))
+    expect ann.post("/stones", "").status() == 201
+    leave(ann, "ann")
+    expect refusal(join("ann")) == "403 not_enrolled"
+
+    statuses = simulate(only: [], () => {
+      tasks.map_index(2, at => join(["ann", "ANN"][at], anns_code).status())
+    })
+
+    expect statuses.sorted() == [200, 409]
+    rejoined = log_in(if statuses[0] == 200 { "ann" } else { "ANN" })
+    expect refusal(rejoined.post("/stones", "")) == "409 already_collected"
+  })
+}
+
+test "a bad roster stops the server before it touches its data" with scenarios {
+  scenarios.run(main, autostart: false, settings: ["DATA=lab"], () => {
+    missing = run_command("ROSTER=roster.txt")
+    expect missing.exit_code == 2 and missing.stderr.contains("roster.txt")
+    for line in ["topaz-5512-wax ANN", "elevenchars cyd", "topaz-5512-wax"] {
+      write_file("roster.txt", "{the_roster}{line}\n")
+      CommandResult { exit_code, stdout, stderr } = run_command("ROSTER=roster.txt")
+      expect exit_code == 2 and stdout == "" and stderr.contains("line 3")
+      for code in [anns_code, bos_code, line.cut(' ').0] { expect not stderr.contains(code) }
+    }
+
+    expect not has_data_folder()
+    start_with_roster("{the_roster}twelve-chars cyd\n\n".replace("\n", "\r\n"))
+    expect join("cyd", "twelve-chars").status() == 200 and has_data_folder()
+  })
+}
+
+fn has_data_folder() -> Bool { main_host().edit_disk(disk => disk.is_folder("lab")) }

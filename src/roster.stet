@@ -18,6 +18,9 @@ pub fn Roster.admits(self, name: Str, code: Str) -> Bool {
   sha256.constant_time_eq(own_code, code)
 }
 
+// The roster that the server started with. If there's none, anyone may be a trainee.
+pub fn in_force() -> Frozen<Roster?> { settings.Given<Roster?>.get() }
+
 // Reads the file that ROSTER names, or returns none if that isn't set.
 pub fn from_settings() -> Roster? {
   file = try settings.path("ROSTER")
