@@ -679,6 +679,28 @@ test "a code works again after leaving, for one account and no second stone" wit
   })
 }
 
+test "an account that's older than the roster needs to be listed only to collect" with scenarios {
+  with_server(() => {
+    _ = (sign_up("Ann"), trainee("cyd"))
+    start_with_roster(the_roster)
+    (ann, cyd) = (log_in("Ann"), log_in("cyd"))
+    expect ann.post("/stones", "").status() == 201
+    expect refusal(cyd.post("/stones", "")) == "403 not_enrolled"
+    expect cut(cyd, 0, 0, 6_600).status() == 201
+
+    move_clock(day * 7)
+    wait(5s)
+    past = cyd.get("/standings/2027-03-01")
+    expect past.json_at("is_final") == "true" and past.int_at("standings.size") == 2
+    expect ann.post("/stones", "").status() == 201
+    expect refusal(cyd.post("/stones", "")) == "403 not_enrolled"
+    stone = cyd.get("/stones/2027-03-01")
+    expect stone.int_at("finished.size") == 1
+    expect stone.json_at("appraisal") == cyd.get("/appraisals").json_at("appraisals.0.appraisal")
+    leave(cyd, "cyd")
+  })
+}
+
 test "a bad roster stops the server before it touches its data" with scenarios {
   scenarios.run(main, autostart: false, settings: ["DATA=lab"], () => {
     missing = run_command("ROSTER=roster.txt")

@@ -21,6 +21,10 @@ pub fn Roster.admits(self, name: Str, code: Str) -> Bool {
 // The roster that the server started with. If there's none, anyone may be a trainee.
 pub fn in_force() -> Frozen<Roster?> { settings.Given<Roster?>.get() }
 
+pub fn is_enrolled(name: NameKey) -> Bool {
+  if in_force() is some(roster) { roster.lists(name) } else { true }
+}
+
 // Reads the file that ROSTER names, or returns none if that isn't set.
 pub fn from_settings() -> Roster? {
   file = try settings.path("ROSTER")

@@ -10,6 +10,7 @@ import ./lap { Cut }
 import ./names { NameKey }
 import ./picture
 import ./report { Measurements, QueuedOrder, Report }
+import ./roster
 import ./rough
 import ./state { State, database }
 import ./weeks { Week }
@@ -30,6 +31,10 @@ pub data Collected is Json { week: Week, appraisal_at: Moment }
 fn collect(caller: SignedIn<Text>, request: Request) -> Response {
   database.write(request, caller, (state, tx) => {
     name = access.writer_name(tx) else panic("a write is refused once its account is gone")
+    if not roster.is_enrolled(name) {
+      fail error.forbidden("Your name isn't on the lab's roster.", code: "not_enrolled")
+    }
+
     week = weeks.containing(tx.now)
     if not state.has_rough(week) { state.add_rough(week, rough.invent()) }
 
