@@ -22,6 +22,17 @@ pub fn add_routes(edit router: http.Router<Text>) {
 
 // server/members limits the rate of these two itself, though it never sees a wrong code.
 fn join(_: Anyone<NoLimit>, request: Request) -> Response {
+  // With a roster, an account is only made for a listed name whose own code was sent.
+  claim before members.sign_up_and_log_in(_, joining, _, _) {
+    any roster.in_force() returned given {
+      if given is some(listed) {
+        any account.text_in(_, field) returned code {
+          field == "code" and listed.admits(joining.name, code)
+        }
+      }
+    }
+  }
+
   // The roster comes first, or sign-up's 409 would tell a stranger which names are taken.
   login = members.Login(admitted_name(request), account.password_in(request))
   members.sign_up_and_log_in(request, login, database, (_, new) => new.to_member().to_response())

@@ -47,6 +47,17 @@ claim never uses rough.Rough.hidden_flaws except [
 claim never uses random.new except [rough.pebble]
 claim never uses random.stream
 
+// `join` claims that it follows the roster, and there's no other way to get or rename an account.
+claim never uses members.sign_up_and_log_in except [accounts.join]
+claim never uses members.sign_up
+claim never uses members.add_account
+claim never uses members.sign_up_with_identity
+claim never uses members.sign_up_as_guest
+claim never uses members.add_admin_from_env
+claim never uses members.add_admin_from_env_with
+claim never uses members.change_name
+claim never uses members.set_name
+
 fn add_routes(edit router: http.Router<Text>) {
   accounts.add_routes(edit router)
   workshop.add_routes(edit router)

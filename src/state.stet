@@ -5,6 +5,7 @@ import server/store
 import ./access
 import ./bench { Bench, Order }
 import ./names { NameKey }
+import ./roster
 import ./rough { Rough }
 import ./valuation { Valuation }
 import ./weeks { Week }
@@ -220,6 +221,13 @@ pub State is saved_state.Stored {
 
     kept_true_receipts = tx.keeps_rule("a receipt needs a stone, and lasts its week", true_receipts)
     proved require kept_true_receipts
+
+    enrolled = receipts.all_changes(before.receipts, ((name, _), _, later) => {
+      later is none or roster.is_enrolled(name)
+    })
+
+    kept_enrolled = tx.keeps_rule("no unlisted name collects a stone", enrolled)
+    proved require kept_enrolled
 
     // The tests of the rules above skip this, and package.stet keeps the routes from doing so.
     if not tx.skips_proof {

@@ -1,11 +1,14 @@
 // These tests break each rule in `State.rules` on purpose. The routes never do, so nothing else
 // would notice if a rule were weakened or removed.
+import settings
 import time
 import server/members
 import ./discovery { Inspection }
 import ./lap { Cut }
 import ./samples { seeded_rough }
 import ./weeks
+
+with settings.Given = settings.give<roster.Roster?>(none)
 
 const week = time.Date { year: 2027, month: 3, day: 1 }
 
@@ -89,6 +92,14 @@ test "a receipt needs a stone, and lasts its week" {
   })
 
   expect signs_for_two == rule
+}
+
+test "no unlisted name collects a stone" {
+  with settings.Given = settings.give(some(roster.parse("garnet-2208-dop bo"))) {
+    expect rule_broken(newcomer("Bo"), (state, id) => collect(edit state, id, "Bo")) is none
+    expect rule_broken(newcomer("cy"), (state, id) => collect(edit state, id, "cy"))
+      == "no unlisted name collects a stone"
+  }
 }
 
 fn put_with_result(edit state: State, bench: Bench) {
