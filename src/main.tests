@@ -615,6 +615,14 @@ test "without a roster, a code is ignored" with scenarios {
   })
 }
 
+test "without a roster, a name that can't be read is a bad name" with scenarios {
+  with_server(() => {
+    for body in [`{"password":"ann password"}`, `{"name":7}`, "[]"] {
+      expect refusal(anonymous().post("/join", body)) == "400 bad_name"
+    }
+  })
+}
+
 test "with a roster, joining takes a listed name and its own code" with scenarios {
   with_server(() => {
     since = checkpoint()
