@@ -34,7 +34,7 @@ fn join(_: Anyone<NoLimit>, request: Request) -> Response {
   }
 
   // The roster comes first, or sign-up's 409 would tell a stranger which names are taken.
-  login = members.Login(admitted_name(request), account.password_in(request))
+  login = admitted_login(request)
   members.sign_up_and_log_in(request, login, database, (_, new) => new.to_member().to_response())
 }
 
@@ -52,13 +52,13 @@ fn leave(caller: SignedIn<Text>, request: Request) -> Response {
   members.delete_account(request, caller, password, database, password_grace: 600s)
 }
 
-// The name that a request may join under. With a roster, a name or a code that's missing or
-// unreadable gets the same answer as a wrong one.
-fn admitted_name(request: Request) -> Text {
-  listed = roster.in_force() else return account.text_in(request, "name")
+// The name and password that a request may join with. With a roster, a name or a code that's
+// missing or unreadable gets the same answer as a wrong one.
+fn admitted_login(request: Request) -> members.Login {
+  listed = roster.in_force() else return members.login_in(request, "name")
   not_enrolled = error.forbidden("Joining takes a listed name and its code.", code: "not_enrolled")
   name = account.text_in(request, "name") catch _ { fail not_enrolled }
   code = account.text_in(request, "code") catch _ { fail not_enrolled }
   if not listed.admits(name, code) { fail not_enrolled }
-  name
+  members.Login(name, account.password_in(request))
 }
