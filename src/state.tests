@@ -1,5 +1,6 @@
 // These tests break each rule in `State.rules` on purpose. The routes never do, so nothing else
 // would notice if a rule were weakened or removed.
+import error
 import settings
 import time
 import server/members
@@ -7,6 +8,7 @@ import ./discovery { Inspection }
 import ./lap { Cut }
 import ./samples { seeded_rough }
 import ./weeks
+import ./workshop
 
 with settings.Given = settings.give<roster.Roster?>(none)
 
@@ -189,4 +191,13 @@ test "a removed trainee's rows are deleted, and nobody else's are" {
   state.remove_member(edit tx, "ann")
   expect state.benches.all().keys() == [("bo", week)]
   expect state.results.all().keys() == [("bo", week)]
+}
+
+// No scene can save such a stone, since the rules ask for a receipt.
+test "a stone that's older than receipts still counts for its account" {
+  var state = State {}
+  state.add_rough(week, seeded_rough(1, 2))
+  add_bench(edit state, "ann")
+  ann = access.writer_for(saved_state.fake_tx("ann", week.start_of_day()))
+  expect workshop.hand_out(edit state, ann, week) fails error.Error { status: 409, .. }
 }
