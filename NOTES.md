@@ -21,6 +21,7 @@ None.
 - The appraisal ends a stone, and each week has a new rough.
 - A cut's depth is measured from the lap's resting place, and not from the stone's surface. So a cut
   means the same face whatever was cut before it.
+- The owner asks for no proof of closed faces, weight or light. The checks in README.md are enough.
 - The lap stops 1 mm from the centre, which is how a stone is kept from being ground away.
 - A flaw that lies exactly on a cut's plane is removed.
 - Every rough has four flaws of each kind, none within 2 mm of the centre.
@@ -38,7 +39,13 @@ None.
 - Deleting an account deletes its stones, and takes it out of past standings. The name can rejoin at
   once. The workshop remembers only that it has collected, and forgets that when the week ends.
 - A stone that was collected before the workshop remembered names counts only for its account.
-- Two names are the same when sign-up would call the second one taken.
+- Two names are the same when sign-up would call the second one taken. So case doesn't count, nor
+  how an accent was typed, but "ß" isn't "ss".
+- With a roster, a join that lacks a listed name or its code gets `not_enrolled`, whatever else is
+  wrong with its fields.
+- A roster is in UTF-8. Nothing is trimmed from a name, and a tab in a code counts as a space. Codes
+  have to match exactly, and two names may share one.
+- Setting `ROSTER` to nothing is the same as not setting it.
 - An account whose name isn't on the roster can do everything but collect, and a stone that it
   already has is worked and appraised as usual.
 - No code appears in a reply, a log or a start-up message.

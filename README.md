@@ -12,6 +12,31 @@ standings are posted, and there's a new rough.
 
 It listens on 127.0.0.1:8080 and saves in data/. `HOST`, `PORT` and `DATA` change those.
 
+### With a roster
+
+Without a roster anyone can join, so a player can scout for flaws with spare accounts, or take a name
+that looks like someone else's. To have the lab say who its trainees are, list them in a file:
+
+    quartz-7391-lap ann
+    garnet-2208-dop bo li
+
+Then start the server with it, and give each trainee their code:
+
+    ROSTER=roster.txt tmp/main
+    curl 127.0.0.1:8080/join --json '{"name": "ann", "password": "a long password", "code": "quartz-7391-lap"}'
+
+- Each line is a code, one space and a name. A code has at least 12 characters and no spaces. Blank
+  lines are skipped, and lines may end in CRLF. An empty roster admits nobody.
+- The file is read at start-up. If it can't be read, a line is malformed, or a name is invalid or listed
+  twice, the server says so and exits before it touches its data.
+- Joining without a listed name and its own code gets 403 `not_enrolled`. A code works again after
+  leaving, and logging in needs none.
+- An existing account whose name isn't listed gets the same 403 from `POST /stones`, and can do
+  everything else.
+
+Make the codes random, since nothing limits how fast they can be guessed. And even with a roster,
+trainees can tell each other where the flaws are.
+
 ## Play
 
 This signs up, collects a stone and queues a classic gem, which takes 54 hours. Later in the week
@@ -52,7 +77,7 @@ one from each side, find them all.
 | Route | What it does |
 |-|-|
 | `POST /join`, `/login`, `/logout`, `DELETE /me` | Accounts. The other routes need the token |
-| `POST /stones` | Collects this week's rough |
+| `POST /stones` | Collects this week's rough. A name gets one a week, even if it leaves and rejoins, and then 409 `already_collected` |
 | `GET /stones/:week` | Your queue, finished work and known flaws, estimates for now and for when the queue is empty, and at last the appraisal |
 | `GET /stones/:week/faces` | The corners of each face, in micrometres |
 | `GET /stones/:week/picture.svg` | The stone and its plan from three sides, with the known flaws |
@@ -99,6 +124,12 @@ job can break a rule, and don't recheck rows that were saved before the rule was
   It isn't made before the week ends, and is made when the bench is next attended to after that. From
   then on, neither the stone nor its price changes. The stored results are exactly the appraisals,
   and a week's standings are only called final once each of its stones has a result.
+- **A name collects one stone a week at most.** A stone is only handed out for the current week, and
+  with a new receipt for its account's name. No receipt is removed until the clock says that its week is
+  over, so leaving and rejoining never undoes a cut. Which spellings are one name is only tested.
+- **The roster is obeyed.** With one, an account is only made for a listed name whose own code was
+  sent, no account is renamed, and no route hands a stone to an unlisted name. Reading the file, and
+  finding a name in it, are only tested.
 - **Trainees are kept apart.** No route changes a week's rough or another trainee's bench, and a bench
   is read only for its owner.
 
@@ -126,3 +157,7 @@ job can break a rule, and don't recheck rows that were saved before the rule was
   checks that only the outline comes from a seeded generator.
 - That the server attends to each bench when it's due. The time that it's given for that is proved.
 - That orders and appraisals survive crashes, disk faults, retries and requests that arrive together.
+- That the workshop and sign-up agree on which names are valid, and which are the same.
+- That the roster is read and searched rightly, and that those on it can join and collect.
+- That no code reaches a reply, the log, a start-up message or the stored data.
+- That a receipt is forgotten when its week ends.
