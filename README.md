@@ -125,8 +125,9 @@ job can break a rule, and don't recheck rows that were saved before the rule was
   then on, neither the stone nor its price changes. The stored results are exactly the appraisals,
   and a week's standings are only called final once each of its stones has a result.
 - **A name collects one stone a week at most.** A stone is only handed out for the current week, and
-  with a new receipt for its account's name. No receipt is removed until the clock says that its week is
-  over, so leaving and rejoining never undoes a cut. Which spellings are one name is only tested.
+  with a new receipt for its account's name. No receipt is removed until its week is over, so leaving
+  and rejoining never undoes a cut, unless the machine's clock is then set back into that week. Which
+  spellings are one name is only tested.
 - **The roster is obeyed.** With one, an account is only made for a listed name whose own code was
   sent, no account is renamed, and no route hands a stone to an unlisted name. Reading the file, and
   finding a name in it, are only tested.
