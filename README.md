@@ -128,9 +128,10 @@ job can break a rule, and don't recheck rows that were saved before the rule was
   with a new receipt for its account's name. No receipt is removed until its week is over, so leaving
   and rejoining never undoes a cut, unless the machine's clock is then set back into that week. Which
   spellings are one name is only tested.
-- **The roster is obeyed.** With one, an account is only made for a listed name whose own code was
-  sent, no account is renamed, and no route hands a stone to an unlisted name. Reading the file, and
-  finding a name in it, are only tested.
+- **The roster is obeyed.** With one, joining only makes an account for a listed name whose own code
+  was sent, and no route hands a stone to an unlisted name. No other code may call the functions in
+  server/members that add or rename an account. Reading the file, and finding a name in it, are only
+  tested.
 - **Trainees are kept apart.** No route changes a week's rough or another trainee's bench, and a bench
   is read only for its owner.
 

@@ -47,9 +47,10 @@ claim never uses rough.Rough.hidden_flaws except [
 claim never uses random.new except [rough.pebble]
 claim never uses random.stream
 
-// `join` claims that it follows the roster, and there's no other way to get or rename an account.
+// `join` claims that it follows the roster, and these are the ways to add or rename a member.
 claim never uses members.sign_up_and_log_in except [accounts.join]
 claim never uses members.sign_up
+claim never uses members.sign_up_by_name
 claim never uses members.add_account
 claim never uses members.sign_up_with_identity
 claim never uses members.sign_up_as_guest
