@@ -1,7 +1,9 @@
 # Notes
 
 ## Open questions
-None.
+- What should a trial with `replace` show when every cut is skipped? Queuing it would be refused, and
+  drop nothing. For now its stone and `done_at` are those of the design as it was tried, without the
+  waiting cuts, just as they are for `no_time`.
 
 ## What must always hold
 1. A cut never adds material to my stone, and a finished cut is never undone.
@@ -10,12 +12,17 @@ None.
 4. The same cuts on the same rough always earn the same whole-number price.
 5. Everyone gets the same rough in a week, and I see only the flaws that my own work has found.
    Until the appraisal, nothing that I'm sent depends on the others.
-6. Work takes its full hours, one order at a time, and no order that was accepted is lost.
+6. Work takes its full hours, one order at a time, and no order that was accepted is lost. Only I can
+   drop one, by canceling it, or by replacing a cut that hasn't begun.
 7. Each stone is appraised once, with all of its flaws, when its week ends. The result is posted in
    the standings, and never changes afterward.
 8. A name collects one stone a week at most, so leaving and rejoining never undoes a cut.
 9. With a roster, nobody joins without a listed name and its code, and no unlisted name collects a
    stone.
+10. A design is queued whole or not at all, even across a crash, apart from its skipped cuts.
+11. A trial changes nothing, and tells the truth: queuing at that moment gives the same cuts,
+    finishing time, planned estimate or refusal.
+12. Nobody else can see, use or change my designs.
 
 ## Other rules
 - The appraisal ends a stone, and each week has a new rough.
@@ -25,7 +32,14 @@ None.
 - The lap stops 1 mm from the centre, which is how a stone is kept from being ground away.
 - A flaw that lies exactly on a cut's plane is removed.
 - Every rough has four flaws of each kind, none within 2 mm of the centre.
-- A cut is refused unless it would remove something from the stone that the queue will leave.
+- A single cut is refused unless it would remove something from the stone that the queue will leave.
+  In a design, such a cut is skipped.
+- The first order in the queue is under way from the instant that it's first, so `replace` keeps it.
+- A trial counts the work that's due, and the flaws that it found, even if the report lags behind.
+- `lowest_price` counts an unfound flaw even where the stone has been ground away, so the appraisal may
+  be higher. A flaw that was found counts only if it's inside the tried stone.
+- A `steps` or a `design` that's null counts as left out. A `design` that isn't a valid name is 400,
+  and deleting such a name is 404.
 - An order that ends exactly at the appraisal is accepted, and counts.
 - Canceling an order that has begun leaves the stone unharmed, but the time that it took is lost.
 - An estimate counts only the flaws that the trainee has found, so it may be higher than the appraisal.
@@ -36,8 +50,8 @@ None.
   order whose time has come can't be canceled, even if it's still shown in the queue.
 - The standings show the appraisals so far, and say that they aren't final, until the last is made.
 - Any trainee can see the others' names and appraisals in the standings, but not their cuts or flaws.
-- Deleting an account deletes its stones, and takes it out of past standings. The name can rejoin at
-  once. The workshop remembers only that it has collected, and forgets that when the week ends.
+- Deleting an account deletes its stones and designs, and takes it out of past standings. The name can
+  rejoin at once. The workshop remembers only that it has collected, and forgets that when the week ends.
 - A stone that was collected before the workshop remembered names counts only for its account.
 - Two names are the same when sign-up would call the second one taken. So case doesn't count, nor
   how an accent was typed, but "ß" isn't "ss".
