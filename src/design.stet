@@ -1,0 +1,29 @@
+// A design describes a whole gem in a few steps, each of which is a ring of like cuts.
+import json { Json }
+import ./lap { Angle, Cut, Depth, Index }
+
+// The gear that turns the stone has this many teeth.
+const teeth = 96
+
+// As many as fit in a week.
+const max_cuts = 84
+
+pub type Repeat = Int where 1 <= it <= teeth and teeth % it == 0, "must be a positive divisor of 96"
+
+// It stands for `repeat` cuts, which are spaced evenly around the stone, beginning at `index`.
+pub data Step is Json { angle: Angle, index: Index, depth: Depth, repeat: Repeat = 1 }
+
+pub type Steps = List<Step>
+  where 1 <= it.sum(step => step.repeat) <= max_cuts, "must come to between 1 and 84 cuts"
+
+pub data Design is Json { steps: Steps }
+
+pub fn Design.cuts(self) -> List<Cut> { @steps.flat_map(step => step.cuts()) }
+
+fn Step.cuts(self) -> List<Cut> {
+  List.filled_by(@repeat, turn => Cut {
+    angle: @angle,
+    index: (@index + turn * (teeth / @repeat)) % teeth,
+    depth: @depth,
+  })
+}
