@@ -64,6 +64,12 @@ pub fn Shape.is_reached_by(self, plane: Plane) -> Bool {
   @faces.any(face => face.corners.any(corner => corner.side_of(plane) > 0))
 }
 
+// The same answer from one face in place of all of them, for when many cuts are tried in turn. A
+// lap removes something just when it leaves a face where there wasn't one.
+pub fn leaves_new_face(plane: Plane, stone: Stone) -> Bool {
+  not stone.planes.has(plane) and not walls.has(plane) and face_left_by(plane, stone) is not none
+}
+
 pub fn Corner.position(self) -> Vec3<F64> { vec3(F64(@x), F64(@y), F64(@z)) / F64(@w) }
 
 // Whether the faces seal one solid with no holes: each edge is met by exactly one that runs the

@@ -24,7 +24,10 @@ test "a plane that only grazes an edge or a face adds nothing" {
   )
   expect not Shape(plain).is_reached_by(grazing)
   expect Shape(Stone { planes: plain.planes + [grazing] }).faces == Shape(plain).faces
-  expect Shape(plain).is_reached_by(Plane { ..grazing, offset: grazing.offset - 1 })
+  expect not leaves_new_face(grazing, plain)
+
+  biting = Plane { ..grazing, offset: grazing.offset - 1 }
+  expect Shape(plain).is_reached_by(biting) and leaves_new_face(biting, plain)
 }
 
 test "a shape with a face missing, doubled or turned over isn't closed" {
@@ -66,11 +69,12 @@ test "so do cuts that repeat and share corners" (cuts: List<CoarseCut>) {
 data Ring { count: Int where 1 <= it <= 16, angle: lap.Angle, depth: lap.Depth, is_turned: Bool }
 type Rings = List<Ring> where it.size <= 6
 
+fn Ring.cuts(self) -> List<Cut> {
+  ring(@count, @angle, @depth, if @is_turned { 48 / @count } else { 0 })
+}
+
 test "so do rings of cuts" (rings: Rings) {
-  expect_surface_of(rings.flat_map(each_ring => {
-    Ring { count, angle, depth, is_turned } = each_ring
-    ring(count, angle, depth, if is_turned { 48 / count } else { 0 })
-  }))
+  expect_surface_of(rings.flat_map(each_ring => each_ring.cuts()))
 }
 
 test "so do cuts that are nearly parallel" {
@@ -80,4 +84,32 @@ test "so do cuts that are nearly parallel" {
 test "the faces enclose just the points that the stone holds" (cuts: List<Cut>, point: Point) {
   expect shape_of(cuts).faces.all(face => face.plane.spares(point))
     == cut_from(Stone {}, cuts).holds(point)
+}
+
+// Tries each cut on the stone that the earlier ones left.
+fn expect_one_face_tells(cuts: [Cut]) {
+  var stone = Stone {}
+  for cut in cuts {
+    expect leaves_new_face(cut.plane(), stone) == Shape(stone).is_reached_by(cut.plane())
+    stone.grind(cut.plane())
+  }
+}
+
+test "a cut leaves a new face just when it reaches a corner" (
+  cuts: List<Cut>,
+  coarse_cuts: List<CoarseCut>,
+  rings: Rings,
+) {
+  expect_one_face_tells(cuts)
+  expect_one_face_tells(coarse_cuts.map(coarse => coarse.cut()))
+  expect_one_face_tells(rings.flat_map(each_ring => each_ring.cuts()))
+}
+
+test "a cut that only touches a tip leaves no new face" {
+  // These meet 5 mm above the centre.
+  normals =
+    [(5_000, 0), (-5_000, 0), (0, 5_000), (0, -5_000)].map(((x, y)) => Direction { x, y, z: 8_000 })
+  pointed = Stone { planes: normals.map(normal => Plane { normal, offset: 40_000_000 }) }
+  expect not leaves_new_face(Cut { angle: 0, index: 0, depth: 5_000 }.plane(), pointed)
+  expect leaves_new_face(Cut { angle: 0, index: 0, depth: 5_001 }.plane(), pointed)
 }
