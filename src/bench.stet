@@ -1,6 +1,6 @@
 // One trainee's work on one week's stone. Orders are carried out one at a time, in the order that
 // they were placed.
-part proofs/bench, proofs/unfound
+part batch, proofs/bench, proofs/unfound
 
 import json { Json }
 import server/store

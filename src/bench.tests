@@ -139,3 +139,46 @@ test "every order that's kept is finished by the appraisal, no later than promis
   expect bench.stone == planned and bench.finished.size == promised.size
   expect bench.finished.all(done => promised.get(done.order.id) is some(at) and done.at <= at)
 }
+
+fn top_cuts(depths: [lap.Depth]) -> Batch {
+  Batch { cuts: depths.map(depth => Cut { angle: 0, index: 0, depth }) }
+}
+
+// Returns how many orders were added, which are named "0", "1" and so on.
+fn Bench.ask_all(edit self, batch: Batch, after: Duration = 0s) -> Int {
+  @place_batch(batch, List.filled_by(batch.cuts.size, at => "{at}"), opening + after)
+}
+
+test "a batch skips the cuts that the queue and its own earlier cuts leave nothing for" {
+  var bench = new_bench()
+  _ = bench.ask("a", cut_top(6_000))
+  batch = top_cuts([5_500, 6_000, 7_000, 6_500, 7_000, 7_001])
+  trial = bench.try_batch(batch, opening + 1h)
+  expect trial.cuts.map(tried => tried.is_skipped) == [true, true, false, true, true, false]
+  expect trial.done_at == opening + 6h and trial.refusal is none
+
+  expect bench.ask_all(batch, 1h) == 2 and bench.planned_stone() == trial.stone
+  expect bench.queue.map(order => order.work) == [cut_top(6_000), cut_top(7_000), cut_top(7_001)]
+  expect bench.schedule() == [opening + 2h, opening + 4h, opening + 6h]
+  expect bench.ask_all(batch, 1h) fails :misses_stone
+}
+
+test "a batch's last cut has to be finished by the appraisal, or none is queued" {
+  var bench = new_bench()
+  batch = top_cuts([6_000, 7_000, 7_000])
+  expect bench.ask_all(batch, 20h + 1ms) fails :no_time
+  expect bench == new_bench()
+  expect bench.try_batch(batch, opening + 20h + 1ms).done_at == opening + 24h + 1ms
+  expect bench.ask_all(batch, 20h) == 2
+}
+
+test "a batch that misses the stone has no time either, once the week is over" {
+  var bench = new_bench()
+  expect bench.ask_all(top_cuts([0]), 24h - 1ms) fails :misses_stone
+  expect bench.ask_all(top_cuts([0]), 24h) fails :no_time
+  expect bench.try_batch(top_cuts([0]), opening + 30h).done_at == opening + 30h
+
+  // That stands even if the clock is set back.
+  bench.appraise_if_due(opening + 24h, sample_rough())
+  expect bench.ask_all(top_cuts([each(0, 7_000)])) fails :no_time
+}
