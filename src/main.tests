@@ -1,6 +1,6 @@
 // These tests run the real server on a simulated network, disk and clock. Each begins on Monday
 // 2027-03-01, just after 09:00 UTC.
-import json
+import json { Json }
 import tasks
 import time
 import server/access_test { Customer }
@@ -565,6 +565,7 @@ fn set_up_customer(name: Str) -> Customer {
   expect cut(owner, 0, 0, 6_000).status() == 201
   canceled = inspect(owner, 90, 0).text_at("id")
   expect owner.delete("/stones/current/orders/{canceled}").status() == 204
+  expect queue(owner, steps([step(90, 0, 6_000, 2)])).status() == 201
   expect owner.get("/stones/{past}").status() == 200
   Customer { people: [owner], leavers: [(spare, spare.new_request("POST", "/logout", ""))] }
 }
@@ -727,3 +728,116 @@ test "a bad roster stops the server before it touches its data" with scenarios {
 }
 
 fn has_data_folder() -> Bool { main_host().edit_disk(disk => disk.is_folder("lab")) }
+
+// Unlike the server's own type, this can hold a step that's invalid.
+data SentStep is Json { angle: Int, index: Int, depth: Int, repeat: Int? }
+
+fn step(angle: Int, index: Int, depth: Int, repeat: Int? = none) -> SentStep {
+  SentStep { angle, index, depth, repeat }
+}
+
+fn steps(list: [SentStep]) -> Text { json.object().put("steps", list).finish() }
+
+// This lies inside every rough, so its numbers don't depend on the week.
+const small: List<SentStep> = [
+  step(0, 0, 7_280),
+  step(138, 0, 7_360, 8),
+  step(35, 0, 6_080, 8),
+  step(90, 0, 5_200, 8),
+]
+
+// A box. Its top is cut three times, but only the first of those removes anything.
+const box: List<SentStep> = [
+  step(90, 90, 7_000, 4),
+  step(0, 0, 7_000, 2),
+  step(180, 0, 7_000),
+  step(0, 0, 6_000),
+]
+
+fn queue(client: TestClient, body: Str, week: Str = "current") -> Reply {
+  client.post("/stones/{week}/batches", body)
+}
+
+fn queue_size(client: TestClient) -> Int { client.get("/stones/current").int_at("queue.size") }
+
+// The angle, index and depth of the cut at this path.
+fn cut_at(reply: Reply, path: Str) -> (Int, Int, Int) {
+  (reply.int_at("{path}.angle"), reply.int_at("{path}.index"), reply.int_at("{path}.depth"))
+}
+
+fn ann_at(moment: Str = "2027-03-01T10:00:00Z") -> TestClient {
+  ann = trainee("ann")
+  set_clock(moment)
+  ann
+}
+
+test "a design is queued as ordinary orders, and again adds only what's missing" with scenarios {
+  with_server(() => {
+    ann = ann_at()
+    queued = queue(ann, steps(small))
+    expect queued.status() == 201 and queued.int_at("skipped") == 0
+    expect queued.int_at("orders.size") == 25
+    expect queued.json_at("orders") == ann.get("/stones/current").json_at("queue")
+    for at in 0..25 {
+      expect time.parse(queued.text_at("orders.{at}.due_at"))
+        == time.parse("2027-03-01T12:00:00Z").map(noon => noon + 2h * at)
+    }
+
+    expect refusal(queue(ann, steps(small))) == "409 misses_stone"
+    expect ann.delete("/stones/current/orders/{queued.text_at("orders.24.id")}").status() == 204
+    again = queue(ann, steps(small))
+    expect again.int_at("orders.size") == 1 and again.int_at("skipped") == 24
+    expect cut_at(again, "orders.0.work") == (90, 84, 5_200)
+    expect again.json_at("orders.0") == ann.get("/stones/current").json_at("queue.24")
+  })
+}
+
+test "a cut that a design's earlier cuts leave nothing for takes no time" with scenarios {
+  with_server(() => {
+    queued = queue(ann_at(), steps(box))
+    expect queued.int_at("orders.size") == 6 and queued.int_at("skipped") == 2
+    expect queued.text_at("orders.5.due_at") == "2027-03-01T22:00:00.000Z"
+  })
+}
+
+test "a design that ends exactly at the appraisal counts in it" with scenarios {
+  with_server(() => {
+    ann = ann_at("2027-03-05T22:00:00Z")
+    expect queue(ann, steps(small)).status() == 201
+    set_clock("2027-03-08T00:00:00Z")
+    for list in [small, [step(0, 0, 0)]] {
+      expect refusal(queue(ann, steps(list), "2027-03-01")) == "409 no_time"
+    }
+
+    wait(5s)
+    expect ann.get("/stones/2027-03-01").int_at("appraisal.weight_mg") == 789
+    expect refusal(queue(ann, steps(small), "2027-03-01")) == "409 no_time"
+  })
+}
+
+test "a design that would end a second later isn't begun" with scenarios {
+  with_server(() => {
+    ann = ann_at("2027-03-05T22:00:01Z")
+    expect refusal(queue(ann, steps(small))) == "409 no_time" and queue_size(ann) == 0
+  })
+}
+
+test "when two requests queue a design at once, it's queued once" with scenarios {
+  with_server(() => {
+    ann = trainee("ann")
+    statuses = simulate(only: [], () => tasks.map_index(2, _ => queue(ann, steps(box)).status()))
+    expect statuses.sorted() == [201, 409] and queue_size(ann) == 6
+  })
+}
+
+test "whatever fails, a design is queued whole or not at all, and a retry is safe" with scenarios {
+  with_server(() => {
+    ann = trainee("ann").with_header("idempotency-key", "box")
+    reply = simulate(() => queue(ann, steps(box)))
+    expect queue_size(ann) == 6 or (queue_size(ann) == 0 and reply.end is not :status(201))
+
+    retried = queue(ann, steps(box))
+    expect retried.int_at("orders.size") == 6
+    expect retried.json_at("orders") == ann.get("/stones/current").json_at("queue")
+  })
+}

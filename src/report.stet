@@ -24,7 +24,7 @@ pub data QueuedOrder is Json { id: Text, work: Work, due_at: Moment }
 pub data FinishedOrder { id: Text, work: Work, finished_at: Moment, found: List<Flaw> }
 
 pub fn of(week: Week, bench: Bench) -> Report {
-  (known, planned, schedule) = (bench.known_flaws(), bench.planned_stone(), bench.schedule())
+  (known, planned) = (bench.known_flaws(), bench.planned_stone())
   estimate = valuation.of(bench.stone, known)
   Report {
     week,
@@ -38,11 +38,7 @@ pub fn of(week: Week, bench: Bench) -> Report {
       is_inside: bench.stone.holds(flaw.at),
       is_inside_plan: planned.holds(flaw.at),
     }),
-    queue: List.filled_by(bench.queue.size, at => QueuedOrder {
-      id: bench.queue[at].id,
-      work: bench.queue[at].work,
-      due_at: schedule[at],
-    }),
+    queue: queue_at(bench),
     finished: bench.finished.map(done => FinishedOrder {
       id: done.order.id,
       work: done.order.work,
@@ -50,6 +46,15 @@ pub fn of(week: Week, bench: Bench) -> Report {
       found: done.found,
     }),
   }
+}
+
+pub fn queue_at(bench: Bench) -> List<QueuedOrder> {
+  schedule = bench.schedule()
+  List.filled_by(bench.queue.size, at => QueuedOrder {
+    id: bench.queue[at].id,
+    work: bench.queue[at].work,
+    due_at: schedule[at],
+  })
 }
 
 // The stone as it is now, for a trainee who plans their cuts by calculation. Each face is a list of

@@ -4,7 +4,8 @@ import json { Json }
 import server/http { Created, Reply, Request, Response, SignedIn }
 import server/verbs { Verbs }
 import ./access { Viewer }
-import ./bench { Bench, Order, Refusal, Work }
+import ./bench { Batch, Bench, Order, Refusal, Work }
+import ./design { Design, Steps }
 import ./discovery { Inspection }
 import ./lap { Cut }
 import ./names { NameKey }
@@ -22,6 +23,7 @@ pub fn add_routes(edit router: http.Router<Text>) {
   router.read("GET /stones/:week/picture.svg", draw)
   router.write("POST /stones/:week/cuts", order_cut)
   router.write("POST /stones/:week/inspections", order_inspection)
+  router.write("POST /stones/:week/batches", order_batch)
   router.write("DELETE /stones/:week/orders/:id", cancel)
 }
 
@@ -123,6 +125,41 @@ pub fn add_to_queue(edit state: State, viewer: Viewer, week: Week, order: Order)
   due_at = bench.place(order) catch refusal { fail explained(refusal) }
   access.save_bench(edit state, viewer, week, bench)
   QueuedOrder { id: order.id, work: order.work, due_at }
+}
+
+data BatchRequest is Json { steps: Steps }
+
+fn BatchRequest.batch(self) -> Batch { Batch { cuts: Design { steps: @steps }.cuts() } }
+
+pub data QueuedBatch is Json { orders: List<QueuedOrder>, skipped: Int }
+
+fn order_batch(
+  caller: SignedIn<Text>,
+  request: Request,
+  week: Str,
+  wanted: BatchRequest,
+) -> Response {
+  database.write(request, caller, (state, tx) => {
+    monday = error.found(weeks.parse(week, tx.now))
+    batch = wanted.batch()
+    ids = batch.cuts.map(_ => tx.new_id())
+    Created(add_batch(edit state, access.writer_for(tx), monday, batch, ids, tx.now)).respond()
+  })
+}
+
+pub fn add_batch(
+  edit state: State,
+  viewer: Viewer,
+  week: Week,
+  batch: Batch,
+  ids: [Text],
+  now: Moment,
+) -> QueuedBatch {
+  var bench = bench_as_of(state, viewer, week, now)
+  added = bench.place_batch(batch, ids, now) catch refusal { fail explained(refusal) }
+  orders = copy report.queue_at(bench).last_items(added)
+  access.save_bench(edit state, viewer, week, bench)
+  QueuedBatch { orders, skipped: batch.cuts.size - added }
 }
 
 fn cancel(caller: SignedIn<Text>, request: Request, week: Str, id: Str) -> Response {
