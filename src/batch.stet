@@ -1,7 +1,8 @@
 // Queuing a design's cuts together. Queuing follows a trial of them, so the two can't disagree.
 part of bench
 
-pub data Batch { cuts: List<Cut> }
+// If it `replaces`, the cuts that haven't begun are dropped first.
+pub data Batch { cuts: List<Cut>, replaces: Bool = false }
 
 pub data TriedCut { cut: Cut, is_skipped: Bool }
 
@@ -14,14 +15,15 @@ pub data Trial {
 }
 
 pub fn Bench.try_batch(self, batch: Batch, now: Moment) -> Trial {
-  var stone = @planned_stone()
+  kept = @kept_by(batch)
+  var stone = stone_after(kept, @stone)
   cuts = try_cuts(edit stone, batch.cuts)
   needed = unskipped(cuts)
 
-  var done_at = if @queue.is_empty() and needed.is_empty() {
+  var done_at = if kept.is_empty() and needed.is_empty() {
     now
   } else {
-    last_finish(@queue, @free_at)
+    last_finish(kept, @free_at)
   }
 
   for cut in needed { done_at = max(done_at, now) + Work.cut(cut).duration() }
@@ -47,11 +49,19 @@ pub fn Bench.place_batch(edit self, batch: Batch, ids: [Text], now: Moment) -> S
   check_closed(trial.stone)
 
   needed = unskipped(trial.cuts)
+  @queue = @kept_by(batch)
   for at, cut in needed {
     @queue.push(Order { id: ids[at], work: :cut(cut), placed_at: now })
   }
 
   needed.size
+}
+
+// The orders that the batch leaves in the queue. Once the bench has caught up, the first of them is
+// the one that's under way.
+fn Bench.kept_by(self, batch: Batch) -> List<Order> {
+  if not batch.replaces or @queue.is_empty() { return @queue }
+  @queue[..1] + @queue[1..].filter(order => order.work is :inspection(_))
 }
 
 // Grinds the stone with each cut in turn, and skips any that would remove nothing.

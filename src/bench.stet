@@ -279,8 +279,11 @@ pub fn Bench.schedule(self) -> List<Moment> {
 pub fn Bench.planned_stone(self) -> Stone {
   claim result.planes == @planned_planes()
 
-  var stone = copy @stone
-  for order in @queue {
+  stone_after(@queue, @stone)
+}
+
+fn stone_after(orders: [Order], take stone: Stone) -> Stone {
+  for order in orders {
     if order.work is :cut(cut) { stone.grind(cut.plane()) }
   }
 

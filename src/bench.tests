@@ -1,6 +1,6 @@
 import sim
 import tasks
-import ./samples { cube, cut_from }
+import ./samples { CoarseCut, cube, cut_from }
 
 const opening = Moment.from_seconds(1_800_000_000)
 const high_flaw = Flaw { kind: :feather, at: Point { x: 0, y: 0, z: 3_500 } }
@@ -181,4 +181,95 @@ test "a batch that misses the stone has no time either, once the week is over" {
   // That stands even if the clock is set back.
   bench.appraise_if_due(opening + 24h, sample_rough())
   expect bench.ask_all(top_cuts([each(0, 7_000)])) fails :no_time
+}
+
+test "replacing keeps the order that's under way, from the instant that it begins" {
+  var bench = new_bench()
+  for (id, depth) in [("a", 6_000), ("b", 6_100), ("c", 6_200)] {
+    _ = bench.ask(id, cut_top(depth))
+  }
+
+  bench.work_until(opening + 2h, sample_rough())
+  expect bench.ask_all(Batch { ..top_cuts([6_100, 6_150]), replaces: true }, 2h) == 1
+  expect bench.queue.map(order => order.id) == ["b", "0"]
+  expect bench.schedule() == [opening + 4h, opening + 6h]
+}
+
+// A slow model of a batch, which cancels and places single orders at a bench that never closes. It
+// returns whether each cut was skipped.
+fn one_at_a_time(edit bench: Bench, batch: Batch, ids: [Text], now: Moment) -> List<Bool> {
+  (queue, schedule) = (copy bench.queue, bench.schedule())
+  for at, order in queue {
+    has_begun = schedule[at] - order.work.duration() <= now
+    if batch.replaces and order.work is :cut(_) and not has_begun { bench.cancel(order.id, now) }
+  }
+
+  var skipped = List<Bool>()
+  for cut in batch.cuts {
+    id = ids[skipped.count(is_skipped => not is_skipped)]
+    _ = bench.place(Order { id, work: :cut(cut), placed_at: now }) catch refusal {
+      expect refusal == :misses_stone
+      skipped.push(true)
+      continue
+    }
+
+    skipped.push(false)
+  }
+
+  skipped
+}
+
+// Whole hours and coarse cuts, so that times tie and cuts repeat.
+type Hours = Int where 0 <= it <= 6
+type FewCuts = List<CoarseCut> where 1 <= it.size <= 8
+type Move = queue(FewCuts) | replace(FewCuts) | inspect | cancel_first | wait(Hours)
+
+test "a batch and its trial agree with placing its cuts one at a time" (moves: [Move]) {
+  var bench = new_bench(), now = opening
+  for number, move in moves {
+    match move {
+      :queue(cuts) | :replace(cuts) => {
+        batch = Batch { cuts: cuts.map(coarse => coarse.cut()), replaces: move is :replace(_) }
+        ids = List.filled_by(cuts.size, at => "{number}.{at}")
+        bench = expect_like_model(bench, batch, ids, now)
+      }
+      :inspect => _ = bench.ask("i{number}", look_from(0), now - opening) catch _ { continue }
+      :cancel_first => bench.cancel(bench.queue.first()?.id else continue, now)
+      :wait(hours) => {
+        now += 1h * hours
+        bench.work_until(now, sample_rough())
+      }
+    }
+  }
+}
+
+// Returns the bench that the batch leaves.
+fn expect_like_model(before: Bench, batch: Batch, ids: [Text], now: Moment) -> Bench {
+  var model = Bench { ..before, closes_at: opening + 10_000h }
+  skipped = one_at_a_time(edit model, batch, ids, now)
+  done_at = model.schedule().last() else now
+  is_late = now >= before.closes_at or done_at > before.closes_at
+  refusal: Refusal? = if is_late {
+    :no_time
+  } else if skipped.has(false) {
+    none
+  } else {
+    :misses_stone
+  }
+
+  trial = before.try_batch(batch, now)
+  expect trial.cuts.map(tried => tried.cut) == batch.cuts
+  expect trial.cuts.map(tried => tried.is_skipped) == skipped
+  expect trial.stone == model.planned_stone() and trial.done_at == done_at
+  expect trial.refusal == refusal
+
+  var bench = copy before
+  added = bench.place_batch(batch, ids, now) catch reason {
+    expect refusal == reason and bench == before
+    return bench
+  }
+
+  expect refusal is none and added == skipped.count(is_skipped => not is_skipped)
+  expect bench == Bench { ..model, closes_at: before.closes_at }
+  bench
 }

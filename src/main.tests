@@ -738,6 +738,10 @@ fn step(angle: Int, index: Int, depth: Int, repeat: Int? = none) -> SentStep {
 
 fn steps(list: [SentStep]) -> Text { json.object().put("steps", list).finish() }
 
+fn replacing(list: [SentStep]) -> Text {
+  json.object().put("steps", list).put("replace", true).finish()
+}
+
 // This lies inside every rough, so its numbers don't depend on the week.
 const small: List<SentStep> = [
   step(0, 0, 7_280),
@@ -839,5 +843,48 @@ test "whatever fails, a design is queued whole or not at all, and a retry is saf
     retried = queue(ann, steps(box))
     expect retried.int_at("orders.size") == 6
     expect retried.json_at("orders") == ann.get("/stones/current").json_at("queue")
+  })
+}
+
+test "replacing drops only the cuts that haven't begun, and a refusal drops none" with scenarios {
+  with_server(() => {
+    ann = ann_at()
+    under_way = queue(ann, steps(small)).json_at("orders.1")
+    inspection = inspect(ann, 0, 0).text_at("id")
+    set_clock("2027-03-01T13:00:00Z")
+    wait(each(0s, 5s))  // The attendant may not have finished the first cut yet.
+    before = ann.get("/stones/current")
+    expect refusal(queue(ann, replacing([step(0, 0, 7_280)]))) == "409 misses_stone"
+    expect ann.get("/stones/current").body == before.body
+
+    queued = queue(ann, replacing([step(0, 0, 7_280), step(180, 0, 7_000)]))
+    expect queued.int_at("orders.size") == 1 and queued.int_at("skipped") == 1
+    after = ann.get("/stones/current")
+    expect after.int_at("finished.size") == 1 and after.int_at("queue.size") == 3
+    expect after.json_at("queue.0") == under_way and after.text_at("queue.1.id") == inspection
+    expect cut_at(after, "queue.0.work") == (138, 0, 7_360)
+    expect cut_at(after, "queue.2.work") == (180, 0, 7_000)
+    expect [0, 1, 2].map(at => copy after.text_at("queue.{at}.due_at")[..19])
+      == ["2027-03-01T14:00:00", "2027-03-01T18:00:00", "2027-03-01T20:00:00"]
+  })
+}
+
+test "a replacement that there's no time for leaves the queue as it was" with scenarios {
+  with_server(() => {
+    ann = ann_at("2027-03-05T22:00:00Z")
+    expect inspect(ann, 0, 0).status() == 201 and cut(ann, 0, 0, 7_000).status() == 201
+    before = ann.get("/stones/current")
+    expect refusal(queue(ann, replacing(small))) == "409 no_time"
+    expect ann.get("/stones/current").body == before.body and queue_size(ann) == 2
+  })
+}
+
+test "whatever fails, a replacement leaves the old queue or the new one" with scenarios {
+  with_server(() => {
+    ann = trainee("ann")
+    old_queue = queue(ann, steps([step(45, 0, 6_000, 3)])).json_at("orders")
+    reply = simulate(() => queue(ann, replacing(box)))
+    is_old = ann.get("/stones/current").json_at("queue") == old_queue
+    expect queue_size(ann) == 7 or (is_old and reply.end is not :status(201))
   })
 }

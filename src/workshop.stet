@@ -127,9 +127,11 @@ pub fn add_to_queue(edit state: State, viewer: Viewer, week: Week, order: Order)
   QueuedOrder { id: order.id, work: order.work, due_at }
 }
 
-data BatchRequest is Json { steps: Steps }
+data BatchRequest is Json { steps: Steps, replace: Bool = false }
 
-fn BatchRequest.batch(self) -> Batch { Batch { cuts: Design { steps: @steps }.cuts() } }
+fn BatchRequest.batch(self) -> Batch {
+  Batch { cuts: Design { steps: @steps }.cuts(), replaces: @replace }
+}
 
 pub data QueuedBatch is Json { orders: List<QueuedOrder>, skipped: Int }
 
