@@ -1,6 +1,7 @@
 // These tests run the real server on a simulated network, disk and clock. Each begins on Monday
 // 2027-03-01, just after 09:00 UTC.
 import json { Json }
+import sim
 import tasks
 import time
 import server/access_test { Customer }
@@ -544,6 +545,8 @@ fn look_at_stone(client: TestClient) {
   for part in ["", "/faces", "/picture.svg"] {
     expect client.get("/stones/current{part}").status() == 200
   }
+
+  for body in [steps(box), replacing(box)] { expect trial(client, body).status() == 200 }
 }
 
 // A trainee who has one stone that's been appraised, and one on the bench.
@@ -565,6 +568,7 @@ fn set_up_customer(name: Str) -> Customer {
   expect cut(owner, 0, 0, 6_000).status() == 201
   canceled = inspect(owner, 90, 0).text_at("id")
   expect owner.delete("/stones/current/orders/{canceled}").status() == 204
+  expect trial(owner, steps([step(90, 0, 6_000, 2)])).status() == 200
   expect queue(owner, steps([step(90, 0, 6_000, 2)])).status() == 201
   expect owner.get("/stones/{past}").status() == 200
   Customer { people: [owner], leavers: [(spare, spare.new_request("POST", "/logout", ""))] }
@@ -762,6 +766,17 @@ fn queue(client: TestClient, body: Str, week: Str = "current") -> Reply {
   client.post("/stones/{week}/batches", body)
 }
 
+fn trial(client: TestClient, body: Str, week: Str = "current") -> Reply {
+  client.post("/stones/{week}/trials", body)
+}
+
+// The places in a trial's list of the cuts that are skipped.
+fn skipped_in(tried: Reply) -> List<Int> {
+  List
+    .filled_by(tried.int_at("cuts.size"), at => at)
+    .filter(at => tried.json_at("cuts.{at}.is_skipped") == "true")
+}
+
 fn queue_size(client: TestClient) -> Int { client.get("/stones/current").int_at("queue.size") }
 
 // The angle, index and depth of the cut at this path.
@@ -769,7 +784,9 @@ fn cut_at(reply: Reply, path: Str) -> (Int, Int, Int) {
   (reply.int_at("{path}.angle"), reply.int_at("{path}.index"), reply.int_at("{path}.depth"))
 }
 
+// Requests take a little time, so a scene sets the clock again for each one that's timed exactly.
 fn ann_at(moment: Str = "2027-03-01T10:00:00Z") -> TestClient {
+  sim.set_max_delay(0ms)
   ann = trainee("ann")
   set_clock(moment)
   ann
@@ -807,6 +824,8 @@ test "a cut that a design's earlier cuts leave nothing for takes no time" with s
 test "a design that ends exactly at the appraisal counts in it" with scenarios {
   with_server(() => {
     ann = ann_at("2027-03-05T22:00:00Z")
+    expect trial(ann, steps(small)).json_at("refusal") == "null"
+    set_clock("2027-03-05T22:00:00Z")
     expect queue(ann, steps(small)).status() == 201
     set_clock("2027-03-08T00:00:00Z")
     for list in [small, [step(0, 0, 0)]] {
@@ -822,6 +841,11 @@ test "a design that ends exactly at the appraisal counts in it" with scenarios {
 test "a design that would end a second later isn't begun" with scenarios {
   with_server(() => {
     ann = ann_at("2027-03-05T22:00:01Z")
+    tried = trial(ann, steps(small))
+    expect tried.text_at("refusal") == "no_time" and tried.int_at("estimate.price") == 3_385
+    expect tried.text_at("done_at") == "2027-03-08T00:00:01.000Z"
+
+    set_clock("2027-03-05T22:00:01Z")
     expect refusal(queue(ann, steps(small))) == "409 no_time" and queue_size(ann) == 0
   })
 }
@@ -852,20 +876,36 @@ test "replacing drops only the cuts that haven't begun, and a refusal drops none
     under_way = queue(ann, steps(small)).json_at("orders.1")
     inspection = inspect(ann, 0, 0).text_at("id")
     set_clock("2027-03-01T13:00:00Z")
-    wait(each(0s, 5s))  // The attendant may not have finished the first cut yet.
+    wait(5s)
     before = ann.get("/stones/current")
     expect refusal(queue(ann, replacing([step(0, 0, 7_280)]))) == "409 misses_stone"
+    replacement = replacing([step(0, 0, 7_280), step(180, 0, 7_000)])
+    tried = trial(ann, replacement)
+    expect skipped_in(tried) == [0] and tried.text_at("done_at") == "2027-03-01T20:00:00.000Z"
     expect ann.get("/stones/current").body == before.body
 
-    queued = queue(ann, replacing([step(0, 0, 7_280), step(180, 0, 7_000)]))
+    queued = queue(ann, replacement)
     expect queued.int_at("orders.size") == 1 and queued.int_at("skipped") == 1
     after = ann.get("/stones/current")
     expect after.int_at("finished.size") == 1 and after.int_at("queue.size") == 3
+    expect after.json_at("planned_estimate") == tried.json_at("estimate")
     expect after.json_at("queue.0") == under_way and after.text_at("queue.1.id") == inspection
     expect cut_at(after, "queue.0.work") == (138, 0, 7_360)
     expect cut_at(after, "queue.2.work") == (180, 0, 7_000)
     expect [0, 1, 2].map(at => copy after.text_at("queue.{at}.due_at")[..19])
       == ["2027-03-01T14:00:00", "2027-03-01T18:00:00", "2027-03-01T20:00:00"]
+  })
+}
+
+test "replacing keeps the cuts that are due, without waiting for the attendant" with scenarios {
+  with_server(() => {
+    ann = ann_at()
+    under_way = queue(ann, steps(small)).json_at("orders.3")
+    move_clock(7h)
+    expect queue(ann, replacing([step(180, 0, 7_000)])).status() == 201
+    after = ann.get("/stones/current")
+    expect after.int_at("finished.size") == 3 and after.int_at("queue.size") == 2
+    expect after.json_at("queue.0") == under_way
   })
 }
 
@@ -886,5 +926,73 @@ test "whatever fails, a replacement leaves the old queue or the new one" with sc
     reply = simulate(() => queue(ann, replacing(box)))
     is_old = ann.get("/stones/current").json_at("queue") == old_queue
     expect queue_size(ann) == 7 or (is_old and reply.end is not :status(201))
+  })
+}
+
+test "a trial changes nothing, and shows the gem that queuing then makes" with scenarios {
+  with_server(() => {
+    ann = ann_at()
+    (before, rows) = (ann.get("/stones/current"), stored_rows())
+    set_clock("2027-03-01T10:00:00Z")
+    tried = trial(ann.with_header("idempotency-key", "small"), steps(small))
+    expect tried.status() == 200 and tried.json_at("refusal") == "null"
+    expect tried.int_at("cuts.size") == 25 and skipped_in(tried) == []
+    expect tried.int_at("faces.size") == 25 and tried.int_at("flaws.size") == 0
+    expect tried.text_at("done_at") == "2027-03-03T12:00:00.000Z"
+    expect tried.json_at("estimate") == `{"weight_mg":789,"clarity":1000,"light":655,"price":3385}`
+    expect ann.get("/stones/current").body == before.body and stored_rows() == rows
+
+    set_clock("2027-03-01T10:00:00Z")
+    queued = queue(ann, steps(small))
+    expect queued.text_at("orders.24.due_at") == tried.text_at("done_at")
+    for at in 0..25 {
+      expect cut_at(queued, "orders.{at}.work") == cut_at(tried, "cuts.{at}")
+    }
+
+    expect ann.get("/stones/current").json_at("planned_estimate") == tried.json_at("estimate")
+    again = trial(ann, steps(small))
+    expect again.text_at("refusal") == "misses_stone" and skipped_in(again).size == 25
+    expect again.text_at("done_at") == tried.text_at("done_at")
+
+    set_clock("2027-03-03T12:00:00Z")
+    wait(5s)
+    expect ann.get("/stones/current/faces").json_at("faces") == tried.json_at("faces")
+  })
+}
+
+test "a trial lists every cut, and marks those that would be skipped" with scenarios {
+  with_server(() => {
+    tried = trial(ann_at(), steps(box))
+    expect List.filled_by(tried.int_at("cuts.size"), at => tried.int_at("cuts.{at}.index"))
+      == [90, 18, 42, 66, 0, 48, 0, 0]
+    expect skipped_in(tried) == [5, 7] and tried.int_at("faces.size") == 6
+    expect tried.json_at("estimate") == `{"weight_mg":755,"clarity":1000,"light":56,"price":23}`
+    expect tried.text_at("done_at") == "2027-03-01T22:00:00.000Z"
+  })
+}
+
+test "a trial counts what the due work has found, without waiting for the attendant"
+    with scenarios {
+  with_server(() => {
+    ann = ann_at()
+    for side in samples.cube(0) { expect inspect(ann, side.angle, side.index).status() == 201 }
+    move_clock(day)
+    tried = trial(ann, steps(small))
+    expect tried.int_at("flaws.size") == 16
+
+    expect queue(ann, steps(small)).status() == 201
+    after = ann.get("/stones/current")
+    expect after.json_at("flaws") == tried.json_at("flaws")
+    expect after.json_at("planned_estimate") == tried.json_at("estimate")
+  })
+}
+
+test "a trial or a batch needs that week's stone" with scenarios {
+  with_server(() => {
+    (ann, bo) = (trainee("ann"), sign_up("bo"))
+    for (client, week) in [(bo, "current"), (ann, "2027-02-22"), (ann, "2027-03-02")] {
+      expect trial(client, steps(small), week).status() == 404
+      expect queue(client, steps(small), week).status() == 404
+    }
   })
 }

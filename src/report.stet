@@ -1,10 +1,11 @@
 // What a trainee is told about their stone. It's made from their bench and never from the rough, so
 // it can't give away a flaw that they haven't found.
 import json { Json }
-import ./bench { Bench, Work }
+import ./bench { Bench, Refusal, Trial, Work }
 import ./flaws { Flaw, Kind }
-import ./lap { Point }
+import ./lap { Angle, Depth, Index, Point }
 import ./shape { Corner, Shape }
+import ./stone { Stone }
 import ./valuation { Valuation }
 import ./weeks { Week }
 
@@ -32,12 +33,7 @@ pub fn of(week: Week, bench: Bench) -> Report {
     appraisal: bench.appraisal?.valuation,
     estimate,
     planned_estimate: if planned == bench.stone { estimate } else { valuation.of(planned, known) },
-    flaws: known.map(flaw => KnownFlaw {
-      kind: flaw.kind,
-      at: flaw.at,
-      is_inside: bench.stone.holds(flaw.at),
-      is_inside_plan: planned.holds(flaw.at),
-    }),
+    flaws: flaws_at(bench, planned),
     queue: queue_at(bench),
     finished: bench.finished.map(done => FinishedOrder {
       id: done.order.id,
@@ -46,6 +42,15 @@ pub fn of(week: Week, bench: Bench) -> Report {
       found: done.found,
     }),
   }
+}
+
+fn flaws_at(bench: Bench, planned: Stone) -> List<KnownFlaw> {
+  bench.known_flaws().map(flaw => KnownFlaw {
+    kind: flaw.kind,
+    at: flaw.at,
+    is_inside: bench.stone.holds(flaw.at),
+    is_inside_plan: planned.holds(flaw.at),
+  })
 }
 
 pub fn queue_at(bench: Bench) -> List<QueuedOrder> {
@@ -57,12 +62,43 @@ pub fn queue_at(bench: Bench) -> List<QueuedOrder> {
   })
 }
 
-// The stone as it is now, for a trainee who plans their cuts by calculation. Each face is a list of
+// The last three are of the stone that the batch would leave, whether or not there's time to cut
+// it.
+pub data TrialReport {
+  cuts: List<TrialCut>,
+  done_at: Moment,
+  refusal: Refusal?,
+  estimate: Valuation,
+  flaws: List<KnownFlaw>,
+  faces: List<List<[Int; 3]>>,
+}
+
+pub TrialReport is Json { writes_null = true }
+
+pub data TrialCut { angle: Angle, index: Index, depth: Depth, is_skipped: Bool }
+
+pub fn of_trial(trial: Trial, bench: Bench) -> TrialReport {
+  TrialReport {
+    cuts: trial.cuts.map(tried => TrialCut {
+      angle: tried.cut.angle,
+      index: tried.cut.index,
+      depth: tried.cut.depth,
+      is_skipped: tried.is_skipped,
+    }),
+    done_at: trial.done_at,
+    refusal: trial.refusal,
+    estimate: valuation.of(trial.stone, bench.known_flaws()),
+    flaws: flaws_at(bench, trial.stone),
+    faces: measurements(trial.stone).faces,
+  }
+}
+
+// A stone's faces, for a trainee who plans their cuts by calculation. Each face is a list of
 // its corners, to the nearest micrometre.
 pub data Measurements is Json { faces: List<List<[Int; 3]>> }
 
-pub fn measurements(bench: Bench) -> Measurements {
-  Measurements { faces: Shape(bench.stone).faces.map(face => face.corners.map(rounded)) }
+pub fn measurements(stone: Stone) -> Measurements {
+  Measurements { faces: Shape(stone).faces.map(face => face.corners.map(rounded)) }
 }
 
 fn rounded(corner: Corner) -> [Int; 3] {

@@ -10,7 +10,7 @@ import ./discovery { Inspection }
 import ./lap { Cut }
 import ./names { NameKey }
 import ./picture
-import ./report { Measurements, QueuedOrder, Report }
+import ./report { Measurements, QueuedOrder, Report, TrialReport }
 import ./roster
 import ./rough
 import ./state { State, database }
@@ -24,6 +24,7 @@ pub fn add_routes(edit router: http.Router<Text>) {
   router.write("POST /stones/:week/cuts", order_cut)
   router.write("POST /stones/:week/inspections", order_inspection)
   router.write("POST /stones/:week/batches", order_batch)
+  router.read("POST /stones/:week/trials", try_design)
   router.write("DELETE /stones/:week/orders/:id", cancel)
 }
 
@@ -70,7 +71,7 @@ fn show(caller: SignedIn<Text>, request: Request, week: Str) -> Report {
 }
 
 fn measure(caller: SignedIn<Text>, request: Request, week: Str) -> Measurements {
-  read_bench(caller, request, week, (_, bench) => report.measurements(bench))
+  read_bench(caller, request, week, (_, bench) => report.measurements(bench.stone))
 }
 
 fn draw(caller: SignedIn<Text>, request: Request, week: Str) -> Response {
@@ -162,6 +163,31 @@ pub fn add_batch(
   orders = copy report.queue_at(bench).last_items(added)
   access.save_bench(edit state, viewer, week, bench)
   QueuedBatch { orders, skipped: batch.cuts.size - added }
+}
+
+fn try_design(
+  caller: SignedIn<Text>,
+  request: Request,
+  week: Str,
+  wanted: BatchRequest,
+) -> TrialReport {
+  // A change is timed in whole milliseconds, and a trial has to see the same moment as it would.
+  now = Clock.now().round_down(1ms)
+  monday = error.found(weeks.parse(week, now))
+  database.read(request, state => {
+    trial_of(state, access.viewer_for(caller), monday, wanted.batch(), now)
+  })
+}
+
+pub fn trial_of(
+  state: State,
+  viewer: Viewer,
+  week: Week,
+  batch: Batch,
+  now: Moment,
+) -> TrialReport {
+  bench = bench_as_of(state, viewer, week, now)
+  report.of_trial(bench.try_batch(batch, now), bench)
 }
 
 fn cancel(caller: SignedIn<Text>, request: Request, week: Str, id: Str) -> Response {
