@@ -11,3 +11,6 @@ pub table Kind | blemish: Int {
 }
 
 pub data Flaw is Json { kind: Kind, at: Point }
+
+// Every rough has this many flaws of each kind, and that's no secret.
+pub const count_per_kind = 4

@@ -484,10 +484,28 @@ const flawed = [
 // Runs the real server, after saving the week's rough that the setting ROUGH names.
 fn main_with_rough() -> u8 {
   if Env.get("ROUGH") is some(name) {
-    save_rough(if name == "flawed" { flawed } else { [top_flaw, side_flaw] }) catch _ { return 1 }
+    save_rough(flaws_named(name)) catch _ { return 1 }
   }
 
   main()
+}
+
+fn flaws_named(name: Str) -> List<Flaw> {
+  match name {
+    "flawed" => copy flawed[..]
+    "clear" => [top_flaw, side_flaw]
+    "inside_small" => two_on_top_and_the_rest_at(-2_000)
+    "outside_small" => two_on_top_and_the_rest_at(-4_500)
+    else => panic("there's no such rough")
+  }
+}
+
+// Four of each kind, of which an inspection from above finds a feather and a pinpoint.
+fn two_on_top_and_the_rest_at(z: Coordinate) -> List<Flaw> {
+  var all = List.filled_by(16, at => flaw(Kind.all[at % 4], 10 * at, 0, z))
+  all[0] = flaw(:pinpoint, 0, 0, 4_000)
+  all[3] = flaw(:feather, 0, 0, 2_500)
+  all
 }
 
 fn save_rough(flaws: [Flaw]) {
@@ -940,6 +958,7 @@ test "a trial changes nothing, and shows the gem that queuing then makes" with s
     expect tried.int_at("faces.size") == 25 and tried.int_at("flaws.size") == 0
     expect tried.text_at("done_at") == "2027-03-03T12:00:00.000Z"
     expect tried.json_at("estimate") == `{"weight_mg":789,"clarity":1000,"light":655,"price":3385}`
+    expect tried.int_at("lowest_price") == 846
     expect ann.get("/stones/current").body == before.body and stored_rows() == rows
 
     set_clock("2027-03-01T10:00:00Z")
@@ -971,19 +990,41 @@ test "a trial lists every cut, and marks those that would be skipped" with scena
   })
 }
 
-test "a trial counts what the due work has found, without waiting for the attendant"
-    with scenarios {
+test "once every flaw is found, a trial's lowest price is the price that it earns" with scenarios {
   with_server(() => {
     ann = ann_at()
     for side in samples.cube(0) { expect inspect(ann, side.angle, side.index).status() == 201 }
-    move_clock(day)
+    move_clock(day)  // The trial doesn't wait for the attendant to finish them.
     tried = trial(ann, steps(small))
     expect tried.int_at("flaws.size") == 16
+    expect tried.int_at("lowest_price") == tried.int_at("estimate.price")
 
     expect queue(ann, steps(small)).status() == 201
     after = ann.get("/stones/current")
     expect after.json_at("flaws") == tried.json_at("flaws")
     expect after.json_at("planned_estimate") == tried.json_at("estimate")
+
+    move_clock(day * 6)
+    wait(5s)
+    expect ann.get("/stones/2027-03-01").int_at("appraisal.price") == tried.int_at("lowest_price")
+  })
+}
+
+test "a trial's lowest price is the same wherever the unfound flaws lie" with scenarios {
+  scenarios.run(main_with_rough, () => {
+    ann = sign_up("ann")
+    expect collect_from(ann, each("inside_small", "outside_small")).status() == 201
+    expect inspect(ann, 0, 0).status() == 201
+    move_clock(4h)
+
+    tried = trial(ann, steps(small))
+    expect tried.int_at("flaws.size") == 2
+    expect tried.json_at("flaws.0")
+      == `{"kind":"pinpoint","at":{"x":0,"y":0,"z":4000},"is_inside":true,"is_inside_plan":false}`
+    expect tried.json_at("flaws.1")
+      == `{"kind":"feather","at":{"x":0,"y":0,"z":2500},"is_inside":true,"is_inside_plan":true}`
+    expect tried.int_at("estimate.clarity") == 714 and tried.int_at("estimate.price") == 2_416
+    expect tried.int_at("lowest_price") == 856
   })
 }
 

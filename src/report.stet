@@ -62,13 +62,14 @@ pub fn queue_at(bench: Bench) -> List<QueuedOrder> {
   })
 }
 
-// The last three are of the stone that the batch would leave, whether or not there's time to cut
+// The last four are of the stone that the batch would leave, whether or not there's time to cut
 // it.
 pub data TrialReport {
   cuts: List<TrialCut>,
   done_at: Moment,
   refusal: Refusal?,
   estimate: Valuation,
+  lowest_price: Int,
   flaws: List<KnownFlaw>,
   faces: List<List<[Int; 3]>>,
 }
@@ -78,6 +79,8 @@ pub TrialReport is Json { writes_null = true }
 pub data TrialCut { angle: Angle, index: Index, depth: Depth, is_skipped: Bool }
 
 pub fn of_trial(trial: Trial, bench: Bench) -> TrialReport {
+  known = bench.known_flaws()
+  estimate = valuation.of(trial.stone, known)
   TrialReport {
     cuts: trial.cuts.map(tried => TrialCut {
       angle: tried.cut.angle,
@@ -87,7 +90,8 @@ pub fn of_trial(trial: Trial, bench: Bench) -> TrialReport {
     }),
     done_at: trial.done_at,
     refusal: trial.refusal,
-    estimate: valuation.of(trial.stone, bench.known_flaws()),
+    estimate,
+    lowest_price: valuation.lowest_price(trial.stone, known, estimate),
     flaws: flaws_at(bench, trial.stone),
     faces: measurements(trial.stone).faces,
   }

@@ -1,7 +1,7 @@
 // The invented stone that every trainee receives in one week.
 import random
 import server/store
-import ./flaws { Flaw, Kind }
+import ./flaws { Flaw, Kind, count_per_kind }
 import ./lap { Cut, Point }
 import ./stone { Stone }
 
@@ -13,7 +13,7 @@ pub fn Rough.new(take stone: Stone, take flaws: List<Flaw>) -> Rough { Rough { s
 
 pub fn Rough.hidden_flaws(self) -> [Flaw] { @flaws }
 
-const flaw_count = 16
+const flaw_count = count_per_kind * Kind.all.size
 
 // Flaws stay clear of the core, so that any of them can be ground out, at a cost.
 const nearest_flaw = 2 * lap.core_radius

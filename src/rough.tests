@@ -6,6 +6,7 @@ test "a rough is a sizable stone with its flaws inside" (outline_seed: u64, flaw
   rough = seeded_rough(outline_seed, flaw_seed)
   expect 3_500 < weight.of(Shape(rough.stone)) < 7_000
   expect rough.flaws.size == 16 and rough.flaws.all(flaw => rough.stone.holds(flaw.at))
+  expect Kind.all.all(kind => rough.flaws.count(flaw => flaw.kind == kind) == 4)
 }
 
 test "one outline can hide different flaws" {

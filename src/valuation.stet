@@ -1,7 +1,7 @@
 // What a stone is worth. Nothing here can read a clock, a random number or anything else outside
 // its arguments, so the same stone always earns the same price.
 import json { Json }
-import ./flaws { Flaw }
+import ./flaws { Flaw, Kind, count_per_kind }
 import ./lap { Point }
 import ./light { PerMille }
 import ./shape { Shape }
@@ -23,6 +23,16 @@ pub fn of(stone: Stone, flaws: [Flaw]) -> Valuation uses nothing {
   Valuation { weight_mg, clarity, light, price: price_of(weight_mg, clarity, light) }
 }
 
+// The blemish of all of a rough's flaws together.
+const rough_blemish = count_per_kind * Kind.all.sum(kind => kind.blemish)
+
+// The stone's price if every flaw that isn't known were inside it. `estimate` is any valuation of
+// it, which saves weighing it and tracing its rays again.
+pub fn lowest_price(stone: Stone, known: [Flaw], estimate: Valuation) -> Int uses nothing {
+  removed = known.sum(flaw => if stone.holds(flaw.at) { 0 } else { flaw.kind.blemish })
+  price_of(estimate.weight_mg, clarity_with(rough_blemish - removed), estimate.light)
+}
+
 // Light counts twice, so that cutting well is worth more than the weight that it costs.
 fn price_of(weight_mg: Milligrams, clarity: PerMille, light: PerMille) -> Int {
   claim 0 <= result <= 10 * weight_mg
@@ -37,9 +47,10 @@ fn clarity_of(stone: Stone, flaws: [Flaw]) -> PerMille {
   // A stone is flawless exactly when no flaw lies inside what remains.
   claim (result == 1_000) == flaws.all(flaw => not stone.holds(flaw.at))
 
-  blemish = flaws.sum(flaw => if stone.holds(flaw.at) { flaw.kind.blemish } else { 0 })
-  1_000 * halving_blemish / (halving_blemish + blemish)
+  clarity_with(flaws.sum(flaw => if stone.holds(flaw.at) { flaw.kind.blemish } else { 0 }))
 }
+
+fn clarity_with(blemish: Int) -> PerMille { 1_000 * halving_blemish / (halving_blemish + blemish) }
 
 // The same cuts earn the same price in any order, on any rough.
 pub proof fn order_of_cuts_is_ignored(one: Stone, other: Stone, flaws: [Flaw]) {

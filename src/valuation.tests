@@ -33,3 +33,20 @@ test "a flaw counts until the lap reaches it" {
   expect clarity_of(cut_from(Stone {}, ring(1, 0, 6_999)), feather) == 714
   expect clarity_of(cut_from(Stone {}, ring(1, 0, 7_000)), feather) == 1_000
 }
+
+type FlawCount = Int where 0 <= it <= 16
+
+test "the lowest price supposes that each unfound flaw is inside, so no appraisal is lower" (
+  cuts: List<Cut>,
+  flaw_seed: u64,
+  found_count: FlawCount,
+) {
+  sample = seeded_rough(1, flaw_seed)
+  (stone, flaws) =
+    (cut_from(sample.stone, brilliant() + cuts.first_items(2)), sample.hidden_flaws())
+  known = flaws[..found_count]
+  lowest = lowest_price(stone, known, of(stone, known))
+
+  at_centre = flaws[found_count..].map(flaw => Flaw { ..flaw, at: Point { x: 0, y: 0, z: 0 } })
+  expect lowest == of(stone, known + at_centre).price and lowest <= of(stone, flaws).price
+}
