@@ -1,10 +1,12 @@
-// Who may see what. A trainee's bench is theirs alone, and handlers reach it only through here.
+// Who may see what. A trainee's benches and designs are theirs alone, and handlers reach them only
+// through here.
 import server/http
 import server/private_rows { Private, Reader }
 import server/saved_state { Tx }
 import ./bench { Bench }
+import ./design { Design }
 import ./names { NameKey }
-import ./state { BenchKey, State }
+import ./state { BenchKey, DesignKey, State }
 import ./valuation { Valuation }
 import ./weeks { Week }
 
@@ -70,4 +72,24 @@ pub fn save_bench(edit state: State, viewer: Viewer, week: Week, take bench: Ben
 pub spec fn bench_at(state: State, key: BenchKey) -> Bench? {
   stored = try state.benches.row(key)
   if stored.owner == key.0 { stored.read(private_rows.read_as(stored.owner)) } else { none }
+}
+
+pub fn Viewer.design_key(self, name: Str) -> DesignKey { (@reader.owner, name) }
+
+// Returns none unless the viewer has a design of that name.
+pub fn find_design(state: State, viewer: Viewer, name: Str) -> Design? {
+  stored = try state.designs.get(viewer.design_key(name))
+  stored.read(viewer.reader)
+}
+
+// The viewer's designs, in order of their names.
+pub fn designs_of(state: State, viewer: Viewer) -> List<(Text, Design)> {
+  state.designs.all().under(viewer.trainee()).to_list().map((((_, name), stored)) => {
+    design: Design = stored.read(viewer.reader) else panic("a design is saved under its owner's id")
+    (copy name, design)
+  })
+}
+
+pub fn save_design(edit state: State, viewer: Viewer, name: design.Name, take design: Design) {
+  state.designs.put(viewer.design_key(name), Private(viewer.reader.owner, design))
 }

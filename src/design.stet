@@ -27,3 +27,9 @@ fn Step.cuts(self) -> List<Cut> {
     depth: @depth,
   })
 }
+
+// A trainee can keep this many designs, each under a name.
+pub const max_kept = 20
+
+pub type Name = Text
+  where 1 <= it.size <= 40 and it.bytes.all(byte => byte is 'a'..='z' | '0'..='9' | '-')

@@ -17,17 +17,18 @@ import ./attendant
 import ./bench
 import ./roster
 import ./rough
+import ./saved_designs
 import ./secrecy
 import ./standings
 import ./state { database }
 import ./workshop
 
-// A bench can only be read for its owner, once they've signed in or in a change that's made for
-// them. That takes this claim and those in access.stet.
+// A bench or a design can only be read for its owner, once they've signed in or in a change that's
+// made for them. That takes this claim and those in access.stet.
 claim never uses private_rows.read_as except [access.viewer_for, access.writer_for]
 
 // So every bench that's saved meets each `proved require` in `save_bench`.
-claim never uses private_rows.Private.new except [access.save_bench]
+claim never uses private_rows.Private.new except [access.save_bench, access.save_design]
 
 // Nothing else can read a rough, and secrecy.stet proves that these give away no unfound flaw.
 claim never uses state.State.rough_of except [
@@ -62,6 +63,7 @@ claim never uses members.set_name
 fn add_routes(edit router: http.Router<Text>) {
   accounts.add_routes(edit router)
   workshop.add_routes(edit router)
+  saved_designs.add_routes(edit router)
   standings.add_routes(edit router)
   attendant.add_to(edit router)
   router.health("/healthz", () => true)

@@ -586,6 +586,8 @@ fn set_up_customer(name: Str) -> Customer {
   expect cut(owner, 0, 0, 6_000).status() == 201
   canceled = inspect(owner, 90, 0).text_at("id")
   expect owner.delete("/stones/current/orders/{canceled}").status() == 204
+  for design in ["{name}-gem", "{name}-spare"] { expect save(owner, design, box).status() == 200 }
+  expect owner.delete("/designs/{name}-spare").status() == 204
   expect trial(owner, steps([step(90, 0, 6_000, 2)])).status() == 200
   expect queue(owner, steps([step(90, 0, 6_000, 2)])).status() == 201
   expect owner.get("/stones/{past}").status() == 200
@@ -1035,5 +1037,61 @@ test "a trial or a batch needs that week's stone" with scenarios {
       expect trial(client, steps(small), week).status() == 404
       expect queue(client, steps(small), week).status() == 404
     }
+  })
+}
+
+fn save(client: TestClient, name: Str, list: [SentStep]) -> Reply {
+  client.put("/designs/{name}", steps(list))
+}
+
+fn design_names(client: TestClient) -> List<Text> {
+  listed = client.get("/designs")
+  List.filled_by(listed.int_at("designs.size"), at => listed.text_at("designs.{at}.name"))
+}
+
+test "designs need no stone, and are listed in ASCII order with each step's repeat" with scenarios {
+  with_server(() => {
+    ann = sign_up("ann")
+    saved = save(ann, "a", small)
+    expect saved.status() == 200 and saved.text_at("name") == "a"
+    expect saved.json_at("steps") == json.encode([step(0, 0, 7_280, 1)][..] + small[1..])
+    for name in ["aa", "z".repeat(40), "a0", "a-z", "10", "9", "-"] {
+      expect save(ann, name, box).status() == 200
+    }
+
+    expect design_names(ann) == ["-", "10", "9", "a", "a-z", "a0", "aa", "z".repeat(40)]
+    expect ann.get("/designs").json_at("designs.3") == saved.body
+    for name in ["Small", "z".repeat(41), "a_b", "a%20b", "a%2Fb", "%C3%A9"] {
+      expect save(ann, name, small).status() == 400
+      expect ann.delete("/designs/{name}").status() == 404
+    }
+
+    expect ann.delete("/designs/a").status() == 204 and ann.delete("/designs/a").status() == 404
+    expect design_names(ann).size == 7
+  })
+}
+
+test "a trainee keeps 20 designs at most, and none once they've left" with scenarios {
+  with_server(() => {
+    (ann, bo) = (sign_up("ann"), sign_up("bo"))
+    for at in 0..20 { expect save(ann, "gem-{at}", small).status() == 200 }
+    expect refusal(save(ann, "gem-20", small)) == "409 too_many_designs"
+    overwritten = save(ann, "gem-0", box)
+    expect overwritten.status() == 200
+    expect ann.get("/designs").json_at("designs.0") == overwritten.body
+    expect save(bo, "gem-20", small).status() == 200
+
+    leave(ann, "ann")
+    expect design_names(sign_up("ann")) == []
+    expect becomes_true(1m, () => stored_rows("designs").size == 1)
+  })
+}
+
+test "when two designs race for the last place, only one is kept" with scenarios {
+  with_server(() => {
+    ann = sign_up("ann")
+    for at in 0..19 { expect save(ann, "gem-{at}", box).status() == 200 }
+    statuses = simulate(only: [], () => tasks.map_index(2, at => save(ann, "{at}", box).status()))
+    expect statuses.sorted() == [200, 409] and design_names(ann).size == 20
   })
 }

@@ -4,6 +4,7 @@ import server/saved_state { Tx }
 import server/store
 import ./access
 import ./bench { Bench, Order }
+import ./design { Design, max_kept }
 import ./names { NameKey }
 import ./roster
 import ./rough { Rough }
@@ -39,6 +40,9 @@ pub ReceiptIndexes is store.Indexes<ReceiptKey, ()> {
   fn add_keys(edit self, key: ReceiptKey, _receipt: ()) { @expires.add(weeks.end_of(key.1)) }
 }
 
+// A trainee's id and the design's name.
+pub type DesignKey = (Text, Text)
+
 pub type State {
   // This is private, so that main.stet can list the code that reads a rough.
   roughs: store.Table<Week, Rough> = store.Table(),
@@ -49,6 +53,7 @@ pub type State {
 
   // A receipt says only that a name has collected a week's stone.
   pub receipts: store.Table<ReceiptKey, (), store.InMemory, ReceiptIndexes> = store.Table(),
+  pub designs: store.Table<DesignKey, Private<Design>> = store.Table(),
 }
 
 pub State is store.Tables
@@ -69,9 +74,10 @@ pub spec fn State.rough_at(self, week: Week) -> Rough? { @roughs.row(week) }
 // Whether the two have the same rows, apart from their roughs.
 pub spec fn State.looks_like(self, other: State) -> Bool {
   // A new table won't compile until it's listed here.
-  State { roughs: _, benches, results, receipts } = self
+  State { roughs: _, benches, results, receipts, designs } = self
   same_receipts = every key: ReceiptKey { receipts.row(key) == other.receipts.row(key) }
-  same_receipts and every key: BenchKey {
+  same_designs = every key: DesignKey { identical(designs.row(key), other.designs.row(key)) }
+  same_receipts and same_designs and every key: BenchKey {
     identical(benches.row(key), other.benches.row(key))
       and results.row(key) == other.results.row(key)
   }
@@ -141,9 +147,10 @@ pub spec fn State.carries_on(self, earlier: State, key: BenchKey, now: Moment) -
 // stays, or they could rejoin for a second stone.
 pub fn State.remove_member(edit self, edit tx: Tx, _member_id: Str) {
   // A new table won't compile until it's listed here.
-  State { roughs: _, benches: _, results: _, receipts: _ } = self
+  State { roughs: _, benches: _, results: _, receipts: _, designs: _ } = self
   _ = @benches.remove_range(:under(tx.user_id))
   _ = @results.remove_range(:under(tx.user_id))
+  _ = @designs.remove_range(:under(tx.user_id))
 }
 
 pub State is saved_state.Stored {
@@ -151,7 +158,7 @@ pub State is saved_state.Stored {
 
   fn rules(before: State, after: State, edit tx: Tx) {
     // A new table won't compile until it's listed here.
-    State { roughs, benches, results, receipts } = after
+    State { roughs, benches, results, receipts, designs } = after
 
     rough_is_fixed = roughs.all_old_rows(before.roughs, _ => false)
     kept_rough_is_fixed = tx.keeps_rule("a week's rough never changes", rough_is_fixed)
@@ -228,6 +235,20 @@ pub State is saved_state.Stored {
 
     kept_enrolled = tx.keeps_rule("no unlisted name collects a stone", enrolled)
     proved require kept_enrolled
+
+    own_designs = designs.all_changes(before.designs, ((trainee, _), _, row) => {
+      trainee == tx.user_id and (row?.owner else trainee) == trainee
+    })
+
+    kept_own_designs = tx.keeps_rule("a trainee can change only their own designs", own_designs)
+    proved require kept_own_designs
+
+    few_designs = designs.all_changes(before.designs, ((trainee, _), earlier, _) => {
+      earlier is not none or designs.count_under(trainee) <= max_kept
+    })
+
+    kept_few_designs = tx.keeps_rule("nobody keeps too many designs", few_designs)
+    proved require kept_few_designs
 
     // The tests of the rules above skip this, and package.stet keeps the routes from doing so.
     if not tx.skips_proof {

@@ -4,6 +4,7 @@ import error
 import settings
 import time
 import server/members
+import ./design { Step }
 import ./discovery { Inspection }
 import ./lap { Cut }
 import ./samples { seeded_rough }
@@ -14,12 +15,13 @@ with settings.Given = settings.give<roster.Roster?>(none)
 
 const week = time.Date { year: 2027, month: 3, day: 1 }
 
-// Returns the first rule that this edit breaks, of a State in which Ann has a bench and a receipt.
-// The edit is given the id of the user who makes it.
+// Returns the first rule that this edit breaks, of a State in which Ann has a bench, a receipt
+// and a design. The edit is given the id of the user who makes it.
 fn rule_broken(take tx: Tx, make_edit: fn(edit State, Str)) -> Text? {
   var before = State {}
   before.roughs.insert(week, seeded_rough(1, 2))
   collect(edit before, "ann", "ann")
+  add_design(edit before, "ann", "flat")
   var after = copy before
   make_edit(edit after, tx.user_id)
   saved_state.run_rules(before, after, edit tx)
@@ -104,6 +106,30 @@ test "no unlisted name collects a stone" {
   }
 }
 
+fn add_design(edit state: State, trainee: Str, name: Str, owner: Str? = none) {
+  flat_top = Design { steps: [Step { angle: 0, index: 0, depth: 6_000 }] }
+  state.designs.put((trainee, name), Private(owner else trainee, flat_top))
+}
+
+test "a trainee can change only their own designs" {
+  expect is_allowed("bo", state => add_design(edit state, "bo", "new"))
+  expect not is_allowed("bo", state => add_design(edit state, "ann", "new"))
+  expect not is_allowed("bo", state => add_design(edit state, "ann", "flat", owner: "bo"))
+  expect not is_allowed("bo", state => add_design(edit state, "bo", "new", owner: "ann"))
+  expect is_allowed("ann", state => state.designs.remove(("ann", "flat")))
+  expect not is_allowed("bo", state => state.designs.remove(("ann", "flat")))
+}
+
+test "nobody keeps too many designs" {
+  (trainee, count) = each(("ann", 19), ("ann", 20), ("bo", 20))
+  broken = rule_broken(at_closing(trainee), (state, _) => {
+    for at in 0..count { add_design(edit state, trainee, "{at}") }
+  })
+
+  expect broken
+    == if (trainee, count) == ("ann", 20) { "nobody keeps too many designs" } else { none }
+}
+
 fn put_with_result(edit state: State, bench: Bench) {
   state.benches.put(("ann", week), Private("ann", bench))
   if bench.appraisal is some(appraisal) { state.results.put(("ann", week), appraisal.valuation) }
@@ -185,12 +211,14 @@ test "a removed trainee's rows are deleted, and nobody else's are" {
   var state = State {}, tx = saved_state.fake_tx("ann", Moment.epoch())
   for trainee in ["ann", "bo"] {
     add_bench(edit state, trainee)
+    add_design(edit state, trainee, "flat")
     state.results.put((trainee, week), Valuation { weight_mg: 1, clarity: 1, light: 1, price: 0 })
   }
 
   state.remove_member(edit tx, "ann")
   expect state.benches.all().keys() == [("bo", week)]
   expect state.results.all().keys() == [("bo", week)]
+  expect state.designs.all().keys() == [("bo", "flat")]
 }
 
 // No scene can save such a stone, since the rules ask for a receipt.
