@@ -588,15 +588,23 @@ fn set_up_customer(name: Str) -> Customer {
   expect owner.delete("/stones/current/orders/{canceled}").status() == 204
   for design in ["{name}-gem", "{name}-spare"] { expect save(owner, design, box).status() == 200 }
   expect owner.delete("/designs/{name}-spare").status() == 204
-  expect trial(owner, steps([step(90, 0, 6_000, 2)])).status() == 200
-  expect queue(owner, steps([step(90, 0, 6_000, 2)])).status() == 201
+  for body in [steps([step(90, 0, 6_000, 2)]), named("{name}-gem")] {
+    expect trial(owner, body).status() == 200 and queue(owner, body).status() == 201
+  }
+
   expect owner.get("/stones/{past}").status() == 200
   Customer { people: [owner], leavers: [(spare, spare.new_request("POST", "/logout", ""))] }
 }
 
 test "each route keeps trainees apart" with scenarios {
   set_time_limit(5m)
-  access_test.run(with_server, set_up_customer, [:shared_reply("GET /standings/:week")])
+
+  // An angle is nobody's, though the test may take one for an id if another's stone has that
+  // `light`.
+  access_test.run(with_server, set_up_customer, [
+    :shared_reply("GET /standings/:week"),
+    :shared_input("PUT /designs/:name*", "angle"),
+  ])
 }
 
 // This sends thousands of generated requests, and fails if one breaks a rule in state.stet, causes
@@ -765,6 +773,8 @@ fn steps(list: [SentStep]) -> Text { json.object().put("steps", list).finish() }
 fn replacing(list: [SentStep]) -> Text {
   json.object().put("steps", list).put("replace", true).finish()
 }
+
+fn named(design: Str) -> Text { json.object().put("design", design).finish() }
 
 // This lies inside every rough, so its numbers don't depend on the week.
 const small: List<SentStep> = [
@@ -1093,5 +1103,76 @@ test "when two designs race for the last place, only one is kept" with scenarios
     for at in 0..19 { expect save(ann, "gem-{at}", box).status() == 200 }
     statuses = simulate(only: [], () => tasks.map_index(2, at => save(ann, "{at}", box).status()))
     expect statuses.sorted() == [200, 409] and design_names(ann).size == 20
+  })
+}
+
+test "a design is its owner's alone, and outlasts its week and a crash" with scenarios {
+  with_server(() => {
+    (ann, bob) = (trainee("ann"), trainee("bob"))
+    expect save(ann, "small", small).status() == 200 and design_names(bob) == []
+    hers = ann.get("/designs").body
+    expect trial(bob, named("small")).status() == 404 and queue(bob, named("small")).status() == 404
+    expect bob.delete("/designs/small").status() == 404
+    expect save(bob, "small", box).status() == 200 and ann.get("/designs").body == hers
+    expect trial(bob, named("small")).int_at("cuts.size") == 8
+
+    power_loss()
+    move_clock(day * 7)
+    start([])
+    expect ann.post("/stones", "").status() == 201
+    orders = queue(ann, named("small")).json_at("orders")
+    expect queue_size(ann) == 25
+
+    // Changing or deleting it changes no order.
+    expect save(ann, "small", box).status() == 200 and ann.delete("/designs/small").status() == 204
+    expect ann.get("/stones/current").json_at("queue") == orders
+    expect trial(ann, named("small")).status() == 404
+  })
+}
+
+test "nobody else can tell what a trainee has designed" with scenarios {
+  set_time_limit(5m)
+  two_worlds.run(with_server, worlds => {
+    (ann, bo) = (trainee("ann"), trainee("bo"))
+    cut_to_cubes([ann, bo], 8_000)
+    _ = worlds.secretly(owner: ann, outsiders: [bo, anonymous()], () => save(ann, "box", box))
+    expect trial(bo, named("box")).status() == 404 and queue(bo, named("box")).status() == 404
+  })
+}
+
+fn rings_of(repeats: [Int]) -> List<SentStep> { repeats.map(repeat => step(90, 0, 7_000, repeat)) }
+
+test "an invalid design is refused, and changes nothing" with scenarios {
+  with_server(() => {
+    ann = trainee("ann")
+    expect save(ann, "gem", small).status() == 200
+    rows = stored_rows()
+    for list in [[], rings_of([0]), rings_of([5]), [step(181, 0, 7_000)], rings_of([48, 32, 6])] {
+      expect trial(ann, steps(list)).status() == 400 and queue(ann, steps(list)).status() == 400
+      expect save(ann, "gem", list).status() == 400
+    }
+
+    both = json.object().put("steps", small).put("design", "gem").finish()
+    for body in [both, `{}`, `{"replace":true}`, named("Gem"), `{"design":"gem","replace":1}`] {
+      expect trial(ann, body).status() == 400 and queue(ann, body).status() == 400
+    }
+
+    expect stored_rows() == rows
+    most = rings_of([48, 32, 4])
+    expect trial(ann, steps(most)).status() == 200 and save(ann, "gem", most).status() == 200
+  })
+}
+
+test "designs need a token" with scenarios {
+  with_server(() => {
+    stranger = anonymous()
+    replies = [
+      trial(stranger, steps(small)),
+      queue(stranger, steps(small)),
+      save(stranger, "small", small),
+      stranger.get("/designs"),
+      stranger.delete("/designs/small"),
+    ]
+    expect replies.all(reply => reply.status() == 401)
   })
 }

@@ -5,7 +5,7 @@ import server/http { Created, Reply, Request, Response, SignedIn }
 import server/verbs { Verbs }
 import ./access { Viewer }
 import ./bench { Batch, Bench, Order, Refusal, Work }
-import ./design { Design, Steps }
+import ./design { Design, Name, Steps }
 import ./discovery { Inspection }
 import ./lap { Cut }
 import ./names { NameKey }
@@ -128,10 +128,17 @@ pub fn add_to_queue(edit state: State, viewer: Viewer, week: Week, order: Order)
   QueuedOrder { id: order.id, work: order.work, due_at }
 }
 
-data BatchRequest is Json { steps: Steps, replace: Bool = false }
+data BatchRequest is Json { steps: Steps?, design: Name?, replace: Bool = false }
+  where (steps is none) != (design is none), "must have either steps or a design, and not both"
 
-fn BatchRequest.batch(self) -> Batch {
-  Batch { cuts: Design { steps: @steps }.cuts(), replaces: @replace }
+fn BatchRequest.batch(self, state: State, viewer: Viewer) -> Batch {
+  chosen = if @design is some(name) {
+    error.found(access.find_design(state, viewer, name))
+  } else {
+    Design { steps: @steps else panic("a request without a design has steps") }
+  }
+
+  Batch { cuts: chosen.cuts(), replaces: @replace }
 }
 
 pub data QueuedBatch is Json { orders: List<QueuedOrder>, skipped: Int }
@@ -144,9 +151,10 @@ fn order_batch(
 ) -> Response {
   database.write(request, caller, (state, tx) => {
     monday = error.found(weeks.parse(week, tx.now))
-    batch = wanted.batch()
+    viewer = access.writer_for(tx)
+    batch = wanted.batch(state, viewer)
     ids = batch.cuts.map(_ => tx.new_id())
-    Created(add_batch(edit state, access.writer_for(tx), monday, batch, ids, tx.now)).respond()
+    Created(add_batch(edit state, viewer, monday, batch, ids, tx.now)).respond()
   })
 }
 
@@ -175,7 +183,8 @@ fn try_design(
   now = Clock.now().round_down(1ms)
   monday = error.found(weeks.parse(week, now))
   database.read(request, state => {
-    trial_of(state, access.viewer_for(caller), monday, wanted.batch(), now)
+    viewer = access.viewer_for(caller)
+    trial_of(state, viewer, monday, wanted.batch(state, viewer), now)
   })
 }
 
