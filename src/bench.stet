@@ -283,6 +283,8 @@ pub fn Bench.planned_stone(self) -> Stone {
 }
 
 fn stone_after(orders: [Order], take stone: Stone) -> Stone {
+  claim result.planes == (old stone).planes + planes_of(orders)
+
   for order in orders {
     if order.work is :cut(cut) { stone.grind(cut.plane()) }
   }

@@ -166,6 +166,8 @@ pub fn add_batch(
   ids: [Text],
   now: Moment,
 ) -> QueuedBatch {
+  claim if succeeds { state.carries_on(old state, viewer.key(week), now) }
+
   var bench = bench_as_of(state, viewer, week, now)
   added = bench.place_batch(batch, ids, now) catch refusal { fail explained(refusal) }
   orders = copy report.queue_at(bench).last_items(added)
