@@ -269,6 +269,7 @@ fn Bench.next_finish(self) -> Moment? { finish_time(try @queue.first(), @free_at
 pub fn Bench.schedule(self) -> List<Moment> {
   claim result.size == @queue.size
   claim every at, time in result { time == end_of(@queue[..at + 1], @free_at) }
+  claim if result.last() is some(time) { time == end_of(@queue, @free_at) }
 
   var times = List<Moment>()
   for order in @queue { times.push(finish_time(order, times.last() else @free_at)) }

@@ -15,6 +15,7 @@ import ./access
 import ./accounts
 import ./attendant
 import ./bench
+import ./honesty
 import ./roster
 import ./rough
 import ./saved_designs

@@ -1,9 +1,9 @@
 // What a trainee is told about their stone. It's made from their bench and never from the rough, so
 // it can't give away a flaw that they haven't found.
 import json { Json }
-import ./bench { Bench, Refusal, Trial, Work }
+import ./bench { Bench, Refusal, Trial, TriedCut, Work }
 import ./flaws { Flaw, Kind }
-import ./lap { Angle, Depth, Index, Point }
+import ./lap { Angle, Cut, Depth, Index, Point }
 import ./shape { Corner, Shape }
 import ./stone { Stone }
 import ./valuation { Valuation }
@@ -25,6 +25,9 @@ pub data QueuedOrder is Json { id: Text, work: Work, due_at: Moment }
 pub data FinishedOrder { id: Text, work: Work, finished_at: Moment, found: List<Flaw> }
 
 pub fn of(week: Week, bench: Bench) -> Report {
+  claim result.planned_estimate == valuation.of(bench.planned_stone(), bench.known_flaws())
+  claim result.queue == queue_at(bench)
+
   (known, planned) = (bench.known_flaws(), bench.planned_stone())
   estimate = valuation.of(bench.stone, known)
   Report {
@@ -54,6 +57,9 @@ fn flaws_at(bench: Bench, planned: Stone) -> List<KnownFlaw> {
 }
 
 pub fn queue_at(bench: Bench) -> List<QueuedOrder> {
+  claim result.map(queued => queued.work) == bench.queue.map(order => order.work)
+  claim result.last()?.due_at == bench.schedule().last()
+
   schedule = bench.schedule()
   List.filled_by(bench.queue.size, at => QueuedOrder {
     id: bench.queue[at].id,
@@ -78,7 +84,15 @@ pub TrialReport is Json { writes_null = true }
 
 pub data TrialCut { angle: Angle, index: Index, depth: Depth, is_skipped: Bool }
 
+pub spec fn TrialCut.tried(self) -> TriedCut {
+  TriedCut { cut: Cut { angle: @angle, index: @index, depth: @depth }, is_skipped: @is_skipped }
+}
+
 pub fn of_trial(trial: Trial, bench: Bench) -> TrialReport {
+  claim result.cuts.map(cut => cut.tried()) == trial.cuts
+  claim result.done_at == trial.done_at and result.refusal == trial.refusal
+  claim result.estimate == valuation.of(trial.stone, bench.known_flaws())
+
   known = bench.known_flaws()
   estimate = valuation.of(trial.stone, known)
   TrialReport {

@@ -232,7 +232,7 @@ pub fn bench_as_of(state: State, viewer: Viewer, week: Week, now: Moment) -> Ben
   bench
 }
 
-fn explained(refusal: Refusal) -> error.Error {
+pub fn explained(refusal: Refusal) -> error.Error {
   match refusal {
     :no_time => error.conflict("That wouldn't be finished before the appraisal.", code: "no_time")
     :misses_stone =>
