@@ -1,5 +1,7 @@
 // What a stone is worth. Nothing here can read a clock, a random number or anything else outside
 // its arguments, so the same stone always earns the same price.
+part proofs/lowest_price
+
 import json { Json }
 import ./flaws { Flaw, Kind, count_per_kind }
 import ./lap { Point }
