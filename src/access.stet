@@ -78,12 +78,16 @@ pub fn Viewer.design_key(self, name: Str) -> DesignKey { (@reader.owner, name) }
 
 // Returns none unless the viewer has a design of that name.
 pub fn find_design(state: State, viewer: Viewer, name: Str) -> Design? {
+  claim identical(result, design_at(state, viewer.design_key(name)))
+
   stored = try state.designs.get(viewer.design_key(name))
   stored.read(viewer.reader)
 }
 
 // The viewer's designs, in order of their names.
 pub fn designs_of(state: State, viewer: Viewer) -> List<(Text, Design)> {
+  claim every entry in result { design_at(state, viewer.design_key(entry.0)) == entry.1 }
+
   state.designs.all().under(viewer.trainee()).to_list().map((((_, name), stored)) => {
     design: Design = stored.read(viewer.reader) else panic("a design is saved under its owner's id")
     (copy name, design)
@@ -92,4 +96,10 @@ pub fn designs_of(state: State, viewer: Viewer) -> List<(Text, Design)> {
 
 pub fn save_design(edit state: State, viewer: Viewer, name: design.Name, take design: Design) {
   state.designs.put(viewer.design_key(name), Private(viewer.reader.owner, design))
+}
+
+// The design that's stored under this key for its trainee.
+pub spec fn design_at(state: State, key: DesignKey) -> Design? {
+  stored = try state.designs.row(key)
+  if stored.owner == key.0 { stored.read(private_rows.read_as(stored.owner)) } else { none }
 }

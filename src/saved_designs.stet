@@ -36,6 +36,17 @@ fn save(caller: SignedIn<Text>, request: Request, name: WithSlashes, design: Des
 }
 
 fn keep(edit state: State, viewer: Viewer, name: Name, design: Design) {
+  spec key = viewer.design_key(name)
+
+  // Only a 21st name is refused.
+  claim fails
+    == ((old state).designs.row(key) is none and (old state).designs.count_under(key.0) >= 20)
+  claim if succeeds { access.design_at(state, key) == design }
+
+  // No other design changes, and no order.
+  claim state.designs.differs_only_at((old state).designs, key)
+  claim identical(state.benches, (old state).benches)
+
   is_new = not state.designs.has(viewer.design_key(name))
   if is_new and state.designs.count_under(viewer.trainee()) >= max_kept {
     fail error.conflict("You can keep 20 designs. Delete one first.", code: "too_many_designs")
@@ -52,6 +63,15 @@ fn delete(caller: SignedIn<Text>, request: Request, name: WithSlashes) -> Respon
 }
 
 fn discard(edit state: State, viewer: Viewer, name: Name) {
+  spec key = viewer.design_key(name)
+
+  claim succeeds == (access.design_at(old state, key) is not none)
+  claim access.design_at(state, key) is none
+
+  // No other design changes, and no order.
+  claim state.designs.differs_only_at((old state).designs, key)
+  claim identical(state.benches, (old state).benches)
+
   _ = error.found(access.find_design(state, viewer, name))
   state.designs.remove(viewer.design_key(name))
 }

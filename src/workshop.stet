@@ -168,6 +168,11 @@ pub fn add_batch(
 ) -> QueuedBatch {
   claim if succeeds { state.carries_on(old state, viewer.key(week), now) }
 
+  // No order is dropped unless the batch replaces, and never an inspection.
+  claim every order in (old state).orders_at(viewer.key(week)) {
+    state.orders_at(viewer.key(week)).has(order) or (batch.replaces and order.work is :cut(_))
+  }
+
   var bench = bench_as_of(state, viewer, week, now)
   added = bench.place_batch(batch, ids, now) catch refusal { fail explained(refusal) }
   orders = copy report.queue_at(bench).last_items(added)
