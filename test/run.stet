@@ -12,6 +12,18 @@ data Collected is Json { week: Text, appraisal_at: Moment }
 data Cut is Json { angle: Int, index: Int, depth: Int }
 data Order is Json { id: Text }
 data Report is Json { queue: List<Order> }
+data Batch is Json { steps: List<Cut>, replace: Bool }
+data QueuedBatch is Json { orders: List<Order> }
+data Trial is Json { cuts: List<Cut>, refusal: Text? }
+
+// These spiral around a ball, so each keeps its own face. `turn` sets one spiral between another's.
+fn spiral(count: Int, turn: Int = 0) -> List<Cut> {
+  List.filled_by(count, at => Cut {
+    angle: 10 + at * 160 / 82,
+    index: (at * 37 + turn) % 96,
+    depth: 5_000,
+  })
+}
 
 // Starts the server, and waits until it says that it's ready.
 fn start() -> exec.Child {
@@ -30,11 +42,10 @@ fn main() {
   api.auth = web.bearer_from_secret(copy token, url)
   Collected { week, appraisal_at } = api.post_json<Collected>("/stones", "\{}")
 
-  // Fill what's left of the real week. The cuts spiral around a ball, so each keeps its own face.
+  // Fill what's left of the real week.
   room = (appraisal_at - Clock.now() - 5m).seconds() / 7_200
   var orders = List<Order>()
-  for at in 0..room {
-    cut = Cut { angle: 10 + at * 160 / 82, index: at * 37 % 96, depth: 5_000 }
+  for cut in spiral(room) {
     orders.push(api.post_json<Order>("/stones/{week}/cuts", json.encode(cut)))
   }
 
@@ -43,6 +54,22 @@ fn main() {
   server = start()
   if api.get_json<Report>("/stones/{week}").queue != orders { panic("an order is lost") }
   for part in ["faces", "picture.svg"] { _ = api.request("/stones/{week}/{part}", web.Request {}) }
+
+  // Try the largest design on top of that queue.
+  largest = Batch { steps: spiral(84, 18), replace: false }
+  tried = api.post_json<Trial>("/stones/{week}/trials", json.encode(largest))
+  if tried.cuts != largest.steps or tried.refusal != "no_time" { panic("the trial is wrong") }
+
+  // Replace all but the order that's under way.
+  if room > 1 {
+    rest = Batch { steps: spiral(room - 1, 18), replace: true }
+    orders.truncate(1)
+    orders.append(api.post_json<QueuedBatch>("/stones/{week}/batches", json.encode(rest)).orders)
+
+    _ = exec.stop(server, :kill, 0s)
+    server = start()
+    if api.get_json<Report>("/stones/{week}").queue != orders { panic("the batch is lost") }
+  }
 
   // On Windows, :term is a kill.
   stopped = exec.stop(server, :term, 10s)
