@@ -39,21 +39,24 @@ trainees can tell each other where the flaws are.
 
 ## Play
 
-This signs up, collects a stone and queues a classic gem, which takes 54 hours. Later in the week
-than Friday afternoon, the last orders are refused.
+This signs up, collects a stone, and saves a classic gem as a design. It tries the design, and then
+queues it after an inspection, which takes 54 hours in all. After Friday at 18:00 UTC there's no time
+for that, and none of its cuts is queued.
 
 ```sh
 token=$(curl -s 127.0.0.1:8080/join --json '{"name": "ann", "password": "a long password"}' |
   sed 's/.*"token":"\([^"]*\)".*/\1/')
 lab() { path=$1; shift; curl -s "127.0.0.1:8080$path" -H "Authorization: Bearer $token" "$@"; echo; }
-grind() { lab /stones/current/cuts --json "{\"angle\": $1, \"index\": $2, \"depth\": $3}"; }
 
 lab /stones -X POST
 lab /stones/current/inspections --json '{"angle": 0, "index": 0}'
-grind 0 0 6600
-for index in 0 12 24 36 48 60 72 84; do
-  grind 138 $index 6700; grind 35 $index 5100; grind 90 $index 4000
-done
+lab /designs/classic -X PUT --json '{"steps": [
+  {"angle": 0, "index": 0, "depth": 6600},
+  {"angle": 138, "index": 0, "depth": 6700, "repeat": 8},
+  {"angle": 35, "index": 0, "depth": 5100, "repeat": 8},
+  {"angle": 90, "index": 0, "depth": 4000, "repeat": 8}]}'
+lab /stones/current/trials --json '{"design": "classic"}'
+lab /stones/current/batches --json '{"design": "classic"}'
 lab /stones/current
 lab /stones/current/picture.svg > stone.svg
 ```
@@ -66,6 +69,19 @@ lab /stones/current/picture.svg > stone.svg
 
 **An inspection** takes 4 hours, and shows the flaws within 60 degrees of its `angle` and `index`. Six,
 one from each side, find them all.
+
+**A design** is a list of `steps` that comes to between 1 and 84 cuts. A step is a cut with an optional
+`repeat`, a divisor of 96, which spaces that many cuts evenly around the stone from its `index`. A
+trial or a batch takes either `steps` or `design`, a saved design's name.
+- A cut that would remove nothing is skipped and takes no time, so queuing a half-finished design again
+  adds only what's missing.
+- With `"replace": true`, the cuts that haven't begun are dropped first. The order under way and all
+  inspections stay.
+- A trial says what queuing would do now, and changes nothing. It gives the `cuts`, each with
+  `is_skipped`, when all your work would be done (`done_at`), and any `refusal`. It also gives the
+  `estimate`, `flaws` and `faces` of the stone that would be left, even if there's no time to cut it.
+- An estimate counts only the flaws that you've found. A trial's `lowest_price` is the price if all the
+  others were inside, given that every rough has four of each kind.
 
 **The price** is `weight_mg × clarity × light² / 100,000,000`, rounded down.
 - `clarity` is `20,000 / (20 + blemish)`. Each flaw that's still inside adds to the blemish, whether or
@@ -83,6 +99,10 @@ one from each side, find them all.
 | `GET /stones/:week/picture.svg` | The stone and its plan from three sides, with the known flaws |
 | `POST /stones/:week/cuts`, `/inspections` | Queues an order. 409 is `no_time` or `misses_stone` |
 | `DELETE /stones/:week/orders/:id` | Cancels an order that isn't finished |
+| `POST /stones/:week/trials` | Tries a design. It's 200 even where queuing would be 409 |
+| `POST /stones/:week/batches` | Queues a design whole, and gives the new `orders` and how many cuts were `skipped`. 409 is `no_time`, or `misses_stone` if every cut is skipped, and changes nothing |
+| `PUT /designs/:name` | Saves or overwrites a design, which needs no stone. A name is 1 to 40 of a-z, 0-9 and hyphen. A 21st is 409 `too_many_designs` |
+| `GET /designs`, `DELETE /designs/:name` | Lists your designs by name, or deletes one. They last until you do that or leave |
 | `GET /appraisals` | Your past results, from the latest |
 | `GET /standings/:week` | Everyone's results, from the highest price. `is_final` is false until the week is over and its last stone has been appraised |
 
@@ -116,10 +136,22 @@ job can break a rule, and don't recheck rows that were saved before the rule was
 - **Work takes its hours.** No order is finished sooner than its hours after it was placed, or after
   the order before it. No route can backdate one. Orders are finished in turn, and the queue always
   ends by closing time.
-- **No order is lost.** A bench refuses one only if it wouldn't be finished in time, the stone has been
+- **No order is lost.** A bench refuses a single order only if it wouldn't be finished in time, the stone has been
   appraised, or it's a cut that reaches none of the planned stone's corners. One that's accepted is
   saved after the others. Any order that's waiting can be canceled, which drops no other. No route
-  cancels one whose time has come, and attending to a bench drops none.
+  cancels one whose time has come, and attending to a bench drops none. A batch drops none unless it
+  replaces. Then it drops just the cuts behind the order that's under way, which loses no time.
+- **A design is queued whole or not at all.** Every cut that isn't skipped joins the end of the queue,
+  in order. A batch is refused only if the week is over, it wouldn't be finished in time or every cut is
+  skipped, and then nothing changes. Turning steps into cuts, choosing which to skip and surviving a
+  crash are only tested.
+- **A trial tells the truth.** It can't save anything. Queuing the same cuts at the same moment gets
+  its refusal, or else gives its cuts, its finishing time and its estimate as the planned one. That the
+  two routes read the same request and clock alike is only tested. They can disagree for up to a minute
+  if the machine's clock is set back, since the store's own time then stands still.
+- **The lowest price is a floor.** On a rough with four flaws of each kind, a stone is worth at least
+  that wherever the unfound ones lie, and just that if they are all inside. That a rough has four
+  of each, and that a trial works it out from the flaws that were found, are only tested.
 - **The appraisal is true and final.** It's the valuation of that stone with all of the rough's flaws.
   It isn't made before the week ends, and is made when the bench is next attended to after that. From
   then on, neither the stone nor its price changes. The stored results are exactly the appraisals,
@@ -132,20 +164,24 @@ job can break a rule, and don't recheck rows that were saved before the rule was
   was sent, and no route hands a stone to an unlisted name. No other code may call the functions in
   server/members that add or rename an account. Reading the file, and finding a name in it, are only
   tested.
-- **Trainees are kept apart.** No route changes a week's rough or another trainee's bench, and a bench
-  is read only for its owner.
+- **Trainees are kept apart.** No route changes a week's rough or another trainee's bench or
+  designs, and a bench or a design is read only for its owner.
+- **Nobody keeps more than 20 designs,** and only a 21st name is refused for that. Saving or deleting
+  one changes no other design and no order.
 
 **Checked on every call**
 - The faces seal one closed solid, each time a whole stone is sliced. No proof says that this check
   always passes. But the stone that a queue will leave is sliced before a bench is handed out, or a
-  cut is accepted, or an order is canceled, and it's proved that no saved bench skips that. So a
+  cut or a batch is accepted, or an order is canceled, and it's proved that no saved bench skips that. So a
   slicing bug would fail that one request with a 500, and couldn't keep a stone from its appraisal.
-  After a cancellation, the stones on the way to the planned one are only checked as they're read.
+  After a cancellation or a batch, the stones on the way to the planned one are only checked as
+  they're read.
 - The rules in `State.rules` are proved, and also guard each change to the stored data.
 
 **Only tested**
 - That slicing always closes and leaves out no face, and so that a cut which would take something is
   never refused as a miss.
+- That a batch skips just the cuts that would be refused as misses if they were ordered one at a time.
 - That the weight is right and never rises, that the rays follow the laws of optics, and that neither
   calculation panics.
 - Turning an angle and an index into the lap's plane. Every setting is tried, to see that it gives a
@@ -158,7 +194,9 @@ job can break a rule, and don't recheck rows that were saved before the rule was
 - That the flaws which were found don't say where another is. Each is drawn afresh, and the compiler
   checks that only the outline comes from a seeded generator.
 - That the server attends to each bench when it's due. The time that it's given for that is proved.
-- That orders and appraisals survive crashes, disk faults, retries and requests that arrive together.
+- That orders, batches and appraisals survive crashes, disk faults, retries and requests that arrive
+  together.
+- That designs last across weeks and restarts, are all listed in order, and go with their account.
 - That the workshop and sign-up agree on which names are valid, and which are the same.
 - That the roster is read and searched rightly, and that those on it can join and collect.
 - That no code reaches a reply, the log, a start-up message or the stored data.
