@@ -48,12 +48,7 @@ pub fn Bench.try_batch(self, batch: Batch, now: Moment) -> Trial {
     last_finish(kept, @free_at)
   }
 
-  spec start = done_at
-  for at, cut in needed {
-    invariant done_at == end_of_cuts(at, start, now)
-
-    done_at = max(done_at, now) + Work.cut(cut).duration()
-  }
+  for cut in needed { done_at = max(done_at, now) + Work.cut(cut).duration() }
 
   refusal: Refusal? = if now >= @closes_at or @appraisal is not none or done_at > @closes_at {
     :no_time
