@@ -51,7 +51,8 @@
 - The standings show the appraisals so far, and say that they aren't final, until the last is made.
 - Any trainee can see the others' names and appraisals in the standings, but not their cuts or flaws.
 - Deleting an account deletes its stones and designs, and takes it out of past standings. The name can
-  rejoin at once. The workshop remembers only that it has collected, and forgets that when the week ends.
+  rejoin at once. The workshop remembers only that it has collected, and forgets that when the week
+  ends.
 - A stone that was collected before the workshop remembered names counts only for its account.
 - Two names are the same when sign-up would call the second one taken. So case doesn't count, nor
   how an accent was typed, but "ß" isn't "ss".

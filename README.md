@@ -142,9 +142,9 @@ job can break a rule, and don't recheck rows that were saved before the rule was
   cancels one whose time has come, and attending to a bench drops none. A batch drops none unless it
   replaces. Then it drops just the cuts behind the order that's under way, which loses no time.
 - **A design is queued whole or not at all.** Every cut that isn't skipped joins the end of the queue,
-  in order. A batch is refused only if the week is over, it wouldn't be finished in time or every cut is
-  skipped, and then nothing changes. Turning steps into cuts, choosing which to skip and surviving a
-  crash are only tested.
+  in order. A bench refuses a batch only if the week is over, it wouldn't be finished in time or every
+  cut is skipped, and then nothing changes. Turning steps into cuts, choosing which to skip and
+  surviving a crash are only tested.
 - **A trial tells the truth.** It can't save anything. Queuing the same cuts at the same moment gets
   its refusal, or else gives its cuts, its finishing time and its estimate as the planned one. That the
   two routes read the same request and clock alike is only tested. They can disagree for up to a minute
