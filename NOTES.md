@@ -1,9 +1,10 @@
 # Notes
 
 ## Open questions
-- What should a trial with `replace` show when every cut is skipped? Queuing it would be refused, and
-  drop nothing. For now its stone and `done_at` are those of the design as it was tried, without the
-  waiting cuts, just as they are for `no_time`.
+- What should starting an order do when the time that's lost would push the queue past the appraisal?
+  The ticket lists no such refusal, but an accepted order would never be finished, against rules 6
+  and 13. For now it's 409 `no_time` and changes nothing, and the trainee can cancel an order to make
+  room.
 
 ## What must always hold
 1. A cut never adds material to my stone, and a finished cut is never undone.
@@ -23,6 +24,9 @@
 11. A trial changes nothing, and tells the truth: queuing at that moment gives the same cuts,
     finishing time, planned estimate or refusal.
 12. Nobody else can see, use or change my designs.
+13. Starting an order changes only the sequence and times of my work, and never the stone that my
+    queue will leave.
+14. Nobody else can start my orders.
 
 ## Other rules
 - The appraisal ends a stone, and each week has a new rough.
@@ -34,7 +38,14 @@
 - Every rough has four flaws of each kind, none within 2 mm of the centre.
 - A single cut is refused unless it would remove something from the stone that the queue will leave.
   In a design, such a cut is skipped.
-- The first order in the queue is under way from the instant that it's first, so `replace` keeps it.
+- The first order in the queue is under way from the instant that it's first, so `replace` keeps it,
+  and starting it changes nothing.
+- Starting any other order puts it first, and it begins now. The one that was under way goes second
+  and starts over, with the stone unharmed. The rest keep their sequence.
+- A cut that has nothing left to remove, because another went ahead of it, keeps its place and its two
+  hours, and shows no flaws.
+- A trial with `replace` whose cuts are all skipped shows the stone and `done_at` without the waiting
+  cuts, though queuing it would be refused and drop nothing.
 - A trial counts the work that's due, and the flaws that it found, even if the report lags behind.
 - `lowest_price` counts an unfound flaw even where the stone has been ground away, so the appraisal may
   be higher. A flaw that was found counts only if it's inside the tried stone.
@@ -47,7 +58,7 @@
 - Only a stone that was collected is appraised, even if it was never cut.
 - Work goes on while the server is down, and is recorded with the times that it was due.
 - A stone's report can lag behind work that's due, as it does for a few seconds after a restart. An
-  order whose time has come can't be canceled, even if it's still shown in the queue.
+  order whose time has come can't be canceled or started, even if it's still shown in the queue.
 - The standings show the appraisals so far, and say that they aren't final, until the last is made.
 - Any trainee can see the others' names and appraisals in the standings, but not their cuts or flaws.
 - Deleting an account deletes its stones and designs, and takes it out of past standings. The name can
