@@ -1,5 +1,5 @@
-// One trainee's work on one week's stone. Orders are carried out one at a time, in the order that
-// they were placed.
+// One trainee's work on one week's stone. Orders are carried out one at a time, from the front of
+// the queue.
 part batch, proofs/bench, proofs/unfound
 
 import json { Json }
@@ -41,7 +41,7 @@ pub type Bench {
   pub readonly queue: List<Order> = [],
   pub readonly finished: List<Finished> = [],
   pub readonly appraisal: Appraisal? = none,
-  free_at: Moment = Moment.epoch(),  // when the last order was finished or abandoned
+  free_at: Moment = Moment.epoch(),  // when the last order was finished, abandoned or put back
 }
   // No order is finished sooner than its hours after it was placed, or after the one before it.
   claim every done in @finished {
@@ -61,7 +61,7 @@ pub type Bench {
     }
   }
 
-  // A stone that can't be sliced couldn't be appraised, so no order or cancellation may lead to
+  // A stone that can't be sliced couldn't be appraised, so no change to the queue may lead to
   // one.
   claim every method {
     if (old self).plan_is_closed() { @plan_is_closed() }
@@ -142,6 +142,24 @@ pub fn Bench.cancel(edit self, id: Str, now: Moment) {
   proof ends_sooner_if_free_sooner(@queue[1..], max(@free_at, now), end_of(@queue[..1], @free_at))
   if at == 0 { @free_at = max(@free_at, now) }
   _ = @queue.remove(at)
+  check_closed(@planned_stone())
+}
+
+// Moves an order to the front of the queue, and begins it. The one that was under way will start
+// over, so the queue ends later by the time that it had taken.
+pub fn Bench.start(edit self, id: Str, now: Moment) {
+  // An order whose time has come is neither started nor put back.
+  proved require @is_caught_up(now)
+
+  at = @queue.find_where(order => order.id == id) else fail Refusal.no_such_order
+  if at == 0 { return }
+
+  queue = @queue[at..at + 1] + @queue[..at] + @queue[at + 1..]
+  free_at = max(@free_at, now)
+  if last_finish(queue, free_at) > @closes_at { fail Refusal.no_time }
+
+  @queue = queue
+  @free_at = free_at
   check_closed(@planned_stone())
 }
 

@@ -90,6 +90,54 @@ test "canceling moves later orders up, but doesn't give back the time that was s
   expect bench.cancel("a", opening + 3h) fails :no_such_order
 }
 
+test "a started order begins now, and the one that was under way starts over" {
+  var bench = new_bench()
+  for id in ["a", "b", "c", "d"] { _ = bench.ask(id, look_from(0)) }
+  bench.start("c", opening + 1h)
+  expect bench.queue.map(order => order.id) == ["c", "a", "b", "d"]
+  expect bench.schedule() == [opening + 5h, opening + 9h, opening + 13h, opening + 17h]
+
+  before = copy bench
+  bench.start("c", opening + 2h)
+  expect bench.start("e", opening + 2h) fails :no_such_order
+  expect bench == before
+}
+
+test "an order isn't started if the time that's lost would leave work undone at the appraisal" {
+  var bench = new_bench()
+  _ = (bench.ask("a", look_from(0), 17h), bench.ask("b", cut_top(6_000), 17h))
+  before = copy bench
+  expect bench.start("b", opening + 18h + 1ms) fails :no_time
+  bench.start("a", opening + 20h)
+  expect bench == before
+
+  bench.start("b", opening + 18h)
+  expect bench.schedule() == [opening + 20h, opening + 24h]
+}
+
+test "a start gains no time if the clock is set back" {
+  var bench = new_bench()
+  for id in ["a", "b", "c"] { _ = bench.ask(id, look_from(0)) }
+  bench.work_until(opening + 4h, sample_rough())
+  bench.start("c", opening + 1h)
+  expect bench.schedule() == [opening + 8h, opening + 12h]
+}
+
+test "a cut that another has left nothing for takes its hours, and shows no flaws" {
+  // The flaw is within 1 mm of the bevel's plane, which misses the stone once the top is cut.
+  near_bevel = Flaw { kind: :cloud, at: Point { x: 4_990, y: 0, z: 1_990 } }
+  rough = Rough(cut_from(Stone {}, cube(5_000)), [near_bevel])
+  var bench = Bench(rough, opening + 24h)
+  _ = bench.ask("bevel", :cut(Cut { angle: 45, index: 0, depth: 4_300 }))
+  _ = bench.ask("top", cut_top(7_000))
+  bench.start("top", opening + 1h)
+  bench.work_until(opening + 3h, rough)
+  topped = Shape(bench.stone)
+  bench.work_until(opening + 5h, rough)
+  expect bench.finished.map(done => done.at) == [opening + 3h, opening + 5h]
+  expect Shape(bench.stone) == topped and bench.known_flaws().is_empty()
+}
+
 test "the appraisal counts the flaws that are left, found or not, and ends the work" {
   var bench = new_bench()
   _ = bench.ask("a", cut_top(7_000), 22h)
@@ -272,4 +320,91 @@ fn expect_like_model(before: Bench, batch: Batch, ids: [Text], now: Moment) -> B
   expect refusal is none and added == skipped.count(is_skipped => not is_skipped)
   expect bench == Bench { ..model, closes_at: before.closes_at }
   bench
+}
+
+// A slow model of the queue, which is worked an hour at a time. `spent` is the time that the first
+// order has had.
+data HourlyBench {
+  now: Moment = opening,
+  spent: Duration = 0s,
+  waiting: List<Order> = [],
+  done: List<(Text, Moment)> = [],
+}
+
+fn HourlyBench.work_an_hour(edit self) {
+  @now += 1h
+  if @waiting.is_empty() { return }
+  @spent += 1h
+  if @spent == @waiting[0].work.duration() {
+    @done.push((@waiting.remove(0).id, @now))
+    @spent = 0s
+  }
+}
+
+fn HourlyBench.started(self, at: Int) -> HourlyBench {
+  var next = copy self
+  order = next.waiting.remove(at)
+  next.waiting.insert(0, order)
+  if at > 0 { next.spent = 0s }
+  next
+}
+
+// When each order will have been finished, if nothing else is asked.
+fn HourlyBench.outcome(self) -> List<(Text, Moment)> {
+  var later = copy self
+  while not later.waiting.is_empty() { later.work_an_hour() }
+  later.done
+}
+
+type Turn = Int where 0 <= it < 12
+type Action = cut(CoarseCut) | inspect | start(Turn) | cancel(Turn) | wait(Hours)
+
+test "starting agrees with working hour by hour, and never changes the planned stone" (
+  first_cuts: FewCuts,
+  actions: [Action],
+) {
+  // This rough is large enough for most coarse cuts to reach.
+  rough = Rough(cut_from(Stone {}, cube(3_000)), [high_flaw, low_flaw])
+  var bench = Bench(rough, opening + 24h), model = HourlyBench {}
+  for number, action in first_cuts.map(coarse => Action.cut(coarse)) + actions {
+    match action {
+      :cut(_) | :inspect => {
+        work: Work = if action is :cut(coarse) { :cut(coarse.cut()) } else { look_from(0) }
+        order = Order { id: "{number}", work, placed_at: model.now }
+        _ = bench.place(order) catch _ { continue }
+        model.waiting.push(order)
+      }
+      :start(turn) => {
+        if model.waiting.is_empty() { continue }
+        (before, started) = (copy bench, model.started(turn % model.waiting.size))
+        if started.outcome().any(((_, at)) => at > bench.closes_at) {
+          expect bench.start(started.waiting[0].id, model.now) fails :no_time
+          expect bench == before
+        } else {
+          bench.start(started.waiting[0].id, model.now)
+          expect Shape(bench.planned_stone()) == Shape(before.planned_stone())
+          model = started
+        }
+      }
+      :cancel(turn) => {
+        if model.waiting.is_empty() { continue }
+        at = turn % model.waiting.size
+        bench.cancel(model.waiting.remove(at).id, model.now)
+        if at == 0 { model.spent = 0s }
+      }
+      :wait(hours) => {
+        for _ in 0..hours { model.work_an_hour() }
+        bench.work_until(model.now, rough)
+      }
+    }
+
+    expect bench.queue == model.waiting
+    expect bench.finished.map(done => done.at) + bench.schedule()
+      == model.outcome().map(((_, at)) => at)
+  }
+
+  planned = bench.planned_stone()
+  bench.work_until(bench.closes_at, rough)
+  expect bench.stone == planned
+  expect bench.finished.map(done => (copy done.order.id, done.at)) == model.outcome()
 }
