@@ -70,6 +70,13 @@ lab /stones/current/picture.svg > stone.svg
 **An inspection** takes 4 hours, and shows the flaws within 60 degrees of its `angle` and `index`. Six,
 one from each side, find them all.
 
+**Starting an order** puts it at the front of the queue, so you can look inside before the waiting cuts
+are made. The order that was under way goes second and starts over, and the rest keep their sequence.
+- The stone is unharmed, but the time that was spent is lost. If that would take the queue past the
+  appraisal, the start is refused, and you can cancel an order to make room.
+- Starting the order that's under way changes nothing.
+- A cut that's left with nothing to remove still takes its 2 hours, and shows no flaws.
+
 **A design** is a list of `steps` that comes to between 1 and 84 cuts. A step is a cut with an optional
 `repeat`, a divisor of 96, which spaces that many cuts evenly around the stone from its `index`. A
 trial or a batch takes either `steps` or `design`, a saved design's name.
@@ -99,6 +106,7 @@ trial or a batch takes either `steps` or `design`, a saved design's name.
 | `GET /stones/:week/picture.svg` | The stone and its plan from three sides, with the known flaws |
 | `POST /stones/:week/cuts`, `/inspections` | Queues an order. 409 is `no_time` or `misses_stone` |
 | `DELETE /stones/:week/orders/:id` | Cancels an order that isn't finished |
+| `POST /stones/:week/orders/:id/start` | Begins a waiting order now, and gives your whole `queue`. It takes no body. 409 is `no_time`, and changes nothing |
 | `POST /stones/:week/trials` | Tries a design. It's 200 even where queuing would be 409 |
 | `POST /stones/:week/batches` | Queues a design whole, and gives the new `orders` and how many cuts were `skipped`. 409 is `no_time`, or `misses_stone` if every cut is skipped, and changes nothing |
 | `PUT /designs/:name` | Saves or overwrites a design, which needs no stone. A name is 1 to 40 of a-z, 0-9 and hyphen. A 21st is 409 `too_many_designs` |

@@ -26,6 +26,7 @@ pub fn add_routes(edit router: http.Router<Text>) {
   router.write("POST /stones/:week/batches", order_batch)
   router.read("POST /stones/:week/trials", try_design)
   router.write("DELETE /stones/:week/orders/:id", cancel)
+  router.write("POST /stones/:week/orders/:id/start", start)
 }
 
 pub data Collected is Json { week: Week, appraisal_at: Moment }
@@ -228,6 +229,27 @@ pub fn take_off_queue(edit state: State, viewer: Viewer, week: Week, id: Str, no
   var bench = bench_as_of(state, viewer, week, now)
   bench.cancel(id, now) catch refusal { fail explained(refusal) }
   access.save_bench(edit state, viewer, week, bench)
+}
+
+pub data Queue is Json { queue: List<QueuedOrder> }
+
+fn start(caller: SignedIn<Text>, request: Request, week: Str, id: Str) -> Response {
+  database.write(request, caller, (state, tx) => {
+    monday = error.found(weeks.parse(week, tx.now))
+    http.json_of(200, move_to_front(edit state, access.writer_for(tx), monday, id, tx.now))
+  })
+}
+
+pub fn move_to_front(edit state: State, viewer: Viewer, week: Week, id: Str, now: Moment) -> Queue {
+  var bench = bench_as_of(state, viewer, week, now)
+  bench.start(id, now) catch refusal {
+    if refusal is not :no_time { fail explained(refusal) }
+    fail error.conflict("Starting over would take your queue past the appraisal.", code: "no_time")
+  }
+
+  queue = report.queue_at(bench)
+  access.save_bench(edit state, viewer, week, bench)
+  Queue { queue }
 }
 
 // The attendant may be running late, and that mustn't change the answer.
