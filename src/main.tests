@@ -326,6 +326,7 @@ test "a whole week of cuts, queued at once, is finished and appraised" with scen
 
     expect cut(ann, 0, 0, 9_000).contains("no_time")
     planned_weight = ann.get("/stones/current").int_at("planned_estimate.weight_mg")
+    expect start_order(ann, queued_ids(ann)[82]).int_at("queue.size") == 83
 
     move_clock(day * 7)
     wait(5s)
@@ -540,7 +541,8 @@ test "until the appraisal, nothing that a trainee is sent depends on an unfound 
       // Bo finds some of the flaws that Ann doesn't.
       expect inspect(bo, 180, 0).status() == 201
       expect ann.post("/stones", "").status() == 201 and ann.post("/stones", "").status() == 409
-      expect inspect(ann, 0, 0).status() == 201 and cut(ann, 90, 0, 6_000).status() == 201
+      expect cut(ann, 90, 0, 6_000).status() == 201
+      expect start_order(ann, inspect(ann, 0, 0).text_at("id")).status() == 200
       expect cut(ann, 90, 0, 5_500).contains("misses_stone")
       abandoned = inspect(ann, 90, 48).text_at("id")
       look_at_stone(ann)
@@ -1378,5 +1380,43 @@ test "a started cut is finished on time, though the order that it passed was due
     expect start_order(ann, id).status() == 200
     wait(2h + 5s, jumps: 2)
     expect finished_by(ann) == [(id, "12:30")]
+  })
+}
+
+fn queued_ids(client: TestClient) -> List<Text> {
+  timetable(client.get("/stones/current")).map(((id, _)) => id)
+}
+
+test "starts and a cancellation that arrive together take turns, and lose no order" with scenarios {
+  with_server(() => {
+    ann = ann_at()
+    (a, b, c, d) = queue_four(ann)
+    statuses = simulate(only: [], () => {
+      tasks.map_index(3, at => match at {
+        0 => start_order(ann, c).status()
+        1 => start_order(ann, d).status()
+        else => ann.delete("/stones/current/orders/{a}").status()
+      })
+    })
+
+    expect statuses == [200, 200, 204]
+    expect queued_ids(ann) == [c, d, b] or queued_ids(ann) == [d, c, b]
+  })
+}
+
+test "whatever fails, a start leaves the old queue or the new, and a retry is safe" with scenarios {
+  with_server(() => {
+    ann = ann_at()
+    (a, b, c, d) = queue_four(ann)
+    retrying = ann.with_header("idempotency-key", "start")
+    reply = simulate(() => start_order(retrying, c))
+    expect queued_ids(ann) == [c, a, b, d]
+      or (queued_ids(ann) == [a, b, c, d] and reply.end is not :status(200))
+
+    // A repeat doesn't take the bench from an order that has been started since.
+    retried = start_order(retrying, c)
+    expect retried.json_at("queue") == ann.get("/stones/current").json_at("queue")
+    expect start_order(ann, d).status() == 200
+    expect start_order(retrying, c).body == retried.body and queued_ids(ann) == [d, c, a, b]
   })
 }

@@ -55,6 +55,13 @@ fn main() {
   if api.get_json<Report>("/stones/{week}").queue != orders { panic("an order is lost") }
   for part in ["faces", "picture.svg"] { _ = api.request("/stones/{week}/{part}", web.Request {}) }
 
+  // Start the last order ahead of all the others.
+  if orders.pop() is some(last) {
+    started = api.post_json<Report>("/stones/{week}/orders/{last.id}/start", "\{}")
+    orders.insert(0, last)
+    if started.queue != orders { panic("the order wasn't started") }
+  }
+
   // Try the largest design on top of that queue.
   largest = Batch { steps: spiral(84, 18), replace: false }
   tried = api.post_json<Trial>("/stones/{week}/trials", json.encode(largest))
