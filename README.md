@@ -149,6 +149,12 @@ job can break a rule, and don't recheck rows that were saved before the rule was
   saved after the others. Any order that's waiting can be canceled, which drops no other. No route
   cancels one whose time has come, and attending to a bench drops none. A batch drops none unless it
   replaces. Then it drops just the cuts behind the order that's under way, which loses no time.
+- **Starting an order changes only the sequence and times of the work.** It goes to the front, the
+  others keep their sequence, and none is lost or altered. The queue leaves the same solid, which is
+  worth the same with the same flaws. The started order gets none of the time that was spent, and
+  starting the one that's under way changes nothing. A bench refuses only an order that isn't waiting,
+  or a start that would take its queue past closing time, and then nothing changes. That a cut with
+  nothing left to remove shows no flaws is only tested.
 - **A design is queued whole or not at all.** Every cut that isn't skipped joins the end of the queue,
   in order. A bench refuses a batch only if the week is over, it wouldn't be finished in time or every
   cut is skipped, and then nothing changes. Turning steps into cuts, choosing which to skip and
@@ -173,17 +179,17 @@ job can break a rule, and don't recheck rows that were saved before the rule was
   server/members that add or rename an account. Reading the file, and finding a name in it, are only
   tested.
 - **Trainees are kept apart.** No route changes a week's rough or another trainee's bench or
-  designs, and a bench or a design is read only for its owner.
+  designs, so nobody else can start your orders. A bench or a design is read only for its owner.
 - **Nobody keeps more than 20 designs,** and only a 21st name is refused for that. Saving or deleting
   one changes no other design and no order.
 
 **Checked on every call**
 - The faces seal one closed solid, each time a whole stone is sliced. No proof says that this check
   always passes. But the stone that a queue will leave is sliced before a bench is handed out, or a
-  cut or a batch is accepted, or an order is canceled, and it's proved that no saved bench skips that. So a
-  slicing bug would fail that one request with a 500, and couldn't keep a stone from its appraisal.
-  After a cancellation or a batch, the stones on the way to the planned one are only checked as
-  they're read.
+  cut or a batch is accepted, or an order is canceled or moved, and it's proved that no saved bench
+  skips that. So a slicing bug would fail that one request with a 500, and couldn't keep a stone from
+  its appraisal. After a cancellation, a start or a batch, the stones on the way to the planned one are
+  only checked as they're read.
 - The rules in `State.rules` are proved, and also guard each change to the stored data.
 
 **Only tested**
@@ -202,8 +208,8 @@ job can break a rule, and don't recheck rows that were saved before the rule was
 - That the flaws which were found don't say where another is. Each is drawn afresh, and the compiler
   checks that only the outline comes from a seeded generator.
 - That the server attends to each bench when it's due. The time that it's given for that is proved.
-- That orders, batches and appraisals survive crashes, disk faults, retries and requests that arrive
-  together.
+- That orders, starts, batches and appraisals survive crashes, disk faults, retries and requests that
+  arrive together.
 - That designs last across weeks and restarts, are all listed in order, and go with their account.
 - That the workshop and sign-up agree on which names are valid, and which are the same.
 - That the roster is read and searched rightly, and that those on it can join and collect.

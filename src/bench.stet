@@ -151,6 +151,24 @@ pub fn Bench.start(edit self, id: Str, now: Moment) {
   // An order whose time has come is neither started nor put back.
   proved require @is_caught_up(now)
 
+  // There are just two reasons to refuse, and the order that's under way is left to carry on.
+  claim match (old @queue).find_where(order => order.id == id) {
+    none => fails :no_such_order
+    some(0) => succeeds and identical(self, old self)
+    some(at) => if end_of(with_first(old @queue, at), max(old @free_at, now)) > old @closes_at {
+      fails :no_time
+    } else {
+      succeeds and @queue == with_first(old @queue, at) and @free_at == max(old @free_at, now)
+    }
+  }
+
+  claim if fails { identical(self, old self) }
+  claim self == Bench { ..old self, queue: @queue, free_at: @free_at }
+
+  // No order is lost, added or altered, and the queue will leave the same stone.
+  claim is_permutation(@queue, old @queue)
+  claim @has_plan_of(old self)
+
   at = @queue.find_where(order => order.id == id) else fail Refusal.no_such_order
   if at == 0 { return }
 
@@ -364,6 +382,13 @@ pub spec fn Bench.plan_is_closed(self) -> Bool {
   }
 }
 
+// Whether the two queues will leave stones with the same planes, in whatever order.
+pub spec fn Bench.has_plan_of(self, other: Bench) -> Bool {
+  every plane: Plane {
+    @planned_planes().has(plane) == other.planned_planes().has(plane)
+  }
+}
+
 spec fn Bench.planned_planes(self) -> [Plane] {
   @stone.planes + @queue.filter_map(order => order.work.plane())
 }
@@ -391,6 +416,13 @@ spec fn end_of(orders: [Order], free_at: Moment) -> Moment {
 
   last = orders.last() else return free_at
   max(end_of(orders[..orders.size - 1], free_at), last.placed_at) + last.work.duration()
+}
+
+// These orders, with the one at `at` moved to the front.
+spec fn with_first(orders: [Order], at: Int) -> [Order] {
+  require 0 <= at < orders.size
+
+  [orders[at]] + orders.without(at)
 }
 
 spec fn count_due(orders: [Order], free_at: Moment, now: Moment) -> Int {

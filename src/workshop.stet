@@ -241,6 +241,20 @@ fn start(caller: SignedIn<Text>, request: Request, week: Str, id: Str) -> Respon
 }
 
 pub fn move_to_front(edit state: State, viewer: Viewer, week: Week, id: Str, now: Moment) -> Queue {
+  spec key = viewer.key(week)
+
+  claim if succeeds { state.carries_on(old state, key, now) }
+
+  // The saved bench has the same orders and the same plan, and the answer is its queue.
+  claim is_permutation(state.orders_at(key), (old state).orders_at(key))
+  claim if succeeds {
+    access.bench_at(old state, key) is some(was)
+      and access.bench_at(state, key) is some(saved)
+      and saved.has_plan_of(was)
+      and saved.queue.first()?.id == id
+      and result.queue == report.queue_at(saved)
+  }
+
   var bench = bench_as_of(state, viewer, week, now)
   bench.start(id, now) catch refusal {
     if refusal is not :no_time { fail explained(refusal) }

@@ -14,6 +14,25 @@ pub proof fn same_cuts_earn_same_price(one: Bench, other: Bench, rough: Rough) {
   valuation.order_of_cuts_is_ignored(one.stone, other.stone, rough.hidden_flaws())
 }
 
+// Two queues with the same plan, as before and after a start, leave the same solid and price.
+pub proof fn same_plan_leaves_same_stone(
+  one: Bench,
+  other: Bench,
+  first: Stone,
+  second: Stone,
+  flaws: [Flaw],
+) {
+  require one.has_plan_of(other)
+  require first.planes == one.planned_planes(), second.planes == other.planned_planes()
+
+  claim every point: Point { first.holds(point) == second.holds(point) }
+  claim if valuation.of(first, flaws) returns ours {
+    if valuation.of(second, flaws) returns theirs { ours == theirs }
+  }
+
+  valuation.order_of_cuts_is_ignored(first, second, flaws)
+}
+
 // When a stone comes to be appraised, slicing it doesn't panic.
 pub proof fn is_closed_at_appraisal(bench: Bench, now: Moment) {
   require bench.plan_is_closed(), bench.is_caught_up(now), now >= bench.closes_at
