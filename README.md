@@ -119,14 +119,19 @@ trial or a batch takes either `steps` or `design`, a saved design's name.
 
 ## What's proved, and what isn't
 
-The proofs take the store's word that it saves and reads rows faithfully. They're about calls that
-return, and say nothing of a panic unless that's stated. Those about saved data show that no route or
-job can break a rule, and don't recheck rows that were saved before the rule was written.
+Your *bench* is your stone for one week, with its queue, finished work and appraisal. These limits
+apply to all of the proofs:
+- They trust the store to save and read rows faithfully, and sign-in to say who is calling.
+- They're about calls that return, and don't rule out a panic unless that's stated.
+- They show that no route or job breaks a rule, and don't recheck rows that are older than the rule.
+- They allow a bench to be deleted whole, with its place in the standings. That happens when its trainee
+  leaves, but it isn't proved that nothing else does it.
+- For queuing, canceling and starting, they mostly cover what the bench does. That a route hands it
+  what you sent, with the right time, and adds no refusal of its own, is only tested.
 
 **Proved**
-- **A cut never adds material.** It takes the points that the lap reaches and no others. A saved stone
-  is always its week's rough less its finished cuts, and no change to a bench undoes finished work or
-  an appraisal. A bench can be deleted whole, as it is when its trainee leaves.
+- **A cut never adds material.** It takes all that the lap reaches, and nothing else. Your stone is
+  always its week's rough less your finished cuts, and finished work is never undone.
 - **A stone is one solid.** However it's cut, it keeps a solid core, and holds every point between
   two of its points, so it has no hollow and never falls apart. Each face is flat, with no corner
   beyond a cut, and finding a face never panics. That the faces close is checked, as below.
@@ -136,47 +141,47 @@ job can break a rule, and don't recheck rows that were saved before the rule was
 - **The same cuts earn the same price.** Two trainees who finish the same cuts on any one rough get
   the same appraisal, whatever the order or the times of those cuts, and whatever else they inspect or
   cancel. A valuation reads no clock and no random number.
-- **Unfound flaws stay secret.** Take two roughs that differ only in flaws that a trainee's work hasn't
-  found. Until the week ends, collecting the stone and carrying out its orders give the same answers
-  and refusals, and save the same benches and results. No other code may call the function that reads
-  a rough, so that covers every reply and picture. It doesn't cover how long a reply takes, or a new
-  way to read the roughs that's added to src/state.stet, where they're kept.
+- **Unfound flaws stay secret.** Until the week ends, no reply or picture depends on a flaw that your
+  work hasn't found. That doesn't cover how long a reply takes, or any new way to read a rough that a
+  programmer adds to src/state.stet.
 - **Work takes its hours.** No order is finished sooner than its hours after it was placed, or after
   the order before it. No route can backdate one. Orders are finished in turn, and the queue always
-  ends by closing time.
-- **No order is lost.** A bench refuses a single order only if it wouldn't be finished in time, the stone has been
-  appraised, or it's a cut that reaches none of the planned stone's corners. One that's accepted is
-  saved after the others. Any order that's waiting can be canceled, which drops no other. No route
-  cancels one whose time has come, and attending to a bench drops none. A batch drops none unless it
-  replaces. Then it drops just the cuts behind the order that's under way, which loses no time.
-- **Starting an order changes only the sequence and times of the work.** It goes to the front, the
-  others keep their sequence, and none is lost or altered. The queue leaves the same solid, which is
-  worth the same with the same flaws. The started order gets none of the time that was spent, and
-  starting the one that's under way changes nothing. A bench refuses only an order that isn't waiting,
-  or a start that would take its queue past closing time, and then nothing changes. That a cut with
-  nothing left to remove shows no flaws is only tested.
+  ends by the appraisal.
+- **No order is lost.** One that's accepted is saved at the end of the queue, and none is dropped as
+  the work is done.
+  - A single order is refused only if it wouldn't be finished in time, the stone has been appraised, or
+    it's a cut that reaches no corner of the stone that the queue will leave.
+  - Any waiting order can be canceled, which drops no other. One whose time has come can't be.
+  - A batch drops orders only with `replace`, and then just the cuts behind the order under way, which
+    loses no time.
+- **Starting an order never changes the stone that the queue will leave,** or that stone's appraisal.
+  It can change which flaws you find on the way, and so your estimates and `lowest_price`.
+  - The order goes to the front, the others keep their sequence, and none is lost or altered. Starting
+    the one that's under way changes nothing.
+  - The started order gets none of the time that was spent on the one before it.
+  - A start is refused only if the order isn't waiting, or the queue would end after the appraisal, and
+    then nothing changes.
 - **A design is queued whole or not at all.** Every cut that isn't skipped joins the end of the queue,
-  in order. A bench refuses a batch only if the week is over, it wouldn't be finished in time or every
+  in order. A batch is refused only if the week is over, it wouldn't be finished in time or every
   cut is skipped, and then nothing changes. Turning steps into cuts, choosing which to skip and
   surviving a crash are only tested.
 - **A trial tells the truth.** It can't save anything. Queuing the same cuts at the same moment gets
-  its refusal, or else gives its cuts, its finishing time and its estimate as the planned one. That the
-  two routes read the same request and clock alike is only tested. They can disagree for up to a minute
-  if the machine's clock is set back, since the store's own time then stands still.
+  the same refusal, or else the same cuts, finishing time and estimate. Its `faces` and `flaws` are only
+  tested, and so is that the two routes read the clock alike. If the machine's clock is set back, they
+  can disagree for up to a minute.
 - **The lowest price is a floor.** On a rough with four flaws of each kind, a stone is worth at least
   that wherever the unfound ones lie, and just that if they are all inside. That a rough has four
   of each, and that a trial works it out from the flaws that were found, are only tested.
-- **The appraisal is true and final.** It's the valuation of that stone with all of the rough's flaws.
-  It isn't made before the week ends, and is made when the bench is next attended to after that. From
-  then on, neither the stone nor its price changes. The stored results are exactly the appraisals,
-  and a week's standings are only called final once each of its stones has a result.
-- **A name collects one stone a week at most.** A stone is only handed out for the current week, and
-  with a new receipt for its account's name. No receipt is removed until its week is over, so leaving
-  and rejoining never undoes a cut, unless the machine's clock is then set back into that week. Which
-  spellings are one name is only tested.
-- **The roster is obeyed.** With one, joining only makes an account for a listed name whose own code
-  was sent, and no route hands a stone to an unlisted name. No other code may call the functions in
-  server/members that add or rename an account. Reading the file, and finding a name in it, are only
+- **The appraisal is true and final.** It values your stone with all of the rough's flaws, found or not.
+  It's never made before the week ends, and once it's made, neither the stone nor its price changes.
+  The standings are stored exactly as appraised, and aren't called final while a stone awaits its
+  appraisal. Final standings still lose a trainee who leaves.
+- **A name collects one stone a week at most,** and only the current week's. The workshop keeps a
+  receipt for the name until the week is over, so leaving and rejoining never undoes a cut, unless the
+  machine's clock is then set back into that week. Which spellings are one name is only tested.
+- **The roster is obeyed.** With one, a new account needs a listed name and its own code, and no
+  unlisted name collects a stone. An account that's older than the roster is never asked for a code, so
+  whoever already holds a listed name keeps it. Reading the file, and finding a name in it, are only
   tested.
 - **Trainees are kept apart.** No route changes a week's rough or another trainee's bench or
   designs, so nobody else can start your orders. A bench or a design is read only for its owner.
@@ -184,13 +189,12 @@ job can break a rule, and don't recheck rows that were saved before the rule was
   one changes no other design and no order.
 
 **Checked on every call**
-- The faces seal one closed solid, each time a whole stone is sliced. No proof says that this check
-  always passes. But the stone that a queue will leave is sliced before a bench is handed out, or a
-  cut or a batch is accepted, or an order is canceled or moved, and it's proved that no saved bench
-  skips that. So a slicing bug would fail that one request with a 500, and couldn't keep a stone from
-  its appraisal. After a cancellation, a start or a batch, the stones on the way to the planned one are
-  only checked as they're read.
-- The rules in `State.rules` are proved, and also guard each change to the stored data.
+- The faces seal one closed solid. That's checked each time a whole stone is sliced, and no proof says
+  that it always passes. But it's proved that no queue is saved until the stone that it will leave has
+  passed. So faces that didn't close would fail that one request with a 500, and couldn't keep a stone
+  from its appraisal. After a cancellation, a start or a batch, the stones along the way are only
+  checked as they're read.
+- The rules about stored data, in `State.rules`, are proved, and are also checked at each change.
 
 **Only tested**
 - That slicing always closes and leaves out no face, and so that a cut which would take something is
@@ -202,12 +206,12 @@ job can break a rule, and don't recheck rows that were saved before the rule was
   direction that slicing can use.
 - The numbers in the formulas for price and clarity, that the hours are 2 and 4, and how far
   a new face or the loupe lets a trainee see.
-- That a route gives the bench the order that was sent, and adds no refusal of a valid one.
+- That a cut with nothing left to remove shows no flaws.
 - That replies, pictures and the standings show the stored data faithfully. One scene also compares
   all that a trainee is sent on two roughs that differ only in unfound flaws.
 - That the flaws which were found don't say where another is. Each is drawn afresh, and the compiler
   checks that only the outline comes from a seeded generator.
-- That the server attends to each bench when it's due. The time that it's given for that is proved.
+- That the server finishes orders and appraises stones promptly. When each is due is proved.
 - That orders, starts, batches and appraisals survive crashes, disk faults, retries and requests that
   arrive together.
 - That designs last across weeks and restarts, are all listed in order, and go with their account.
