@@ -11,8 +11,8 @@ import server/two_worlds
 import ./samples
 import server/scenarios {
   CommandResult, Reply, TestClient, anonymous, as_user, becomes_true, checkpoint,
-  count_writes_containing, day, kill, main_host, move_clock, power_loss, run_command, start,
-  stored_rows, wait, write_file,
+  count_writes_containing, day, kill, main_host, move_clock, power_loss, run_command, send_sigterm,
+  start, stored_rows, wait, write_file,
 }
 import ./flaws { Flaw, Kind }
 import ./lap { Coordinate, Point }
@@ -1418,5 +1418,85 @@ test "whatever fails, a start leaves the old queue or the new, and a retry is sa
     expect retried.json_at("queue") == ann.get("/stones/current").json_at("queue")
     expect start_order(ann, d).status() == 200
     expect start_order(retrying, c).body == retried.body and queued_ids(ann) == [d, c, a, b]
+  })
+}
+
+fn collect(client: TestClient) -> Reply { client.post("/stones", "") }
+
+fn rejoined(client: TestClient, name: Str) -> TestClient {
+  leave(client, name)
+  sign_up(name)
+}
+
+// The names in a reply's standings, or none if they aren't final.
+fn final_names(reply: Reply) -> List<Text>? {
+  if reply.json_at("is_final") == "false" { return none }
+  List.filled_by(reply.int_at("standings.size"), at => reply.text_at("standings.{at}.trainee"))
+}
+
+// Lets the first week end, and waits until 00:00:30.
+fn pass_midnight() {
+  set_clock("2027-03-08T00:00:00Z")
+  wait(30s)
+}
+
+fn restart_at(moment: Str) {
+  send_sigterm()
+  set_clock(moment)
+  start([])
+}
+
+test "a closed week stays closed when the clock is set back, even across a crash" with scenarios {
+  with_server(() => {
+    set_clock("2027-03-07T10:00:00Z")
+    (bob, dee) = (trainee("bob"), rejoined(trainee("dee"), "dee"))
+    pass_midnight()
+    posted = bob.get("/standings/2027-03-01")
+    expect final_names(posted) == ["bob"]
+
+    set_clock("2027-03-07T23:50:00Z")
+    cyd = sign_up("cyd")
+    for _ in 0..2 {
+      rows = stored_rows()
+      expect refusal(collect(dee)) == "409 no_time" and refusal(collect(cyd)) == "409 no_time"
+      expect refusal(collect(bob)) == "409 already_collected"
+      expect dee.get("/stones/2027-03-01").status() == 404 and stored_rows() == rows
+      expect bob.get("/standings/2027-03-01").body == posted.body
+      power_loss()
+      start([])
+    }
+
+    set_clock("2027-03-08T00:01:00Z")
+    expect bob.get("/standings/2027-03-01").body == posted.body
+    for client in [bob, cyd, dee] { expect collect(client).status() == 201 }
+  })
+}
+
+test "a closed week stays closed though all of its trainees have left" with scenarios {
+  with_server(() => {
+    set_clock("2027-03-07T10:00:00Z")
+    dee = rejoined(trainee("dee"), "dee")
+    pass_midnight()
+    expect final_names(dee.get("/standings/2027-03-01")) == []
+
+    restart_at("2027-03-07T23:50:00Z")
+    expect refusal(collect(dee)) == "409 no_time"
+  })
+}
+
+test "a clock that's set ahead leaves the running week closed, but not an empty one"
+    with scenarios {
+  with_server(() => {
+    (ann, bob) = (trainee("ann"), sign_up("bob"))
+    restart_at("2027-03-16T09:00:00Z")
+    expect becomes_true(5s, () => ann.get("/stones/2027-03-01").contains(`"appraisal"`))
+    expect final_names(ann.get("/standings/2027-03-08")) == []
+
+    restart_at("2027-03-02T09:00:00Z")
+    expect refusal(collect(bob)) == "409 no_time"
+    expect final_names(ann.get("/standings/2027-03-08")) is none
+
+    set_clock("2027-03-08T09:00:00Z")
+    expect collect(ann).status() == 201 and collect(bob).status() == 201
   })
 }
