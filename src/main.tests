@@ -1500,3 +1500,77 @@ test "a clock that's set ahead leaves the running week closed, but not an empty 
     expect collect(ann).status() == 201 and collect(bob).status() == 201
   })
 }
+
+const mondays = ["2027-03-01", "2027-03-08", "2027-03-15"]
+const regulars = ["ann", "bob", "cyd"]
+
+// A trainee comes for a stone, with the clock set to the start or the end of one of those weeks.
+type OneOfThree = Int where 0 <= it < 3
+data Visit { week: OneOfThree, is_late: Bool, who: OneOfThree, rejoins: Bool, loses_power: Bool }
+
+fn time_in(week: OneOfThree, since_monday: Duration) -> Text {
+  "{(time.parse("{mondays[week]}T00:00:00Z") else panic("it's a time")) + since_monday}"
+}
+
+test "whatever the clock does, a name gets one stone a week, and final standings gain nobody" (
+  visits: [Visit; 8],
+) with scenarios {
+  set_time_limit(3m)
+  with_server(() => {
+    var lab = regulars.map(name => sign_up(name))
+
+    // By week: the names that have collected, the accounts that have a stone, and whether it ended.
+    var served = [Set<Int>(); 3], holders = [Set<Int>(); 3], has_ended = [false; 3]
+    for visit in visits {
+      Visit { week, is_late, who, rejoins, loses_power } = visit
+      if loses_power { power_loss() }
+      set_clock(time_in(week, if is_late { day * 7 - 10m } else { 30s }))
+      if loses_power { start([]) }
+      wait(5s)
+      for past in 0..week { has_ended[past] = not served[past].is_empty() }
+
+      if rejoins {
+        lab[who] = rejoined(lab[who], regulars[who])
+        for edit accounts in holders { _ = accounts.swap_remove(who) }
+      }
+
+      reply = collect(lab[who])
+      if has_ended[week] and not holders[week].has(who) {
+        expect refusal(reply) == "409 no_time"
+      } else if served[week].add(who) {
+        expect reply.status() == 201 and reply.text_at("week") == mondays[week]
+        holders[week].add(who)
+      } else {
+        expect refusal(reply) == "409 already_collected"
+      }
+
+      for at, monday in mondays {
+        listed = final_names(lab[who].get("/standings/{monday}")).map(names => names.sorted())
+        expected = holders[at].keys().sorted().map(holder => copy regulars[holder])
+        expect listed == if has_ended[at] or at < week { some(expected) } else { none }
+      }
+    }
+  })
+}
+
+test "whatever fails as a week is closed, setting the clock back earns no stone" with scenarios {
+  with_server(() => {
+    (bob, dee, cyd) = (trainee("bob"), rejoined(trainee("dee"), "dee"), sign_up("cyd"))
+    simulate(() => {
+      set_clock("2027-03-08T00:00:00Z")
+      wait(3s)
+      kill()
+      set_clock("2027-03-07T23:50:00Z")
+      start([])
+    })
+
+    is_closed = bob.get("/stones/2027-03-01").contains(`"appraisal"`)
+      or stored_rows("receipts").size < 2
+      or final_names(bob.get("/standings/2027-03-01")) is not none
+    if is_closed {
+      expect refusal(collect(dee)) == "409 no_time" and refusal(collect(cyd)) == "409 no_time"
+    } else {
+      expect refusal(collect(dee)) == "409 already_collected" and collect(cyd).status() == 201
+    }
+  })
+}
