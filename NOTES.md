@@ -17,7 +17,8 @@
    drop one, by canceling it, or by replacing a cut that hasn't begun.
 7. Each stone is appraised once, with all of its flaws, when its week ends. The result is posted in
    the standings, and never changes afterward.
-8. A name collects one stone a week at most, so leaving and rejoining never undoes a cut.
+8. A name collects one stone a week at most, whatever the clock does, so leaving and rejoining never
+   undoes a cut.
 9. With a roster, nobody joins without a listed name and its code, and no unlisted name collects a
    stone.
 10. A design is queued whole or not at all, even across a crash, apart from its skipped cuts.
@@ -27,6 +28,9 @@
 13. Starting an order changes only the sequence and times of my work, and never the stone that my
     queue will leave.
 14. Nobody else can start my orders.
+15. A week in which anyone collected is closed once one of its stones is appraised, a name that
+    collected is forgotten, or its standings are called final. It stays closed, and nobody collects
+    in it.
 
 ## Other rules
 - The appraisal ends a stone, and each week has a new rough.
@@ -60,6 +64,11 @@
 - A stone's report can lag behind work that's due, as it does for a few seconds after a restart. An
   order whose time has come can't be canceled or started, even if it's still shown in the queue.
 - The standings show the appraisals so far, and say that they aren't final, until the last is made.
+- Final standings of a closed week stay final if the clock is set back into it.
+- In a closed week, an account that has the stone gets `already_collected`, and a name that left and
+  rejoined gets `no_time`, even in the moment before it's forgotten.
+- If the clock is set back while a week's stones are being appraised, the rest can still be worked on,
+  and are appraised when it reaches Monday again.
 - Any trainee can see the others' names and appraisals in the standings, but not their cuts or flaws.
 - Deleting an account deletes its stones and designs, and takes it out of past standings. The name can
   rejoin at once. The workshop remembers only that it has collected, and forgets that when the week

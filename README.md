@@ -37,6 +37,16 @@ Then start the server with it, and give each trainee their code:
 Make the codes random, since nothing limits how fast they can be guessed. And even with a roster,
 trainees can tell each other where the flaws are.
 
+### If the clock is wrong
+
+The server can't know the true time. So a week in which anyone collected is *closed* once the server
+has appraised one of its stones, forgotten who collected, or called its standings final. It stays
+closed whatever the clock says later, and nobody can collect in it. That has two limits:
+- A clock that's wrongly set past Monday ends the running week for good, and shows its flaws to those
+  who collected.
+- A week in which nobody collected can reopen if the clock is set back, though its standings were
+  called final.
+
 ## Play
 
 This signs up, collects a stone, and saves a classic gem as a design. It tries the design, and then
@@ -100,7 +110,7 @@ trial or a batch takes either `steps` or `design`, a saved design's name.
 | Route | What it does |
 |-|-|
 | `POST /join`, `/login`, `/logout`, `DELETE /me` | Accounts. The other routes need the token |
-| `POST /stones` | Collects this week's rough. A name gets one a week, even if it leaves and rejoins, and then 409 `already_collected` |
+| `POST /stones` | Collects this week's rough. A name gets one a week, even if it leaves and rejoins, and then 409 `already_collected`. In a closed week it's 409 `no_time`, unless you have the stone |
 | `GET /stones/:week` | Your queue, finished work and known flaws, estimates for now and for when the queue is empty, and at last the appraisal |
 | `GET /stones/:week/faces` | The corners of each face, in micrometres |
 | `GET /stones/:week/picture.svg` | The stone and its plan from three sides, with the known flaws |

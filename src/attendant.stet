@@ -1,5 +1,5 @@
 // What the lab does by itself as time passes: it finishes orders, and at the end of a week it
-// appraises the stones and forgets who collected them.
+// appraises the stones and forgets who collected them. The first of those closes the week.
 import server/http
 import server/jobs
 import server/saved_state { Operator, Tx }
@@ -24,6 +24,7 @@ pub fn add_to(edit router: http.Router<Text>) {
 fn forget_receipt(edit state: State, edit tx: Tx, key: ReceiptKey) {
   if key.1 >= weeks.containing(tx.now) { panic("a receipt is only due once its week is over") }
   state.receipts.remove(key)
+  state.close(key.1)
 }
 
 fn attend(edit state: State, edit tx: Tx, operator: Operator, key: BenchKey) {
@@ -50,6 +51,7 @@ pub fn catch_up(edit state: State, viewer: Viewer, week: Week, now: Moment) {
   bench.appraise_if_due(now, state.rough_of(week))
   if bench.appraisal is some(appraisal) {
     state.results.insert(viewer.key(week), appraisal.valuation)
+    state.close(week)
   }
 
   access.save_bench(edit state, viewer, week, bench)

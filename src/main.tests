@@ -95,6 +95,7 @@ test "leaving and rejoining doesn't earn a second stone" with scenarios {
 
     set_clock("2027-03-08T00:00:00Z")
     expect ann.post("/stones", "").status() == 201
+    wait(5s)
     past = ann.get("/standings/2027-03-01")
     expect past.json_at("is_final") == "true" and past.int_at("standings.size") == 0
   })

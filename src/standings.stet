@@ -59,5 +59,9 @@ fn is_final(state: State, week: Week, now: Moment) -> Bool {
     }
   }
 
-  now >= weeks.end_of(week) and state.benches.count_by(it => it.unappraised, week) == 0
+  // If anyone has collected, nobody else can.
+  claim if result and state.rough_at(week) is not none { state.is_closed(week) }
+
+  if not state.has_rough(week) { return now >= weeks.end_of(week) }
+  state.is_closed(week) and state.benches.count_by(it => it.unappraised, week) == 0
 }

@@ -54,6 +54,9 @@ pub type State {
   // A receipt says only that a name has collected a week's stone.
   pub receipts: store.Table<ReceiptKey, (), store.InMemory, ReceiptIndexes> = store.Table(),
   pub designs: store.Table<DesignKey, Private<Design>> = store.Table(),
+
+  // The clock can be set back, so the end of a week in which anyone collected is saved here.
+  pub closed_weeks: store.Table<Week, ()> = store.Table(),
 }
 
 pub State is store.Tables
@@ -69,15 +72,22 @@ pub fn State.has_rough(self, week: Week) -> Bool { @roughs.has(week) }
 
 pub fn State.add_rough(edit self, week: Week, take rough: Rough) { @roughs.insert(week, rough) }
 
+pub fn State.is_closed(self, week: Week) -> Bool { @closed_weeks.has(week) }
+
+pub fn State.close(edit self, week: Week) {
+  if not @is_closed(week) { @closed_weeks.insert(week, ()) }
+}
+
 pub spec fn State.rough_at(self, week: Week) -> Rough? { @roughs.row(week) }
 
 // Whether the two have the same rows, apart from their roughs.
 pub spec fn State.looks_like(self, other: State) -> Bool {
   // A new table won't compile until it's listed here.
-  State { roughs: _, benches, results, receipts, designs } = self
+  State { roughs: _, benches, results, receipts, designs, closed_weeks } = self
+  same_weeks = every week: Week { closed_weeks.row(week) == other.closed_weeks.row(week) }
   same_receipts = every key: ReceiptKey { receipts.row(key) == other.receipts.row(key) }
   same_designs = every key: DesignKey { identical(designs.row(key), other.designs.row(key)) }
-  same_receipts and same_designs and every key: BenchKey {
+  same_weeks and same_receipts and same_designs and every key: BenchKey {
     identical(benches.row(key), other.benches.row(key))
       and results.row(key) == other.results.row(key)
   }
@@ -147,7 +157,7 @@ pub spec fn State.carries_on(self, earlier: State, key: BenchKey, now: Moment) -
 // stays, or they could rejoin for a second stone.
 pub fn State.remove_member(edit self, edit tx: Tx, _member_id: Str) {
   // A new table won't compile until it's listed here.
-  State { roughs: _, benches: _, results: _, receipts: _, designs: _ } = self
+  State { roughs: _, benches: _, results: _, receipts: _, designs: _, closed_weeks: _ } = self
   _ = @benches.remove_range(:under(tx.user_id))
   _ = @results.remove_range(:under(tx.user_id))
   _ = @designs.remove_range(:under(tx.user_id))
@@ -158,7 +168,7 @@ pub State is saved_state.Stored {
 
   fn rules(before: State, after: State, edit tx: Tx) {
     // A new table won't compile until it's listed here.
-    State { roughs, benches, results, receipts, designs } = after
+    State { roughs, benches, results, receipts, designs, closed_weeks } = after
 
     rough_is_fixed = roughs.all_old_rows(before.roughs, _ => false)
     kept_rough_is_fixed = tx.keeps_rule("a week's rough never changes", rough_is_fixed)
@@ -235,6 +245,31 @@ pub State is saved_state.Stored {
 
     kept_enrolled = tx.keeps_rule("no unlisted name collects a stone", enrolled)
     proved require kept_enrolled
+
+    stays_closed = closed_weeks.all_old_rows(before.closed_weeks, _ => false)
+    kept_stays_closed = tx.keeps_rule("a closed week stays closed", stays_closed)
+    proved require kept_stays_closed
+
+    only_open = benches.all_changes(before.benches, ((_, week), earlier, _) => {
+      earlier is not none or not closed_weeks.has(week)
+    })
+
+    kept_only_open = tx.keeps_rule("no stone is collected in a closed week", only_open)
+    proved require kept_only_open
+
+    appraisal_closes = results.all_changes(before.results, ((_, week), _, later) => {
+      later is none or closed_weeks.has(week)
+    })
+
+    kept_appraisal_closes = tx.keeps_rule("an appraisal closes its week", appraisal_closes)
+    proved require kept_appraisal_closes
+
+    forgetting_closes = receipts.all_changes(before.receipts, ((_, week), _, later) => {
+      later is not none or closed_weeks.has(week)
+    })
+
+    kept_forgetting_closes = tx.keeps_rule("forgetting a name closes its week", forgetting_closes)
+    proved require kept_forgetting_closes
 
     own_designs = designs.all_changes(before.designs, ((trainee, _), _, row) => {
       trainee == tx.user_id and (row?.owner else trainee) == trainee

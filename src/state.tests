@@ -85,7 +85,10 @@ test "a receipt needs a stone, and lasts its week" {
   rule = "a receipt needs a stone, and lasts its week"
   ann = newcomer("ann", weeks.end_of(week) - 1ms)
   expect rule_broken(ann, (state, _) => state.receipts.clear()) == rule
-  expect is_allowed("", state => state.receipts.clear())
+  expect is_allowed("", state => {
+    state.receipts.clear()
+    state.close(week)
+  })
 
   expect rule_broken(
     newcomer("bo"),
@@ -132,7 +135,10 @@ test "nobody keeps too many designs" {
 
 fn put_with_result(edit state: State, bench: Bench) {
   state.benches.put(("ann", week), Private("ann", bench))
-  if bench.appraisal is some(appraisal) { state.results.put(("ann", week), appraisal.valuation) }
+  if bench.appraisal is some(appraisal) {
+    state.results.put(("ann", week), appraisal.valuation)
+    state.close(week)
+  }
 }
 
 // Returns whether the rules let Ann's bench go from one state to the other, with its result posted.
@@ -182,6 +188,7 @@ test "the standings show just what was appraised" {
   broken = rule_broken(at_closing(user), (state, _) => {
     state.benches.put((user, week), Private(user, appraised))
     state.results.put(("ann", week), shown)
+    state.close(week)
   })
 
   expect (broken is none) == (user == "ann" and shown == earned)
@@ -205,6 +212,30 @@ test "an appraisal can't be left out of the standings, or outlast its bench ther
 
   saved_state.run_rules(before, after, edit tx)
   expect tx.broken_rule is not none
+}
+
+test "a closed week stays closed, and no stone is collected in it" {
+  var before = State {}, tx = newcomer("bo")
+  before.close(week)
+  var after = copy before
+  reopens = each(true, false)
+  if reopens { after.closed_weeks.remove(week) } else { collect(edit after, tx.user_id, "bo") }
+  saved_state.run_rules(before, after, edit tx)
+  expect tx.broken_rule.map(rule => "{rule}")
+    == if reopens { "a closed week stays closed" } else { "no stone is collected in a closed week" }
+}
+
+test "an appraisal closes its week, and so does forgetting a name" {
+  var appraised = new_bench()
+  appraised.appraise_if_due(weeks.end_of(week), seeded_rough(1, 2))
+  left_open = rule_broken(at_closing("ann"), (state, _) => {
+    put_with_result(edit state, appraised)
+    state.closed_weeks.remove(week)
+  })
+
+  expect left_open == "an appraisal closes its week"
+  expect rule_broken(at_closing(""), (state, _) => state.receipts.clear())
+    == "forgetting a name closes its week"
 }
 
 test "a removed trainee's rows are deleted, and nobody else's are" {

@@ -62,6 +62,10 @@ pub fn hand_out(edit state: State, viewer: Viewer, week: Week) -> Collected {
     fail error.conflict("You already have this week's stone.", code: "already_collected")
   }
 
+  if state.is_closed(week) {
+    fail error.conflict("This week has already been closed.", code: "no_time")
+  }
+
   appraisal_at = weeks.end_of(week)
   access.save_bench(edit state, viewer, week, Bench(state.rough_of(week), appraisal_at))
   Collected { week, appraisal_at }
