@@ -69,6 +69,8 @@
   rejoined gets `no_time`, even in the moment before it's forgotten.
 - If the clock is set back while a week's stones are being appraised, the rest can still be worked on,
   and are appraised when it reaches Monday again.
+- In data from before weeks were closed, a week counts as closed if it has an appraisal, or if someone
+  collected and neither a stone nor a name is left.
 - Any trainee can see the others' names and appraisals in the standings, but not their cuts or flaws.
 - Deleting an account deletes its stones and designs, and takes it out of past standings. The name can
   rejoin at once. The workshop remembers only that it has collected, and forgets that when the week

@@ -2,6 +2,7 @@
 // appraises the stones and forgets who collected them. The first of those closes the week.
 import server/http
 import server/jobs
+import server/rules
 import server/saved_state { Operator, Tx }
 import ./access { Viewer }
 import ./state { BenchKey, ReceiptKey, State, database }
@@ -18,6 +19,15 @@ pub fn add_to(edit router: http.Router<Text>) {
 
   router.background(() => {
     jobs.when_due(database, state => state.receipts.times(it => it.expires), forget_receipt)
+  })
+}
+
+// This comes before the first request, since the clock may be set back into one of those weeks.
+pub fn close_old_weeks() {
+  if database.state().has_closed_old_weeks { return }
+  database.change(rules.no_caller(), (state, tx) => {
+    tx.allow_when_full()
+    state.close_old_weeks()
   })
 }
 

@@ -1575,3 +1575,12 @@ test "whatever fails as a week is closed, setting the clock back earns no stone"
     }
   })
 }
+
+test "a week that an earlier release had closed is closed from the first request" with scenarios {
+  // A rough is all that's left of a week whose trainees have left and been forgotten.
+  scenarios.run(main_with_rough, settings: ["ROUGH=clear"], () => {
+    dee = sign_up("dee")
+    expect refusal(collect(dee)) == "409 no_time"
+    expect final_names(dee.get("/standings/2027-03-01")) == []
+  })
+}

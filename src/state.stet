@@ -57,6 +57,7 @@ pub type State {
 
   // The clock can be set back, so the end of a week in which anyone collected is saved here.
   pub closed_weeks: store.Table<Week, ()> = store.Table(),
+  pub readonly has_closed_old_weeks: Bool = false,
 }
 
 pub State is store.Tables
@@ -78,12 +79,26 @@ pub fn State.close(edit self, week: Week) {
   if not @is_closed(week) { @closed_weeks.insert(week, ()) }
 }
 
+// Earlier releases saved no closed weeks, so this finds them by what those releases left: an
+// appraisal, or a rough with no trace of who collected it.
+pub fn State.close_old_weeks(edit self) {
+  appraised = Set.of(@results.all().keys().map(key => key.1))
+  var remembered = Set.of(@receipts.all().keys().map(key => key.1))
+  remembered.extend(@benches.all().keys().map(key => key.1))
+  for week in @roughs.all().keys() {
+    if appraised.has(week) or not remembered.has(week) { @close(week) }
+  }
+
+  @has_closed_old_weeks = true
+}
+
 pub spec fn State.rough_at(self, week: Week) -> Rough? { @roughs.row(week) }
 
 // Whether the two have the same rows, apart from their roughs.
 pub spec fn State.looks_like(self, other: State) -> Bool {
   // A new table won't compile until it's listed here.
-  State { roughs: _, benches, results, receipts, designs, closed_weeks } = self
+  State { roughs: _, benches, results, receipts, designs, closed_weeks, has_closed_old_weeks: _ } =
+    self
   same_weeks = every week: Week { closed_weeks.row(week) == other.closed_weeks.row(week) }
   same_receipts = every key: ReceiptKey { receipts.row(key) == other.receipts.row(key) }
   same_designs = every key: DesignKey { identical(designs.row(key), other.designs.row(key)) }
@@ -157,7 +172,16 @@ pub spec fn State.carries_on(self, earlier: State, key: BenchKey, now: Moment) -
 // stays, or they could rejoin for a second stone.
 pub fn State.remove_member(edit self, edit tx: Tx, _member_id: Str) {
   // A new table won't compile until it's listed here.
-  State { roughs: _, benches: _, results: _, receipts: _, designs: _, closed_weeks: _ } = self
+  State {
+    roughs: _,
+    benches: _,
+    results: _,
+    receipts: _,
+    designs: _,
+    closed_weeks: _,
+    has_closed_old_weeks: _,
+  } = self
+
   _ = @benches.remove_range(:under(tx.user_id))
   _ = @results.remove_range(:under(tx.user_id))
   _ = @designs.remove_range(:under(tx.user_id))
@@ -168,7 +192,8 @@ pub State is saved_state.Stored {
 
   fn rules(before: State, after: State, edit tx: Tx) {
     // A new table won't compile until it's listed here.
-    State { roughs, benches, results, receipts, designs, closed_weeks } = after
+    State { roughs, benches, results, receipts, designs, closed_weeks, has_closed_old_weeks: _ } =
+      after
 
     rough_is_fixed = roughs.all_old_rows(before.roughs, _ => false)
     kept_rough_is_fixed = tx.keeps_rule("a week's rough never changes", rough_is_fixed)

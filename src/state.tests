@@ -260,3 +260,20 @@ test "a stone that's older than receipts still counts for its account" {
   ann = access.writer_for(saved_state.fake_tx("ann", week.start_of_day()))
   expect workshop.hand_out(edit state, ann, week) fails error.Error { status: 409, .. }
 }
+
+test "an earlier release's week is closed if it has an appraisal, or no trace of who collected" {
+  var state = State {}, appraised = new_bench()
+  appraised.appraise_if_due(weeks.end_of(week), seeded_rough(1, 2))
+  next_week = time.Date { ..week, day: 8 }
+  for monday in [week, next_week] { state.add_rough(monday, seeded_rough(1, 2)) }
+  state.receipts.put((names.key_of("bo"), next_week), ())
+
+  (has_receipt, stone) = (each(true, false), each(none, some(new_bench()), some(appraised)))
+  if has_receipt { state.receipts.put((names.key_of("ann"), week), ()) }
+  if stone is some(bench) { put_with_result(edit state, bench) }
+  state.closed_weeks.clear()
+
+  state.close_old_weeks()
+  has_ended = stone == appraised or (stone is none and not has_receipt)
+  expect state.is_closed(week) == has_ended and not state.is_closed(next_week)
+}
