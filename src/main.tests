@@ -12,7 +12,7 @@ import ./samples
 import server/scenarios {
   CommandResult, Reply, TestClient, anonymous, as_user, becomes_true, checkpoint,
   count_writes_containing, day, kill, main_host, move_clock, power_loss, run_command, send_sigterm,
-  start, stored_rows, wait, write_file,
+  set_disk_fault, start, stored_rows, wait, write_file,
 }
 import ./flaws { Flaw, Kind }
 import ./lap { Coordinate, Point }
@@ -101,8 +101,10 @@ test "leaving and rejoining doesn't earn a second stone" with scenarios {
   })
 }
 
-fn set_clock(to: Str) {
-  move_clock((time.parse(to) else panic("it's a time")) - Moment.from_ms(checkpoint().at))
+fn set_clock(to: Str) { move_clock(time_until(to)) }
+
+fn time_until(moment: Str) -> Duration {
+  (time.parse(moment) else panic("it's a time")) - Moment.from_ms(checkpoint().at)
 }
 
 test "leaving before collecting doesn't use up the week's stone" with scenarios {
@@ -1582,5 +1584,44 @@ test "a week that an earlier release had closed is closed from the first request
     dee = sign_up("dee")
     expect refusal(collect(dee)) == "409 no_time"
     expect final_names(dee.get("/standings/2027-03-01")) == []
+  })
+}
+
+// Collects `early` before the week ends, on a disk that takes `delay` to save, while asking for the
+// week's standings over and over. Returns the reply, and each list of names that was called final.
+fn collect_at_the_last(
+  client: TestClient,
+  week: OneOfThree,
+  early: Duration,
+  delay: Duration,
+) -> (Reply, List<List<Text>>) {
+  set_disk_fault(:slow(delay))
+  set_clock(time_in(week, day * 7 - early))
+  outcome = tasks.all(
+    () => collect(client.with_timeout(5m)),
+    () => {
+      replies = List.filled_by(20, _ => {
+        wait(delay / 8 + 1ms)
+        client.get("/standings/{mondays[week]}")
+      })
+
+      replies.filter_map(reply => final_names(reply))
+    },
+  )
+
+  set_disk_fault(:ok)
+  outcome
+}
+
+test "standings aren't final while the week's only stone is being saved" with scenarios {
+  with_server(() => {
+    sim.set_max_delay(0ms)
+    ann = sign_up("ann")
+    (reply, finals) = collect_at_the_last(ann, 0, 3ms, each(20ms, 8s))
+    expect reply.status() == 201 and reply.text_at("week") == "2027-03-01"
+    expect finals.all(names => names == ["ann"])
+
+    wait(time_until("2027-03-08T00:00:30Z"))
+    expect final_names(ann.get("/standings/2027-03-01")) == ["ann"]
   })
 }
