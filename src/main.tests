@@ -1625,3 +1625,62 @@ test "standings aren't final while the week's only stone is being saved" with sc
     expect final_names(ann.get("/standings/2027-03-01")) == ["ann"]
   })
 }
+
+type Millis = Int where 0 <= it <= 3
+type Earlier = nothing | bob_collected | bob_collected_and_left | clock_was_ahead
+
+test "however late a stone is collected or saved, final standings list just the week's trainees" (
+  early: Millis,
+  delay: OneOfThree,
+  earlier: Earlier,
+) with scenarios {
+  set_time_limit(3m)
+  with_server(() => {
+    (ann, bob) = (sign_up("ann"), sign_up("bob"))
+    if earlier is :clock_was_ahead {
+      set_clock("2027-03-16T09:00:00Z")
+      wait(5s)
+    }
+
+    set_clock("2027-03-14T10:00:00Z")
+    wait(5s)
+    if earlier is :bob_collected | :bob_collected_and_left { expect collect(bob).status() == 201 }
+    if earlier is :bob_collected_and_left { leave(bob, "bob") }
+
+    (reply, finals) = collect_at_the_last(ann, 1, 1ms * early, [5ms, 1s, 12s][delay])
+    expect reply.status() == 201
+    var trainees = List<Text>()
+    if reply.text_at("week") == "2027-03-08" { trainees.push("ann") }
+    if earlier is :bob_collected { trainees.push("bob") }
+    expect finals.all(names => names.sorted() == trainees)
+
+    wait(5s)
+    expect final_names(ann.get("/standings/2027-03-08"))?.sorted() == trainees
+  })
+}
+
+test "whatever fails as the last stone is collected, final standings gain nobody" with scenarios {
+  with_server(() => {
+    ann = sign_up("ann")
+    set_clock("2027-03-07T23:59:59.997Z")
+    (_, replies) = simulate(() => {
+      tasks.all(
+        () => collect(ann),
+        () => {
+          [3ms, 1ms, 2s].map(pause => {
+            wait(pause)
+            ann.get("/standings/2027-03-01")
+          })
+        },
+      )
+    })
+
+    wait(2m)  // A step that failed is tried again within a minute.
+    has_stone = ann.get("/stones/2027-03-01").status() == 200
+    posted = final_names(ann.get("/standings/2027-03-01"))
+    expect posted == if has_stone { ["ann"] } else { [] }
+    for reply in replies {
+      if reply.end is :status(200) and final_names(reply) is some(names) { expect names == posted }
+    }
+  })
+}
