@@ -31,6 +31,7 @@
 15. A week in which anyone collected is closed once one of its stones is appraised, a name that
     collected is forgotten, or its standings are called final. It stays closed, and nobody collects
     in it.
+16. Final standings never gain a trainee, unless nobody had collected and the clock is set back.
 
 ## Other rules
 - The appraisal ends a stone, and each week has a new rough.
@@ -64,6 +65,7 @@
 - A stone's report can lag behind work that's due, as it does for a few seconds after a restart. An
   order whose time has come can't be canceled or started, even if it's still shown in the queue.
 - The standings show the appraisals so far, and say that they aren't final, until the last is made.
+  Even with no stones, they become final a second or two after the week ends, and not at once.
 - Final standings of a closed week stay final if the clock is set back into it.
 - In a closed week, an account that has the stone gets `already_collected`, and a name that left and
   rejoined gets `no_time`, even in the moment before it's forgotten.

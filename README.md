@@ -122,7 +122,7 @@ trial or a batch takes either `steps` or `design`, a saved design's name.
 | `PUT /designs/:name` | Saves or overwrites a design, which needs no stone. A name is 1 to 40 of a-z, 0-9 and hyphen. A 21st is 409 `too_many_designs` |
 | `GET /designs`, `DELETE /designs/:name` | Lists your designs by name, or deletes one. They last until you do that or leave |
 | `GET /appraisals` | Your past results, from the latest |
-| `GET /standings/:week` | Everyone's results, from the highest price. `is_final` is false until the week is over and its last stone has been appraised |
+| `GET /standings/:week` | Everyone's results, from the highest price. `is_final` is false until the week is over and its last stone has been saved and appraised. With no stones, that takes a second or two |
 
 `:week` is `current`, or a Monday's date such as `2027-03-01`. The last two routes take `?limit=`, and
 `?from=` with the `next` of the page before. To make a write safe to retry, send an `idempotency-key`.

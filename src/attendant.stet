@@ -1,5 +1,6 @@
 // What the lab does by itself as time passes: it finishes orders, and at the end of a week it
 // appraises the stones and forgets who collected them. The first of those closes the week.
+import tasks
 import server/http
 import server/jobs
 import server/rules
@@ -20,14 +21,33 @@ pub fn add_to(edit router: http.Router<Text>) {
   router.background(() => {
     jobs.when_due(database, state => state.receipts.times(it => it.expires), forget_receipt)
   })
+
+  router.background(mark_each_week)
 }
 
-// This comes before the first request, since the clock may be set back into one of those weeks.
-pub fn close_old_weeks() {
+// Saves the time whenever the clock shows another week, even an earlier one. A scheduled job would
+// miss the weeks that come again after a clock that was ahead is put right.
+fn mark_each_week() {
+  loop {
+    if weeks.containing(Clock.now()) != weeks.containing(database.state().saved_until) {
+      database.change(rules.no_caller(), (state, tx) => {
+        tx.allow_when_full()
+        state.saved_until = tx.now
+      })
+    }
+
+    if tasks.sleep(1s) is not :woke { return }
+  }
+}
+
+// Settles the past weeks of new data, or of an earlier release's. This comes before the first
+// request, since the clock may be set back into one of them.
+pub fn settle_old_weeks() {
   if database.state().has_closed_old_weeks { return }
   database.change(rules.no_caller(), (state, tx) => {
     tx.allow_when_full()
     state.close_old_weeks()
+    state.saved_until = tx.now
   })
 }
 

@@ -1459,6 +1459,7 @@ test "a closed week stays closed when the clock is set back, even across a crash
 
     set_clock("2027-03-07T23:50:00Z")
     cyd = sign_up("cyd")
+    wait(5s)  // The attendant saves the time.
     for _ in 0..2 {
       rows = stored_rows()
       expect refusal(collect(dee)) == "409 no_time" and refusal(collect(cyd)) == "409 no_time"
@@ -1493,7 +1494,7 @@ test "a clock that's set ahead leaves the running week closed, but not an empty 
     (ann, bob) = (trainee("ann"), sign_up("bob"))
     restart_at("2027-03-16T09:00:00Z")
     expect becomes_true(5s, () => ann.get("/stones/2027-03-01").contains(`"appraisal"`))
-    expect final_names(ann.get("/standings/2027-03-08")) == []
+    expect becomes_true(5s, () => final_names(ann.get("/standings/2027-03-08")) == [])
 
     restart_at("2027-03-02T09:00:00Z")
     expect refusal(collect(bob)) == "409 no_time"

@@ -2,6 +2,7 @@
 import error
 import json { Json }
 import server/http { Request, SignedIn }
+import server/saved_state
 import server/verbs { Verbs }
 import ./access
 import ./state { State, database }
@@ -36,8 +37,11 @@ data Standings is Json { is_final: Bool, standings: List<Standing>, next: Text? 
 fn standings(_: SignedIn<Text>, request: Request, week: Str, wanted: Wanted) -> Standings {
   now = Clock.now()
   monday = error.found(weeks.parse(week, now))
+
+  // The members are read second, so that they include everyone who's listed and hasn't left.
+  saved = database.state()
   members = database.members()
-  database.read(request, state => {
+  saved_state.read(request, saved, state => {
     rows = state.results.all_by(it => it.by_price).under(monday).reversed()
     page = rows.page(wanted.from, wanted.limit, ((id, _), appraisal) => {
       member = try members.get(id)  // A trainee's rows are deleted a moment after they leave.
@@ -59,9 +63,9 @@ fn is_final(state: State, week: Week, now: Moment) -> Bool {
     }
   }
 
-  // If anyone has collected, nobody else can.
-  claim if result and state.rough_at(week) is not none { state.is_closed(week) }
+  // Nor is another stone still to come, which `State.rules` proves of such a week.
+  claim if result { state.has_all_stones(week) }
 
-  if not state.has_rough(week) { return now >= weeks.end_of(week) }
-  state.is_closed(week) and state.benches.count_by(it => it.unappraised, week) == 0
+  is_over = state.is_closed(week) or now >= weeks.end_of(week)
+  is_over and state.has_all_stones(week) and state.benches.count_by(it => it.unappraised, week) == 0
 }

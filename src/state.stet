@@ -58,6 +58,10 @@ pub type State {
   // The clock can be set back, so the end of a week in which anyone collected is saved here.
   pub closed_weeks: store.Table<Week, ()> = store.Table(),
   pub readonly has_closed_old_weeks: Bool = false,
+
+  // The time of a change that's made as each week begins. Changes are saved in the order of their
+  // times, so no stone from before it is still being saved.
+  pub saved_until: Moment = Moment.epoch(),
 }
 
 pub State is store.Tables
@@ -79,6 +83,11 @@ pub fn State.close(edit self, week: Week) {
   if not @is_closed(week) { @closed_weeks.insert(week, ()) }
 }
 
+// Whether the week's last stone has been collected and saved.
+pub fn State.has_all_stones(self, week: Week) -> Bool {
+  if @has_rough(week) { @is_closed(week) } else { weeks.end_of(week) <= @saved_until }
+}
+
 // Earlier releases saved no closed weeks, so this finds them by what those releases left: an
 // appraisal, or a rough with no trace of who collected it.
 pub fn State.close_old_weeks(edit self) {
@@ -97,8 +106,17 @@ pub spec fn State.rough_at(self, week: Week) -> Rough? { @roughs.row(week) }
 // Whether the two have the same rows, apart from their roughs.
 pub spec fn State.looks_like(self, other: State) -> Bool {
   // A new table won't compile until it's listed here.
-  State { roughs: _, benches, results, receipts, designs, closed_weeks, has_closed_old_weeks: _ } =
-    self
+  State {
+    roughs: _,
+    benches,
+    results,
+    receipts,
+    designs,
+    closed_weeks,
+    has_closed_old_weeks: _,
+    saved_until: _,
+  } = self
+
   same_weeks = every week: Week { closed_weeks.row(week) == other.closed_weeks.row(week) }
   same_receipts = every key: ReceiptKey { receipts.row(key) == other.receipts.row(key) }
   same_designs = every key: DesignKey { identical(designs.row(key), other.designs.row(key)) }
@@ -142,6 +160,17 @@ spec fn State.keeps_due_orders(self, earlier: State, now: Moment) -> Bool {
   }
 }
 
+// Whether a week that had all of its stones has gained none, unless nobody had collected and the
+// clock has been set back.
+spec fn State.adds_no_late_stone(self, earlier: State, now: Moment) -> Bool {
+  every key: BenchKey {
+    is_new = earlier.benches.row(key) is none and @benches.row(key) is not none
+    if is_new and earlier.has_all_stones(key.1) {
+      earlier.rough_at(key.1) is none and now < earlier.saved_until
+    }
+  }
+}
+
 pub spec fn State.orders_at(self, key: BenchKey) -> [Order] {
   bench = access.bench_at(self, key) else return []
   bench.orders()
@@ -180,6 +209,7 @@ pub fn State.remove_member(edit self, edit tx: Tx, _member_id: Str) {
     designs: _,
     closed_weeks: _,
     has_closed_old_weeks: _,
+    saved_until: _,
   } = self
 
   _ = @benches.remove_range(:under(tx.user_id))
@@ -192,8 +222,16 @@ pub State is saved_state.Stored {
 
   fn rules(before: State, after: State, edit tx: Tx) {
     // A new table won't compile until it's listed here.
-    State { roughs, benches, results, receipts, designs, closed_weeks, has_closed_old_weeks: _ } =
-      after
+    State {
+      roughs,
+      benches,
+      results,
+      receipts,
+      designs,
+      closed_weeks,
+      has_closed_old_weeks: _,
+      saved_until: _,
+    } = after
 
     rough_is_fixed = roughs.all_old_rows(before.roughs, _ => false)
     kept_rough_is_fixed = tx.keeps_rule("a week's rough never changes", rough_is_fixed)
@@ -296,6 +334,10 @@ pub State is saved_state.Stored {
     kept_forgetting_closes = tx.keeps_rule("forgetting a name closes its week", forgetting_closes)
     proved require kept_forgetting_closes
 
+    true_time = after.saved_until == before.saved_until or after.saved_until == tx.now
+    kept_true_time = tx.keeps_rule("a change vouches only for its own time", true_time)
+    proved require kept_true_time
+
     own_designs = designs.all_changes(before.designs, ((trainee, _), _, row) => {
       trainee == tx.user_id and (row?.owner else trainee) == trainee
     })
@@ -315,6 +357,7 @@ pub State is saved_state.Stored {
       proved require if before.is_valid() { after.is_valid() }
       proved require after.backdates_nothing(before, tx.now)
       proved require after.keeps_due_orders(before, tx.now)
+      proved require after.adds_no_late_stone(before, tx.now)
     }
   }
 }

@@ -238,6 +238,11 @@ test "an appraisal closes its week, and so does forgetting a name" {
     == "forgetting a name closes its week"
 }
 
+test "a change vouches only for its own time" {
+  expect is_allowed("", state => state.saved_until = weeks.end_of(week))
+  expect not is_allowed("", state => state.saved_until = weeks.end_of(week) + 1ms)
+}
+
 test "a removed trainee's rows are deleted, and nobody else's are" {
   var state = State {}, tx = saved_state.fake_tx("ann", Moment.epoch())
   for trainee in ["ann", "bo"] {
