@@ -1685,3 +1685,35 @@ test "whatever fails as the last stone is collected, final standings gain nobody
     }
   })
 }
+
+fn with_key(client: TestClient, key: Str) -> TestClient {
+  client.with_header("idempotency-key", key)
+}
+
+// Saves the design "one" under this many new keys, and returns the first reply.
+fn use_keys(client: TestClient, count: Int) -> Reply {
+  replies = List.filled_by(count, at => save(with_key(client, "key-{at}"), "one", box))
+  expect replies.all(reply => reply.status() == 200)
+  replies[0]
+}
+
+test "a trainee keeps 2,000 retry keys at most, each for a day" with scenarios {
+  set_time_limit(3m)
+  with_server(() => {
+    (ann, bob) = (sign_up("ann"), trainee("bob"))
+    first = use_keys(ann, 2_000)
+    expect save(with_key(ann, "extra"), "two", box).status() == 429
+    expect design_names(ann) == ["one"]
+
+    repeated = save(with_key(ann, "key-0"), "one", box)
+    expect repeated.status() == 200 and repeated.body == first.body
+    expect save(ann, "two", box).status() == 200
+    expect cut(with_key(bob, "extra"), 0, 0, 6_600).status() == 201
+
+    move_clock(23h)
+    wait(1m)
+    expect save(with_key(ann, "extra"), "three", box).status() == 429
+    move_clock(2h)
+    expect save(with_key(ann, "extra"), "three", box).status() == 200
+  })
+}
