@@ -1717,3 +1717,39 @@ test "a trainee keeps 2,000 retry keys at most, each for a day" with scenarios {
     expect save(with_key(ann, "extra"), "three", box).status() == 200
   })
 }
+
+// Makes each write that a key covers, in an order in which they can all succeed.
+fn keyed_writes(client: TestClient, order_id: Str) -> List<Reply> {
+  [
+    collect(with_key(client, "collect")),
+    cut(with_key(client, "cut"), 0, 0, 6_600),
+    inspect(with_key(client, "inspect"), 0, 0),
+    queue(with_key(client, "queue"), steps(box)),
+    start_order(with_key(client, "start"), order_id),
+    with_key(client, "cancel").delete("/stones/current/orders/{order_id}"),
+    save(with_key(client, "save"), "two", box),
+    with_key(client, "discard").delete("/designs/one"),
+  ]
+}
+
+test "no route, session, race or restart gets a trainee past the limit on keys" with scenarios {
+  set_time_limit(3m)
+  with_server(() => {
+    ann = trainee("ann")
+    order_id = inspect(ann, 90, 0).text_at("id")
+    _ = use_keys(ann, 1_999)
+    statuses = tasks.map_index(3, at => save(with_key(ann, "last-{at}"), "one", box).status())
+    expect statuses.sorted() == [200, 429, 429]
+
+    power_loss()
+    start([])
+    again = log_in("ann")
+    before = (stored_rows("benches"), stored_rows("designs"))
+    expect keyed_writes(again, order_id).all(reply => reply.status() == 429)
+    expect (stored_rows("benches"), stored_rows("designs")) == before
+
+    // She can still log out and leave, since those keep no key.
+    expect with_key(again, "out").post("/logout", "").status() == 204
+    leave(with_key(ann, "leave"), "ann")
+  })
+}
