@@ -77,6 +77,8 @@
 - Deleting an account deletes its stones and designs, and takes it out of past standings. The name can
   rejoin at once. The workshop remembers only that it has collected, and forgets that when the week
   ends.
+- A retry key's place is freed within about ten seconds of its day's end, or of the next start. At
+  the limit, leaving with a new key gets 429 too, and leaving without one works.
 - A stone that was collected before the workshop remembered names counts only for its account.
 - Two names are the same when sign-up would call the second one taken. So case doesn't count, nor
   how an accent was typed, but "ß" isn't "ss".

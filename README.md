@@ -127,6 +127,9 @@ trial or a batch takes either `steps` or `design`, a saved design's name.
 `:week` is `current`, or a Monday's date such as `2027-03-01`. The last two routes take `?limit=`, and
 `?from=` with the `next` of the page before. To make a write safe to retry, send an `idempotency-key`.
 
+A key is kept for a day, and each trainee can have 2,000. A further new key gets 429, and its write
+changes nothing. Repeating a kept key still gets its first answer, and writes without a key still work.
+
 ## What's proved, and what isn't
 
 Your *bench* is your stone for one week, with its queue, finished work and appraisal. These limits

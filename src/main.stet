@@ -84,9 +84,12 @@ fn main() {
 
   http_config = http.Config { max_body: 65_536, logged_params: ["week", "id"] }
 
+  // Retry keys are kept in memory, which one trainee mustn't be able to fill.
+  retries = saved_state.Options { idempotency_key_ttl: 24h, max_idempotency_keys_per_caller: 2_000 }
+
   // Check the settings first, since opening the data may upgrade it, and that can't be undone.
   http_config.validate(host)
-  with settings.Given = settings.give(lab_roster), saved_state.Store = database.open() {
+  with settings.Given = settings.give(lab_roster), saved_state.Store = database.open(retries) {
     attendant.settle_old_weeks()
     cores.each(config.core_count(port), _ => {
       http.serve(

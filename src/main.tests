@@ -1713,7 +1713,7 @@ test "a trainee keeps 2,000 retry keys at most, each for a day" with scenarios {
     move_clock(23h)
     wait(1m)
     expect save(with_key(ann, "extra"), "three", box).status() == 429
-    move_clock(2h)
+    wait(2h, jumps: 4)
     expect save(with_key(ann, "extra"), "three", box).status() == 200
   })
 }
@@ -1748,8 +1748,8 @@ test "no route, session, race or restart gets a trainee past the limit on keys" 
     expect keyed_writes(again, order_id).all(reply => reply.status() == 429)
     expect (stored_rows("benches"), stored_rows("designs")) == before
 
-    // She can still log out and leave, since those keep no key.
     expect with_key(again, "out").post("/logout", "").status() == 204
-    leave(with_key(ann, "leave"), "ann")
+    expect with_key(ann, "leave").delete("/me").status() == 429
+    leave(ann, "ann")
   })
 }
