@@ -1753,3 +1753,20 @@ test "no route, session, race or restart gets a trainee past the limit on keys" 
     leave(ann, "ann")
   })
 }
+
+test "two rosters that each began with a byte order mark can be joined" with scenarios {
+  with_server(() => {
+    start_with_roster("\u{feff}quartz-7391-lap ann\n\u{feff}garnet-2208-dop bo li\n\u{feff}")
+    expect join("ann", anns_code).status() == 200 and join("bo li", bos_code).status() == 200
+  })
+}
+
+test "a byte order mark can't hide in a code, or make a short one long enough" with scenarios {
+  scenarios.run(main, autostart: false, settings: ["DATA=lab"], () => {
+    line = each("garnet-\u{feff}2208-dop bo li", "\u{feff}elevenchars cyd")
+    write_file("roster.txt", "quartz-7391-lap ann\n{line}\n")
+    CommandResult { exit_code, stdout, stderr } = run_command("ROSTER=roster.txt")
+    expect exit_code == 2 and stdout == "" and stderr.contains("line 2") and not has_data_folder()
+    for part in [anns_code, "garnet", "2208", "elevenchars"] { expect not stderr.contains(part) }
+  })
+}
