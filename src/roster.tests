@@ -52,3 +52,24 @@ test "a roster lists just the names and codes that were written" (wanted: List<T
 
   expect parse(text).codes == written
 }
+
+type Place = Int where 0 <= it <= 24
+type LineAt = Int where 0 <= it < 4
+
+test "marks are ignored at the start of any line, and spoil it anywhere else" (
+  marks: List<(LineAt, Place)>,
+) {
+  var lines: List<Text> = ["quartz-7391-lap ann\r", " ", "garnet-2208-dop bo li", ""]
+  var spoiled = List<Int>()
+  places = marks.map(((at, place)) => (at, min(place, lines[at].size)))
+  for (at, place) in places.sorted().reversed() {
+    lines[at].insert(place, "\u{feff}")
+    if place > 0 { spoiled.push(at + 1) }
+  }
+
+  if spoiled.min() is some(number) {
+    expect parse(lines.join("\n")) fails bad and bad.number == number
+  } else {
+    expect parse(lines.join("\n")).codes == parse(two_lines).codes
+  }
+}
