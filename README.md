@@ -27,6 +27,8 @@ Then start the server with it, and give each trainee their code:
 
 - Each line is a code, one space and a name. A code has at least 12 characters and no spaces. Blank
   lines are skipped, and lines may end in CRLF. An empty roster admits nobody.
+- Byte order marks (U+FEFF) at the start of any line are ignored, so files can be joined. One anywhere
+  else makes its line malformed.
 - The file is read at start-up. If it can't be read, a line is malformed, or a name is invalid or listed
   twice, the server says so and exits before it touches its data.
 - Joining without a listed name and its own code gets 403 `not_enrolled`. A code works again after

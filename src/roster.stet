@@ -37,11 +37,12 @@ pub fn from_settings() -> Roster? {
 // This has none of the line's text, since a misplaced code could be anywhere in it.
 data BadLine { number: Int, mistake: Mistake }
 
-type Mistake = not_utf8 | no_name | bad_code | bad_name | listed_twice
+type Mistake = not_utf8 | stray_mark | no_name | bad_code | bad_name | listed_twice
 
 fn Mistake.explained(self) -> LogLine {
   match self {
     :not_utf8 => "isn't in UTF-8"
+    :stray_mark => "has a byte order mark that isn't at its start"
     :no_name => "has to be a code, one space and a name"
     :bad_code => "has to begin with a code of at least 12 characters and no spaces"
     :bad_name => "has a name that sign-up wouldn't accept"
@@ -51,7 +52,8 @@ fn Mistake.explained(self) -> LogLine {
 
 pub fn parse(contents: [u8]) -> Roster {
   var codes = Map<NameKey, Text>()
-  for index, line in (contents.strip_prefix("\u{feff}") else contents).split('\n').list() {
+  for index, written in contents.split('\n').list() {
+    line = after_marks(written)
     if line.trim().is_empty() { continue }
     number = index + 1
     (name, code) = parse_line(line) catch mistake { fail BadLine { number, mistake } }
@@ -62,8 +64,18 @@ pub fn parse(contents: [u8]) -> Roster {
   Roster { codes }
 }
 
+const byte_order_mark = "\u{feff}"
+
+// Where files have been joined, a line may begin with a mark from each.
+fn after_marks(line: [u8]) -> [u8] {
+  var rest = line
+  while rest.strip_prefix(byte_order_mark) is some(after) { rest = after }
+  rest
+}
+
 fn parse_line(line: [u8]) -> (NameKey, Text) {
   text = line.utf8() else fail Mistake.not_utf8
+  if text.contains(byte_order_mark) { fail Mistake.stray_mark }
   (code, some(name)) = text.trim_suffix("\r").cut(' ') else fail Mistake.no_name
   if code.char_count() < 12 or code.char_list().any(c => c.is_space()) { fail Mistake.bad_code }
   if not names.is_valid(name) { fail Mistake.bad_name }

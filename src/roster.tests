@@ -33,6 +33,7 @@ test "a bad line is refused by its number, which counts the blank ones" {
     ("topaz-5512-wax  cyd", Mistake.bad_name),
     ("topaz-5512-wax cyd ", Mistake.bad_name),
     ("topaz-5512-wax c/d", Mistake.bad_name),
+    ("topaz-5512-wax cyd\u{feff}", Mistake.stray_mark),
   )
   expect parse("{two_lines}\n{line}\n") fails bad and bad == BadLine { number: 4, mistake }
 }
