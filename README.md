@@ -127,10 +127,14 @@ trial or a batch takes either `steps` or `design`, a saved design's name.
 | `GET /standings/:week` | Everyone's results, from the highest price. `is_final` is false until the week is over and its last stone has been saved and appraised. With no stones, that takes a second or two |
 
 `:week` is `current`, or a Monday's date such as `2027-03-01`. The last two routes take `?limit=`, and
-`?from=` with the `next` of the page before. To make a write safe to retry, send an `idempotency-key`.
+`?from=` with the `next` of the page before.
 
-A key is kept for a day, and each trainee can have 2,000. A further new key gets 429, and its write
-changes nothing. Repeating a kept key still gets its first answer, and writes without a key still work.
+**To make a write safe to retry,** send an `idempotency-key`. That covers every write under `/stones`
+and `/designs`: collecting, queuing, starting and canceling, and saving or deleting a design.
+- It doesn't cover joining, logging in, logging out or leaving. A repeated join gets 409 `taken` and no
+  token, so if you missed the answer to a join, log in. A repeat of logging out or leaving gets 401.
+- A key is kept for a day, and each trainee can have 2,000. A further new key gets 429, and its write
+  changes nothing. Repeating a kept key still gets its first answer, and writes without a key still work.
 
 ## What's proved, and what isn't
 

@@ -1770,3 +1770,30 @@ test "a byte order mark can't hide in a code, or make a short one long enough" w
     for part in [anns_code, "garnet", "2208", "elevenchars"] { expect not stderr.contains(part) }
   })
 }
+
+test "a key covers each write to a stone or a design, but none to an account" with scenarios {
+  with_server(() => {
+    stranger = with_key(anonymous(), "join")
+    expect stranger.post("/join", "name=ann&password=ann+password", :form).status() == 200
+    expect refusal(stranger.post("/join", "name=ann&password=ann+password", :form)) == "409 taken"
+    tokens = List.filled_by(2, _ => {
+      stranger.post("/login", "name=ann&password=ann+password", :form).text_at("token")
+    })
+
+    expect tokens[0] != tokens[1]
+
+    ann = log_in("ann")
+    expect collect(with_key(ann, "collect")).status() == 201
+    expect save(ann, "one", box).status() == 200
+    order_id = inspect(ann, 90, 0).text_at("id")
+    first = keyed_writes(ann, order_id).map(reply => (reply.status(), reply.body))
+    expect first.map(answer => answer.0) == [201, 201, 201, 201, 200, 204, 200, 204]
+    rows = (stored_rows("benches"), stored_rows("designs"))
+    expect keyed_writes(ann, order_id).map(reply => (reply.status(), reply.body)) == first
+    expect (stored_rows("benches"), stored_rows("designs")) == rows
+
+    (leaving, logging_out) = (with_key(ann, "leave"), with_key(log_in("ann"), "out"))
+    for status in [204, 401] { expect logging_out.post("/logout", "").status() == status }
+    for status in [204, 401] { expect leaving.delete("/me").status() == status }
+  })
+}
