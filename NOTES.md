@@ -1,10 +1,7 @@
 # Notes
 
 ## Open questions
-- What should starting an order do when the time that's lost would push the queue past the appraisal?
-  The ticket lists no such refusal, but an accepted order would never be finished, against rules 6
-  and 13. For now it's 409 `no_time` and changes nothing, and the trainee can cancel an order to make
-  room.
+None.
 
 ## What must always hold
 1. A cut never adds material to my stone, and a finished cut is never undone.
@@ -47,6 +44,8 @@
   and starting it changes nothing.
 - Starting any other order puts it first, and it begins now. The one that was under way goes second
   and starts over, with the stone unharmed. The rest keep their sequence.
+- A start that would take the queue past the appraisal is 409 `no_time`, and changes nothing. Ending
+  exactly at the appraisal is allowed.
 - A cut that has nothing left to remove, because another went ahead of it, keeps its place and its two
   hours, and shows no flaws.
 - A trial with `replace` whose cuts are all skipped shows the stone and `done_at` without the waiting
