@@ -193,11 +193,18 @@ apply to all of the proofs:
   of each, and that a trial works it out from the flaws that were found, are only tested.
 - **The appraisal is true and final.** It values your stone with all of the rough's flaws, found or not.
   It's never made before the week ends, and once it's made, neither the stone nor its price changes.
-  The standings are stored exactly as appraised, and aren't called final while a stone awaits its
-  appraisal. Final standings still lose a trainee who leaves.
-- **A name collects one stone a week at most,** and only the current week's. The workshop keeps a
-  receipt for the name until the week is over, so leaving and rejoining never undoes a cut, unless the
-  machine's clock is then set back into that week. Which spellings are one name is only tested.
+  The standings are stored exactly as appraised, and aren't called final while a saved stone awaits its
+  appraisal.
+- **A closed week stays closed,** and no stone is collected in it. Appraising a stone or forgetting a
+  name closes its week, and if anyone collected, the standings aren't called final before that. That
+  no week is closed early, and that an earlier release's weeks are closed at the first start, are only
+  tested.
+- **Final standings never gain a stone,** unless nobody had collected and the clock is set back. That
+  trusts the store to save changes in the order of their times. They still lose a trainee who leaves.
+  That they do become final, and show each stone's trainee, is only tested.
+- **A name collects one stone a week at most,** whatever the clock does, and only for the week that it
+  shows. The workshop keeps a receipt for the name until the week is closed, so leaving and rejoining
+  never undoes a cut. Which spellings are one name is only tested.
 - **The roster is obeyed.** With one, a new account needs a listed name and its own code, and no
   unlisted name collects a stone. An account that's older than the roster is never asked for a code, so
   whoever already holds a listed name keeps it. Reading the file, and finding a name in it, are only
@@ -233,6 +240,7 @@ apply to all of the proofs:
 - That the server finishes orders and appraises stones promptly. When each is due is proved.
 - That orders, starts, batches and appraisals survive crashes, disk faults, retries and requests that
   arrive together.
+- Which writes a retry key covers, and the limits on keys.
 - That designs last across weeks and restarts, are all listed in order, and go with their account.
 - That the workshop and sign-up agree on which names are valid, and which are the same.
 - That the roster is read and searched rightly, and that those on it can join and collect.

@@ -85,7 +85,7 @@ pub fn State.close(edit self, week: Week) {
 
 // Whether the week's last stone has been collected and saved.
 pub fn State.has_all_stones(self, week: Week) -> Bool {
-  if @has_rough(week) { @is_closed(week) } else { weeks.end_of(week) <= @saved_until }
+  if @has_rough(week) { @is_closed(week) } else { week < weeks.containing(@saved_until) }
 }
 
 // Earlier releases saved no closed weeks, so this finds them by what those releases left: an
@@ -95,6 +95,10 @@ pub fn State.close_old_weeks(edit self) {
   var remembered = Set.of(@receipts.all().keys().map(key => key.1))
   remembered.extend(@benches.all().keys().map(key => key.1))
   for week in @roughs.all().keys() {
+    invariant every monday: Week {
+      if (old self).is_closed(monday) { @is_closed(monday) }
+    }
+
     if appraised.has(week) or not remembered.has(week) { @close(week) }
   }
 
@@ -357,6 +361,7 @@ pub State is saved_state.Stored {
       proved require if before.is_valid() { after.is_valid() }
       proved require after.backdates_nothing(before, tx.now)
       proved require after.keeps_due_orders(before, tx.now)
+      proof weeks.later_time_is_in_no_earlier_week(before.saved_until, tx.now)
       proved require after.adds_no_late_stone(before, tx.now)
     }
   }

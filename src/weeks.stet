@@ -6,6 +6,10 @@ pub type Week = time.Date
 
 pub fn containing(moment: Moment) -> Week { time.date(moment).monday() }
 
+pub proof fn later_time_is_in_no_earlier_week(earlier: Moment, later: Moment) {
+  claim if earlier <= later { containing(earlier) <= containing(later) }
+}
+
 // The moment of the week's appraisal, which is also when the next week begins.
 pub fn end_of(week: Week) -> Moment { week.start_of_day() + 168h }
 
