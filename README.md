@@ -135,6 +135,8 @@ and `/designs`: collecting, queuing, starting and canceling, and saving or delet
   token, so if you missed the answer to a join, log in. A repeat of logging out or leaving gets 401.
 - A key is kept for a day, and each trainee can have 2,000. A further new key gets 429, and its write
   changes nothing. Repeating a kept key still gets its first answer, and writes without a key still work.
+- Once the server's memory is half full, it stops keeping answers of over 2,000 bytes. A repeat of such
+  a write gets 409 `already_done`, and still isn't done twice.
 
 ## What's proved, and what isn't
 
