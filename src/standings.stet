@@ -65,6 +65,7 @@ fn is_final(state: State, week: Week, now: Moment) -> Bool {
 
   // Nor is another stone still to come, which `State.rules` proves of such a week.
   claim if result { state.has_all_stones(week) }
+  claim if result and state.rough_at(week) is not none { state.is_closed(week) }
 
   is_over = state.is_closed(week) or now >= weeks.end_of(week)
   is_over and state.has_all_stones(week) and state.benches.count_by(it => it.unappraised, week) == 0
