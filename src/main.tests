@@ -1648,14 +1648,15 @@ test "however late a stone is collected or saved, final standings list just the 
     if earlier is :bob_collected | :bob_collected_and_left { expect collect(bob).status() == 201 }
     if earlier is :bob_collected_and_left { leave(bob, "bob") }
 
-    (reply, finals) = collect_at_the_last(ann, 1, 1ms * early, [5ms, 1s, 12s][delay])
+    saving = [5ms, 1s, 12s][delay]
+    (reply, finals) = collect_at_the_last(ann, 1, 1ms * early, saving)
     expect reply.status() == 201
     var trainees = List<Text>()
     if reply.text_at("week") == "2027-03-08" { trainees.push("ann") }
     if earlier is :bob_collected { trainees.push("bob") }
     expect finals.all(names => names.sorted() == trainees)
 
-    wait(5s)
+    wait(saving + 5s)  // A save that began on the slow disk may still be under way.
     expect final_names(ann.get("/standings/2027-03-08"))?.sorted() == trainees
   })
 }
