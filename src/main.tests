@@ -21,30 +21,45 @@ import ./weeks
 
 fn with_server(scenario: fn()) { scenarios.run(main, scenario) }
 
-fn sign_up(name: Str) -> TestClient {
-  as_user(name).with_login(anonymous().post("/join", "name={name}&password={name}+password", :form))
+// The form for joining or logging in. A password is its owner's name and the word "password".
+fn login_form(name: Str, password_of: Str? = none) -> Text {
+  "name={name.percent_encode()}&password={(password_of else name).percent_encode()}+password"
 }
 
-fn log_in(name: Str) -> TestClient {
-  as_user(name)
-    .with_login(anonymous().post("/login", "name={name}&password={name}+password", :form))
+fn join(name: Str, code: Str? = none, client: TestClient = anonymous()) -> Reply {
+  form = login_form(name)
+  client.post("/join", if code is some(sent) { "{form}&code={sent}" } else { form }, :form)
+}
+
+fn sign_up(name: Str) -> TestClient { as_user(name).with_login(join(name)) }
+
+fn try_to_log_in(name: Str, client: TestClient = anonymous()) -> Reply {
+  client.post("/login", login_form(name), :form)
+}
+
+fn log_in(name: Str) -> TestClient { as_user(name).with_login(try_to_log_in(name)) }
+
+fn log_out(client: TestClient) -> Reply { client.post("/logout", "") }
+
+fn try_to_leave(client: TestClient, name: Str) -> Reply {
+  client.call("DELETE", "/me", json.object().put("password", "{name} password").finish())
 }
 
 // Signs up, and collects this week's stone.
 fn trainee(name: Str) -> TestClient {
   client = sign_up(name)
-  expect client.post("/stones", "").status() == 201
+  expect collect(client).status() == 201
   client
 }
 
-fn cut(client: TestClient, angle: Int, index: Int, depth: Int) -> Reply {
+fn cut(client: TestClient, angle: Int, index: Int, depth: Int, week: Str = "current") -> Reply {
   body = json.object().put("angle", angle).put("index", index).put("depth", depth).finish()
-  client.post("/stones/current/cuts", body)
+  client.post("/stones/{week}/cuts", body)
 }
 
-fn inspect(client: TestClient, angle: Int, index: Int) -> Reply {
+fn inspect(client: TestClient, angle: Int, index: Int, week: Str = "current") -> Reply {
   body = json.object().put("angle", angle).put("index", index).finish()
-  client.post("/stones/current/inspections", body)
+  client.post("/stones/{week}/inspections", body)
 }
 
 fn cut_to_cubes(clients: [TestClient], depth: lap.Depth) {
@@ -61,20 +76,18 @@ fn cut_to_cubes(clients: [TestClient], depth: lap.Depth) {
 test "a trainee gets one stone a week, even across a crash" with scenarios {
   with_server(() => {
     ann = sign_up("ann")
-    expect ann.post("/stones", "").text_at("appraisal_at") == "2027-03-08T00:00:00.000Z"
+    expect collect(ann).text_at("appraisal_at") == "2027-03-08T00:00:00.000Z"
 
     kill()
     start([])
-    expect ann.post("/stones", "").status() == 409
+    expect collect(ann).status() == 409
 
     move_clock(day * 7)
-    expect ann.post("/stones", "").text_at("week") == "2027-03-08"
+    expect collect(ann).text_at("week") == "2027-03-08"
   })
 }
 
-fn leave(client: TestClient, name: Str) {
-  expect client.call("DELETE", "/me", "password={name}+password", :form).status() == 204
-}
+fn leave(client: TestClient, name: Str) { expect try_to_leave(client, name).status() == 204 }
 
 fn refusal(reply: Reply) -> Text { "{reply.status()} {reply.text_at("error")}" }
 
@@ -82,19 +95,19 @@ test "leaving and rejoining doesn't earn a second stone" with scenarios {
   with_server(() => {
     leave(trainee("ann"), "ann")
     ann = sign_up("Ann")
-    expect refusal(ann.post("/stones", "")) == "409 already_collected"
+    expect refusal(collect(ann)) == "409 already_collected"
     expect ann.get("/stones/current").status() == 404
     expect ann.get("/appraisals").int_at("appraisals.size") == 0
 
     kill()
     start([])
-    expect refusal(ann.post("/stones", "")) == "409 already_collected"
+    expect refusal(collect(ann)) == "409 already_collected"
     set_clock("2027-03-07T23:59:00Z")
     wait(5s)
-    expect refusal(ann.post("/stones", "")) == "409 already_collected"
+    expect refusal(collect(ann)) == "409 already_collected"
 
     set_clock("2027-03-08T00:00:00Z")
-    expect ann.post("/stones", "").status() == 201
+    expect collect(ann).status() == 201
     wait(5s)
     past = ann.get("/standings/2027-03-01")
     expect past.json_at("is_final") == "true" and past.int_at("standings.size") == 0
@@ -113,7 +126,7 @@ test "leaving before collecting doesn't use up the week's stone" with scenarios 
     ann = trainee("ann")
     move_clock(day * 7)
     leave(ann, "ann")
-    expect sign_up("ann").post("/stones", "").status() == 201
+    expect collect(sign_up("ann")).status() == 201
   })
 }
 
@@ -132,9 +145,9 @@ test "all that's kept of a trainee who left is a receipt, until the week ends" w
 test "whatever fails, collecting while leaving and rejoining earns one stone" with scenarios {
   with_server(() => {
     ann = sign_up("ann")
-    (first, _) = simulate(() => tasks.all(() => ann.post("/stones", ""), () => ann.delete("/me")))
-    _ = ann.call("DELETE", "/me", `{"password":"ann password"}`)  // A fault may have stopped it.
-    second = sign_up("ann").post("/stones", "")
+    (first, _) = simulate(() => tasks.all(() => collect(ann), () => ann.delete("/me")))
+    _ = try_to_leave(ann, "ann")  // A fault may have stopped it.
+    second = collect(sign_up("ann"))
     if first.end is :status(201) { expect refusal(second) == "409 already_collected" }
     if first.end is :status(400..=499) { expect second.status() == 201 }
   })
@@ -153,7 +166,7 @@ test "whatever becomes of its account, a name gets exactly one stone a week" (ev
     with scenarios {
   set_time_limit(3m)
   with_server(() => {
-    var lab = spellings[0].map(name => name.percent_encode())
+    var lab = spellings[0]
     for name in lab { _ = sign_up(name) }
 
     var days = 0, weeks_served = Set<Int>()
@@ -161,11 +174,11 @@ test "whatever becomes of its account, a name gets exactly one stone a week" (ev
       match event {
         :all_collect => {
           expected = if weeks_served.add(days / 7) { 201 } else { 409 }
-          for name in lab { expect log_in(name).post("/stones", "").status() == expected }
+          for name in lab { expect collect(log_in(name)).status() == expected }
         }
         :all_rejoin(spelling) => {
           for name in lab { leave(log_in(name), name) }
-          lab = spellings[spelling].map(name => name.percent_encode())
+          lab = spellings[spelling]
           for name in lab { _ = sign_up(name) }
         }
         :power_cut => {
@@ -185,7 +198,7 @@ test "whatever becomes of its account, a name gets exactly one stone a week" (ev
 test "when two requests collect a stone at once, only one succeeds" with scenarios {
   with_server(() => {
     ann = sign_up("ann")
-    statuses = simulate(only: [], () => tasks.map_index(2, _ => ann.post("/stones", "").status()))
+    statuses = simulate(only: [], () => tasks.map_index(2, _ => collect(ann).status()))
     expect statuses.sorted() == [201, 409]
   })
 }
@@ -196,12 +209,12 @@ test "trainees get the same rough in one week, and a new one in the next" with s
     expect bo.get("/stones/current").status() == 404
 
     move_clock(day * 3)
-    expect bo.post("/stones", "").status() == 201
+    expect collect(bo).status() == 201
     first = ann.get("/stones/current")
     expect bo.get("/stones/2027-03-01").body == first.body
 
     move_clock(day * 4)
-    expect ann.post("/stones", "").status() == 201
+    expect collect(ann).status() == 201
     expect ann.get("/stones/current").int_at("estimate.weight_mg")
       != first.int_at("estimate.weight_mg")
     expect ann.get("/stones/{each("2027-03-02", "9999-12-27", "soon")}").status() == 404
@@ -268,8 +281,8 @@ test "an order can be canceled until the moment that it's due" with scenarios {
     ann = trainee("ann")
     (first, second) = (cut(ann, 0, 0, 6_000).text_at("id"), cut(ann, 90, 0, 6_000).text_at("id"))
     move_clock(2h)
-    expect ann.delete("/stones/current/orders/{first}").status() == 404
-    expect ann.delete("/stones/current/orders/{second}").status() == 204
+    expect cancel(ann, first).status() == 404
+    expect cancel(ann, second).status() == 204
     stone = ann.get("/stones/current")
     expect stone.int_at("finished.size") == 1 and stone.int_at("queue.size") == 0
   })
@@ -306,7 +319,7 @@ test "the same cuts earn the same price at the week's appraisal, and it stands" 
     stone = ann.get("/stones/2027-03-01")
     expect stone.json_at("appraisal") == bo.get("/stones/2027-03-01").json_at("appraisal")
     expect stone.int_at("appraisal.price") > 0 and stone.int_at("flaws.size") == 16
-    expect ann.post("/stones/2027-03-01/inspections", `{"angle":0,"index":0}`).contains("no_time")
+    expect inspect(ann, 0, 0, "2027-03-01").contains("no_time")
 
     kill()
     move_clock(day * 7)
@@ -361,8 +374,8 @@ test "the standings list a week's prices from the highest, until a trainee leave
       == first.json_at("standings.0.appraisal")
 
     // Bo leaves with work in his queue.
-    expect bo.post("/stones", "").status() == 201 and inspect(bo, 0, 0).status() == 201
-    expect bo.call("DELETE", "/me", `{"password":"bo password"}`).status() == 204
+    expect collect(bo).status() == 201 and inspect(bo, 0, 0).status() == 201
+    leave(bo, "bo")
     expect ann.get("/standings/2027-03-01").text_at("standings.0.trainee") == "ann"
     expect becomes_true(
       1m,
@@ -387,7 +400,7 @@ test "standings that are still being appraised don't pass for final ones" with s
 
     // The new week is open though nobody has a stone yet, and its stones don't hold up the last.
     expect ann.get("/standings/current").json_at("is_final") == "false"
-    expect ann.post("/stones", "").status() == 201
+    expect collect(ann).status() == 201
     wait(5s)
     expect ann.get("/standings/2027-03-01").json_at("is_final") == "true"
   })
@@ -435,9 +448,7 @@ test "orders that arrive together take turns at the bench" with scenarios {
   })
 }
 
-fn inspect_once(client: TestClient, i: Int) -> Reply {
-  inspect(client.with_header("idempotency-key", "key-{i}"), 90, i)
-}
+fn inspect_once(client: TestClient, i: Int) -> Reply { inspect(with_key(client, "key-{i}"), 90, i) }
 
 // This runs many times, with a crash, a power loss, a full disk or a failed sync at each write.
 test "whatever fails, an accepted order is kept and a retry doesn't place it twice" with scenarios {
@@ -524,7 +535,7 @@ fn save_rough(flaws: [Flaw]) {
 fn collect_from(client: TestClient, rough_name: Str) -> Reply {
   kill()
   start(["ROUGH={rough_name}"])
-  client.post("/stones", "")
+  collect(client)
 }
 
 test "until the appraisal, nothing that a trainee is sent depends on an unfound flaw"
@@ -543,7 +554,7 @@ test "until the appraisal, nothing that a trainee is sent depends on an unfound 
 
       // Bo finds some of the flaws that Ann doesn't.
       expect inspect(bo, 180, 0).status() == 201
-      expect ann.post("/stones", "").status() == 201 and ann.post("/stones", "").status() == 409
+      expect collect(ann).status() == 201 and collect(ann).status() == 409
       expect cut(ann, 90, 0, 6_000).status() == 201
       expect start_order(ann, inspect(ann, 0, 0).text_at("id")).status() == 200
       expect cut(ann, 90, 0, 5_500).contains("misses_stone")
@@ -552,8 +563,8 @@ test "until the appraisal, nothing that a trainee is sent depends on an unfound 
 
       move_clock(9h)
       wait(5s)
-      expect ann.delete("/stones/current/orders/{abandoned}").status() == 204
-      expect ann.delete("/stones/current/orders/{abandoned}").status() == 404
+      expect cancel(ann, abandoned).status() == 204
+      expect cancel(ann, abandoned).status() == 404
       look_at_stone(ann)
 
       move_clock(day * 6 + 3h)  // That leaves three hours.
@@ -574,26 +585,23 @@ fn look_at_stone(client: TestClient) {
 
 // A trainee who has one stone that's been appraised, and one on the bench.
 fn set_up_customer(name: Str) -> Customer {
-  past = sign_up(name).post("/stones", "").text_at("week")
+  past = collect(sign_up(name)).text_at("week")
   move_clock(day * 7)
   wait(3s)
 
   // This shows the tests how to delete an account from a session that's a week old.
-  twin = as_user("{name}2")
-    .with_login(anonymous().post("/join", "name={name}2&password={name}+password", :form))
-  expect twin.call("DELETE", "/me", json.object().put("password", "{name} password").finish())
-      .status()
-    == 204
+  twin = anonymous().post("/join", login_form("{name}2", password_of: name), :form)
+  leave(as_user("{name}2").with_login(twin), name)
 
   (owner, spare) = (log_in(name), log_in(name))
   expect owner.get("/standings/{past}").contains(name)
-  expect owner.post("/stones", "").status() == 201
+  expect collect(owner).status() == 201
   expect cut(owner, 0, 0, 6_000).status() == 201
   canceled = inspect(owner, 90, 0).text_at("id")
   expect start_order(owner, canceled).status() == 200
-  expect owner.delete("/stones/current/orders/{canceled}").status() == 204
+  expect cancel(owner, canceled).status() == 204
   for design in ["{name}-gem", "{name}-spare"] { expect save(owner, design, box).status() == 200 }
-  expect owner.delete("/designs/{name}-spare").status() == 204
+  expect discard(owner, "{name}-spare").status() == 204
   for body in [steps([step(90, 0, 6_000, 2)]), named("{name}-gem")] {
     expect trial(owner, body).status() == 200 and queue(owner, body).status() == 201
   }
@@ -625,7 +633,13 @@ test "an old session needs the password to delete the account" with scenarios {
     ann = sign_up("ann")
     wait(day)
     expect ann.delete("/me").status() == 403
-    expect ann.call("DELETE", "/me", `{"password":"ann password"}`).status() == 204
+    left = if each(true, false) {
+      try_to_leave(ann, "ann")
+    } else {
+      ann.call("DELETE", "/me", "password=ann+password", :form)
+    }
+
+    expect left.status() == 204
   })
 }
 
@@ -636,11 +650,6 @@ const the_roster = "quartz-7391-lap ann\ngarnet-2208-dop bo li\n"
 fn start_with_roster(contents: Str) {
   write_file("roster.txt", contents)
   start(["ROSTER=roster.txt"])
-}
-
-fn join(name: Str, code: Str? = none) -> Reply {
-  form = "name={name.percent_encode()}&password={name.percent_encode()}+password"
-  anonymous().post("/join", if code is some(sent) { "{form}&code={sent}" } else { form }, :form)
 }
 
 // Joins as Ann, with any JSON value for her code.
@@ -672,10 +681,7 @@ test "with a roster, joining takes a listed name and its own code" with scenario
       join("cyd", anns_code),
       join("\u{430}nn", anns_code),
     ]
-    for name in ["ann", "cyd", "%D0%B0nn"] {
-      expect anonymous().post("/login", "name={name}&password={name}+password", :form).status()
-        == 401
-    }
+    for name in ["ann", "cyd", "\u{430}nn"] { expect try_to_log_in(name).status() == 401 }
 
     admitted = [join("Ann", anns_code), join("bo li", bos_code), join("ann", anns_code)]
     expect admitted[0].status() == 200 and admitted[1].status() == 200
@@ -712,7 +718,7 @@ test "a code works again after leaving, for one account and no second stone" wit
   with_server(() => {
     start_with_roster(the_roster)
     ann = as_user("ann").with_login(join("ann", anns_code))
-    expect ann.post("/stones", "").status() == 201
+    expect collect(ann).status() == 201
     leave(ann, "ann")
     expect refusal(join("ann")) == "403 not_enrolled"
 
@@ -722,7 +728,7 @@ test "a code works again after leaving, for one account and no second stone" wit
 
     expect statuses.sorted() == [200, 409]
     rejoined = log_in(if statuses[0] == 200 { "ann" } else { "ANN" })
-    expect refusal(rejoined.post("/stones", "")) == "409 already_collected"
+    expect refusal(collect(rejoined)) == "409 already_collected"
   })
 }
 
@@ -731,16 +737,16 @@ test "an account that's older than the roster needs to be listed only to collect
     _ = (sign_up("Ann"), trainee("cyd"))
     start_with_roster(the_roster)
     (ann, cyd) = (log_in("Ann"), log_in("cyd"))
-    expect ann.post("/stones", "").status() == 201
-    expect refusal(cyd.post("/stones", "")) == "403 not_enrolled"
+    expect collect(ann).status() == 201
+    expect refusal(collect(cyd)) == "403 not_enrolled"
     expect cut(cyd, 0, 0, 6_600).status() == 201
 
     move_clock(day * 7)
     wait(5s)
     past = cyd.get("/standings/2027-03-01")
     expect past.json_at("is_final") == "true" and past.int_at("standings.size") == 2
-    expect ann.post("/stones", "").status() == 201
-    expect refusal(cyd.post("/stones", "")) == "403 not_enrolled"
+    expect collect(ann).status() == 201
+    expect refusal(collect(cyd)) == "403 not_enrolled"
     stone = cyd.get("/stones/2027-03-01")
     expect stone.int_at("finished.size") == 1
     expect stone.json_at("appraisal") == cyd.get("/appraisals").json_at("appraisals.0.appraisal")
@@ -841,7 +847,7 @@ test "a design is queued as ordinary orders, and again adds only what's missing"
     }
 
     expect refusal(queue(ann, steps(small))) == "409 misses_stone"
-    expect ann.delete("/stones/current/orders/{queued.text_at("orders.24.id")}").status() == 204
+    expect cancel(ann, queued.text_at("orders.24.id")).status() == 204
     again = queue(ann, steps(small))
     expect again.int_at("orders.size") == 1 and again.int_at("skipped") == 24
     expect cut_at(again, "orders.0.work") == (90, 84, 5_200)
@@ -896,7 +902,7 @@ test "when two requests queue a design at once, it's queued once" with scenarios
 
 test "whatever fails, a design is queued whole or not at all, and a retry is safe" with scenarios {
   with_server(() => {
-    ann = trainee("ann").with_header("idempotency-key", "box")
+    ann = with_key(trainee("ann"), "box")
     reply = simulate(() => queue(ann, steps(box)))
     expect queue_size(ann) == 6 or (queue_size(ann) == 0 and reply.end is not :status(201))
 
@@ -970,7 +976,7 @@ test "a trial changes nothing, and shows the gem that queuing then makes" with s
     ann = ann_at()
     (before, rows) = (ann.get("/stones/current"), stored_rows())
     set_clock("2027-03-01T10:00:00Z")
-    tried = trial(ann.with_header("idempotency-key", "small"), steps(small))
+    tried = trial(with_key(ann, "small"), steps(small))
     expect tried.status() == 200 and tried.json_at("refusal") == "null"
     expect tried.int_at("cuts.size") == 25 and skipped_in(tried) == []
     expect tried.int_at("faces.size") == 25 and tried.int_at("flaws.size") == 0
@@ -1060,6 +1066,8 @@ fn save(client: TestClient, name: Str, list: [SentStep]) -> Reply {
   client.put("/designs/{name}", steps(list))
 }
 
+fn discard(client: TestClient, name: Str) -> Reply { client.delete("/designs/{name}") }
+
 fn design_names(client: TestClient) -> List<Text> {
   listed = client.get("/designs")
   List.filled_by(listed.int_at("designs.size"), at => listed.text_at("designs.{at}.name"))
@@ -1079,10 +1087,10 @@ test "designs need no stone, and are listed in ASCII order with each step's repe
     expect ann.get("/designs").json_at("designs.3") == saved.body
     for name in ["Small", "z".repeat(41), "a_b", "a%20b", "a%2Fb", "%C3%A9"] {
       expect save(ann, name, small).status() == 400
-      expect ann.delete("/designs/{name}").status() == 404
+      expect discard(ann, name).status() == 404
     }
 
-    expect ann.delete("/designs/a").status() == 204 and ann.delete("/designs/a").status() == 404
+    expect discard(ann, "a").status() == 204 and discard(ann, "a").status() == 404
     expect design_names(ann).size == 7
   })
 }
@@ -1118,19 +1126,19 @@ test "a design is its owner's alone, and outlasts its week and a crash" with sce
     expect save(ann, "small", small).status() == 200 and design_names(bob) == []
     hers = ann.get("/designs").body
     expect trial(bob, named("small")).status() == 404 and queue(bob, named("small")).status() == 404
-    expect bob.delete("/designs/small").status() == 404
+    expect discard(bob, "small").status() == 404
     expect save(bob, "small", box).status() == 200 and ann.get("/designs").body == hers
     expect trial(bob, named("small")).int_at("cuts.size") == 8
 
     power_loss()
     move_clock(day * 7)
     start([])
-    expect ann.post("/stones", "").status() == 201
+    expect collect(ann).status() == 201
     orders = queue(ann, named("small")).json_at("orders")
     expect queue_size(ann) == 25
 
     // Changing or deleting it changes no order.
-    expect save(ann, "small", box).status() == 200 and ann.delete("/designs/small").status() == 204
+    expect save(ann, "small", box).status() == 200 and discard(ann, "small").status() == 204
     expect ann.get("/stones/current").json_at("queue") == orders
     expect trial(ann, named("small")).status() == 404
   })
@@ -1177,11 +1185,13 @@ test "designs need a token" with scenarios {
       queue(stranger, steps(small)),
       save(stranger, "small", small),
       stranger.get("/designs"),
-      stranger.delete("/designs/small"),
+      discard(stranger, "small"),
     ]
     expect replies.all(reply => reply.status() == 401)
   })
 }
+
+fn cancel(client: TestClient, id: Str) -> Reply { client.delete("/stones/current/orders/{id}") }
 
 fn start_order(client: TestClient, id: Str, week: Str = "current") -> Reply {
   client.post("/stones/{week}/orders/{id}/start", "")
@@ -1311,7 +1321,7 @@ test "a started order is the one under way, for replacing and for canceling" wit
     expect timetable(ann.get("/stones/current")) == [(anns_c, "13:00"), (added, "15:00")]
 
     monday_at("11:30")
-    expect bob.delete("/stones/current/orders/{c}").status() == 204
+    expect cancel(bob, c).status() == 204
     expect timetable(bob.get("/stones/current")) == [(a, "13:30"), (b, "15:30"), (d, "17:30")]
   })
 }
@@ -1342,13 +1352,13 @@ test "a trainee can start only an order that's in their own queue" with scenario
   with_server(() => {
     (ann, bob) = (ann_at(), sign_up("bob"))
     (a, b, c, d) = queue_four(ann)
-    expect ann.delete("/stones/current/orders/{b}").status() == 204
+    expect cancel(ann, b).status() == 204
     for (id, week) in [(b, "current"), ("made-up", "current"), (c, "2027-02-22"), (c, "soon")] {
       expect start_order(ann, id, week).status() == 404
     }
 
     expect start_order(bob, c).status() == 404
-    expect bob.post("/stones", "").status() == 201 and start_order(bob, c).status() == 404
+    expect collect(bob).status() == 201 and start_order(bob, c).status() == 404
     expect start_order(anonymous(), c).status() == 401
     expect timetable(ann.get("/stones/current")) == [(a, "12:00"), (c, "14:00"), (d, "16:00")]
   })
@@ -1398,7 +1408,7 @@ test "starts and a cancellation that arrive together take turns, and lose no ord
       tasks.map_index(3, at => match at {
         0 => start_order(ann, c).status()
         1 => start_order(ann, d).status()
-        else => ann.delete("/stones/current/orders/{a}").status()
+        else => cancel(ann, a).status()
       })
     })
 
@@ -1411,7 +1421,7 @@ test "whatever fails, a start leaves the old queue or the new, and a retry is sa
   with_server(() => {
     ann = ann_at()
     (a, b, c, d) = queue_four(ann)
-    retrying = ann.with_header("idempotency-key", "start")
+    retrying = with_key(ann, "start")
     reply = simulate(() => start_order(retrying, c))
     expect queued_ids(ann) == [c, a, b, d]
       or (queued_ids(ann) == [a, b, c, d] and reply.end is not :status(200))
@@ -1508,11 +1518,13 @@ test "a clock that's set ahead leaves the running week closed, but not an empty 
 const mondays = ["2027-03-01", "2027-03-08", "2027-03-15"]
 const regulars = ["ann", "bob", "cyd"]
 
-// A trainee comes for a stone, with the clock set to the start or the end of one of those weeks.
-type OneOfThree = Int where 0 <= it < 3
-data Visit { week: OneOfThree, is_late: Bool, who: OneOfThree, rejoins: Bool, loses_power: Bool }
+type WeekNumber = Int where 0 <= it < mondays.size
+type Regular = Int where 0 <= it < regulars.size
 
-fn time_in(week: OneOfThree, since_monday: Duration) -> Text {
+// A trainee comes for a stone, with the clock set to the start or the end of one of those weeks.
+data Visit { week: WeekNumber, is_late: Bool, who: Regular, rejoins: Bool, loses_power: Bool }
+
+fn time_in(week: WeekNumber, since_monday: Duration) -> Text {
   "{(time.parse("{mondays[week]}T00:00:00Z") else panic("it's a time")) + since_monday}"
 }
 
@@ -1592,7 +1604,7 @@ test "a week that an earlier release had closed is closed from the first request
 // week's standings over and over. Returns the reply, and each list of names that was called final.
 fn collect_at_the_last(
   client: TestClient,
-  week: OneOfThree,
+  week: WeekNumber,
   early: Duration,
   delay: Duration,
 ) -> (Reply, List<List<Text>>) {
@@ -1628,11 +1640,18 @@ test "standings aren't final while the week's only stone is being saved" with sc
 }
 
 type Millis = Int where 0 <= it <= 3
+
+table DiskSpeed | delay: Duration {
+  quick         | 5ms
+  slow          | 1s
+  stalling      | 12s
+}
+
 type Earlier = nothing | bob_collected | bob_collected_and_left | clock_was_ahead
 
 test "however late a stone is collected or saved, final standings list just the week's trainees" (
   early: Millis,
-  delay: OneOfThree,
+  disk: DiskSpeed,
   earlier: Earlier,
 ) with scenarios {
   set_time_limit(3m)
@@ -1648,15 +1667,14 @@ test "however late a stone is collected or saved, final standings list just the 
     if earlier is :bob_collected | :bob_collected_and_left { expect collect(bob).status() == 201 }
     if earlier is :bob_collected_and_left { leave(bob, "bob") }
 
-    saving = [5ms, 1s, 12s][delay]
-    (reply, finals) = collect_at_the_last(ann, 1, 1ms * early, saving)
+    (reply, finals) = collect_at_the_last(ann, 1, 1ms * early, disk.delay)
     expect reply.status() == 201
     var trainees = List<Text>()
     if reply.text_at("week") == "2027-03-08" { trainees.push("ann") }
     if earlier is :bob_collected { trainees.push("bob") }
     expect finals.all(names => names.sorted() == trainees)
 
-    wait(saving + 5s)  // A save that began on the slow disk may still be under way.
+    wait(disk.delay + 5s)  // A save that began on the slow disk may still be under way.
     expect final_names(ann.get("/standings/2027-03-08"))?.sorted() == trainees
   })
 }
@@ -1727,9 +1745,9 @@ fn keyed_writes(client: TestClient, order_id: Str) -> List<Reply> {
     inspect(with_key(client, "inspect"), 0, 0),
     queue(with_key(client, "queue"), steps(box)),
     start_order(with_key(client, "start"), order_id),
-    with_key(client, "cancel").delete("/stones/current/orders/{order_id}"),
+    cancel(with_key(client, "cancel"), order_id),
     save(with_key(client, "save"), "two", box),
-    with_key(client, "discard").delete("/designs/one"),
+    discard(with_key(client, "discard"), "one"),
   ]
 }
 
@@ -1749,7 +1767,7 @@ test "no route, session, race or restart gets a trainee past the limit on keys" 
     expect keyed_writes(again, order_id).all(reply => reply.status() == 429)
     expect (stored_rows("benches"), stored_rows("designs")) == before
 
-    expect with_key(again, "out").post("/logout", "").status() == 204
+    expect log_out(with_key(again, "out")).status() == 204
     expect with_key(ann, "leave").delete("/me").status() == 429
     leave(ann, "ann")
   })
@@ -1775,12 +1793,9 @@ test "a byte order mark can't hide in a code, or make a short one long enough" w
 test "a key covers each write to a stone or a design, but none to an account" with scenarios {
   with_server(() => {
     stranger = with_key(anonymous(), "join")
-    expect stranger.post("/join", "name=ann&password=ann+password", :form).status() == 200
-    expect refusal(stranger.post("/join", "name=ann&password=ann+password", :form)) == "409 taken"
-    tokens = List.filled_by(2, _ => {
-      stranger.post("/login", "name=ann&password=ann+password", :form).text_at("token")
-    })
-
+    expect join("ann", client: stranger).status() == 200
+    expect refusal(join("ann", client: stranger)) == "409 taken"
+    tokens = List.filled_by(2, _ => try_to_log_in("ann", stranger).text_at("token"))
     expect tokens[0] != tokens[1]
 
     ann = log_in("ann")
@@ -1794,7 +1809,7 @@ test "a key covers each write to a stone or a design, but none to an account" wi
     expect (stored_rows("benches"), stored_rows("designs")) == rows
 
     (leaving, logging_out) = (with_key(ann, "leave"), with_key(log_in("ann"), "out"))
-    for status in [204, 401] { expect logging_out.post("/logout", "").status() == status }
+    for status in [204, 401] { expect log_out(logging_out).status() == status }
     for status in [204, 401] { expect leaving.delete("/me").status() == status }
   })
 }
