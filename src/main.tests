@@ -1,77 +1,32 @@
-// These tests run the real server on a simulated network, disk and clock. Each begins on Monday
+// A scene runs the real server on a simulated network, disk and clock. Each begins on Monday
 // 2027-03-01, just after 09:00 UTC.
-import json { Json }
+import json
 import sim
 import tasks
 import time
 import server/access_test { Customer }
 import server/request_search
 import server/rules
-import server/two_worlds
-import ./samples
 import server/scenarios {
   CommandResult, Reply, TestClient, anonymous, as_user, becomes_true, checkpoint,
   count_writes_containing, day, kill, main_host, move_clock, power_loss, run_command, send_sigterm,
   set_disk_fault, start, stored_rows, wait, write_file,
 }
+import server/two_worlds
 import ./flaws { Flaw, Kind }
 import ./lap { Coordinate, Point }
+import ./samples
+import ./scenes/helpers {
+  SentStep, WeekNumber, ann_at, box, cancel, collect, cut, cut_at, cut_to_cubes, design_names,
+  discard, final_names, inspect, join, leave, log_in, log_out, login_form, mondays, named, queue,
+  queue_size, queued_ids, refusal, rejoined, replacing, save, set_clock, sign_up, skipped_in, small,
+  start_order, step, steps, time_in, time_until, timetable, trainee, trial, try_to_leave,
+  try_to_log_in, with_key,
+}
 import ./stone { Stone }
 import ./weeks
 
 fn with_server(scenario: fn()) { scenarios.run(main, scenario) }
-
-// The form for joining or logging in. A password is its owner's name and the word "password".
-fn login_form(name: Str, password_of: Str? = none) -> Text {
-  "name={name.percent_encode()}&password={(password_of else name).percent_encode()}+password"
-}
-
-fn join(name: Str, code: Str? = none, client: TestClient = anonymous()) -> Reply {
-  form = login_form(name)
-  client.post("/join", if code is some(sent) { "{form}&code={sent}" } else { form }, :form)
-}
-
-fn sign_up(name: Str) -> TestClient { as_user(name).with_login(join(name)) }
-
-fn try_to_log_in(name: Str, client: TestClient = anonymous()) -> Reply {
-  client.post("/login", login_form(name), :form)
-}
-
-fn log_in(name: Str) -> TestClient { as_user(name).with_login(try_to_log_in(name)) }
-
-fn log_out(client: TestClient) -> Reply { client.post("/logout", "") }
-
-fn try_to_leave(client: TestClient, name: Str) -> Reply {
-  client.call("DELETE", "/me", json.object().put("password", "{name} password").finish())
-}
-
-// Signs up, and collects this week's stone.
-fn trainee(name: Str) -> TestClient {
-  client = sign_up(name)
-  expect collect(client).status() == 201
-  client
-}
-
-fn cut(client: TestClient, angle: Int, index: Int, depth: Int, week: Str = "current") -> Reply {
-  body = json.object().put("angle", angle).put("index", index).put("depth", depth).finish()
-  client.post("/stones/{week}/cuts", body)
-}
-
-fn inspect(client: TestClient, angle: Int, index: Int, week: Str = "current") -> Reply {
-  body = json.object().put("angle", angle).put("index", index).finish()
-  client.post("/stones/{week}/inspections", body)
-}
-
-fn cut_to_cubes(clients: [TestClient], depth: lap.Depth) {
-  for client in clients {
-    for side in samples.cube(depth) {
-      expect cut(client, side.angle, side.index, side.depth).status() == 201
-    }
-  }
-
-  move_clock(12h)
-  wait(5s)
-}
 
 test "a trainee gets one stone a week, even across a crash" with scenarios {
   with_server(() => {
@@ -86,10 +41,6 @@ test "a trainee gets one stone a week, even across a crash" with scenarios {
     expect collect(ann).text_at("week") == "2027-03-08"
   })
 }
-
-fn leave(client: TestClient, name: Str) { expect try_to_leave(client, name).status() == 204 }
-
-fn refusal(reply: Reply) -> Text { "{reply.status()} {reply.text_at("error")}" }
 
 test "leaving and rejoining doesn't earn a second stone" with scenarios {
   with_server(() => {
@@ -112,12 +63,6 @@ test "leaving and rejoining doesn't earn a second stone" with scenarios {
     past = ann.get("/standings/2027-03-01")
     expect past.json_at("is_final") == "true" and past.int_at("standings.size") == 0
   })
-}
-
-fn set_clock(to: Str) { move_clock(time_until(to)) }
-
-fn time_until(moment: Str) -> Duration {
-  (time.parse(moment) else panic("it's a time")) - Moment.from_ms(checkpoint().at)
 }
 
 test "leaving before collecting doesn't use up the week's stone" with scenarios {
@@ -160,6 +105,7 @@ const spellings = [
 ]
 
 type Spelling = Int where 0 <= it < 2
+
 type Event = all_collect | all_rejoin(Spelling) | power_cut | three_days_pass
 
 test "whatever becomes of its account, a name gets exactly one stone a week" (events: [Event; 10])
@@ -773,67 +719,6 @@ test "a bad roster stops the server before it touches its data" with scenarios {
 
 fn has_data_folder() -> Bool { main_host().edit_disk(disk => disk.is_folder("lab")) }
 
-// Unlike the server's own type, this can hold a step that's invalid.
-data SentStep is Json { angle: Int, index: Int, depth: Int, repeat: Int? }
-
-fn step(angle: Int, index: Int, depth: Int, repeat: Int? = none) -> SentStep {
-  SentStep { angle, index, depth, repeat }
-}
-
-fn steps(list: [SentStep]) -> Text { json.object().put("steps", list).finish() }
-
-fn replacing(list: [SentStep]) -> Text {
-  json.object().put("steps", list).put("replace", true).finish()
-}
-
-fn named(design: Str) -> Text { json.object().put("design", design).finish() }
-
-// This lies inside every rough, so its numbers don't depend on the week.
-const small: List<SentStep> = [
-  step(0, 0, 7_280),
-  step(138, 0, 7_360, 8),
-  step(35, 0, 6_080, 8),
-  step(90, 0, 5_200, 8),
-]
-
-// A box. Its top is cut three times, but only the first of those removes anything.
-const box: List<SentStep> = [
-  step(90, 90, 7_000, 4),
-  step(0, 0, 7_000, 2),
-  step(180, 0, 7_000),
-  step(0, 0, 6_000),
-]
-
-fn queue(client: TestClient, body: Str, week: Str = "current") -> Reply {
-  client.post("/stones/{week}/batches", body)
-}
-
-fn trial(client: TestClient, body: Str, week: Str = "current") -> Reply {
-  client.post("/stones/{week}/trials", body)
-}
-
-// The places in a trial's list of the cuts that are skipped.
-fn skipped_in(tried: Reply) -> List<Int> {
-  List
-    .filled_by(tried.int_at("cuts.size"), at => at)
-    .filter(at => tried.json_at("cuts.{at}.is_skipped") == "true")
-}
-
-fn queue_size(client: TestClient) -> Int { client.get("/stones/current").int_at("queue.size") }
-
-// The angle, index and depth of the cut at this path.
-fn cut_at(reply: Reply, path: Str) -> (Int, Int, Int) {
-  (reply.int_at("{path}.angle"), reply.int_at("{path}.index"), reply.int_at("{path}.depth"))
-}
-
-// Requests take a little time, so a scene sets the clock again for each one that's timed exactly.
-fn ann_at(moment: Str = "2027-03-01T10:00:00Z") -> TestClient {
-  sim.set_max_delay(0ms)
-  ann = trainee("ann")
-  set_clock(moment)
-  ann
-}
-
 test "a design is queued as ordinary orders, and again adds only what's missing" with scenarios {
   with_server(() => {
     ann = ann_at()
@@ -1062,17 +947,6 @@ test "a trial or a batch needs that week's stone" with scenarios {
   })
 }
 
-fn save(client: TestClient, name: Str, list: [SentStep]) -> Reply {
-  client.put("/designs/{name}", steps(list))
-}
-
-fn discard(client: TestClient, name: Str) -> Reply { client.delete("/designs/{name}") }
-
-fn design_names(client: TestClient) -> List<Text> {
-  listed = client.get("/designs")
-  List.filled_by(listed.int_at("designs.size"), at => listed.text_at("designs.{at}.name"))
-}
-
 test "designs need no stone, and are listed in ASCII order with each step's repeat" with scenarios {
   with_server(() => {
     ann = sign_up("ann")
@@ -1191,12 +1065,6 @@ test "designs need a token" with scenarios {
   })
 }
 
-fn cancel(client: TestClient, id: Str) -> Reply { client.delete("/stones/current/orders/{id}") }
-
-fn start_order(client: TestClient, id: Str, week: Str = "current") -> Reply {
-  client.post("/stones/{week}/orders/{id}/start", "")
-}
-
 // Sets the clock to a time such as "13:00" on the first Monday.
 fn monday_at(clock: Str) { set_clock("2027-03-01T{clock}:00Z") }
 
@@ -1207,16 +1075,6 @@ fn queue_four(client: TestClient) -> (Text, Text, Text, Text) {
     ((angle, index)) => cut(client, angle, index, 7_000).text_at("id")
   )
   (ids[0], ids[1], ids[2], ids[3])
-}
-
-// The id of each order in a list, and its time to the second, since a request may reach the store a
-// millisecond after it's sent. A time on the first Monday is written as `monday_at` takes it.
-fn timetable(reply: Reply, list: Str = "queue", field: Str = "due_at") -> List<(Text, Text)> {
-  List.filled_by(reply.int_at("{list}.size"), at => {
-    moment = reply.text_at("{list}.{at}.{field}")
-    clock = moment[..19].trim_prefix("2027-03-01T").trim_suffix(":00")
-    (reply.text_at("{list}.{at}.id"), copy clock)
-  })
 }
 
 fn finished_by(client: TestClient) -> List<(Text, Text)> {
@@ -1396,10 +1254,6 @@ test "a started cut is finished on time, though the order that it passed was due
   })
 }
 
-fn queued_ids(client: TestClient) -> List<Text> {
-  timetable(client.get("/stones/current")).map(((id, _)) => id)
-}
-
 test "starts and a cancellation that arrive together take turns, and lose no order" with scenarios {
   with_server(() => {
     ann = ann_at()
@@ -1432,19 +1286,6 @@ test "whatever fails, a start leaves the old queue or the new, and a retry is sa
     expect start_order(ann, d).status() == 200
     expect start_order(retrying, c).body == retried.body and queued_ids(ann) == [d, c, a, b]
   })
-}
-
-fn collect(client: TestClient) -> Reply { client.post("/stones", "") }
-
-fn rejoined(client: TestClient, name: Str) -> TestClient {
-  leave(client, name)
-  sign_up(name)
-}
-
-// The names in a reply's standings, or none if they aren't final.
-fn final_names(reply: Reply) -> List<Text>? {
-  if reply.json_at("is_final") == "false" { return none }
-  List.filled_by(reply.int_at("standings.size"), at => reply.text_at("standings.{at}.trainee"))
 }
 
 // Lets the first week end, and waits until 00:00:30.
@@ -1515,18 +1356,12 @@ test "a clock that's set ahead leaves the running week closed, but not an empty 
   })
 }
 
-const mondays = ["2027-03-01", "2027-03-08", "2027-03-15"]
 const regulars = ["ann", "bob", "cyd"]
 
-type WeekNumber = Int where 0 <= it < mondays.size
 type Regular = Int where 0 <= it < regulars.size
 
 // A trainee comes for a stone, with the clock set to the start or the end of one of those weeks.
 data Visit { week: WeekNumber, is_late: Bool, who: Regular, rejoins: Bool, loses_power: Bool }
-
-fn time_in(week: WeekNumber, since_monday: Duration) -> Text {
-  "{(time.parse("{mondays[week]}T00:00:00Z") else panic("it's a time")) + since_monday}"
-}
 
 test "whatever the clock does, a name gets one stone a week, and final standings gain nobody" (
   visits: [Visit; 8],
@@ -1703,10 +1538,6 @@ test "whatever fails as the last stone is collected, final standings gain nobody
       if reply.end is :status(200) and final_names(reply) is some(names) { expect names == posted }
     }
   })
-}
-
-fn with_key(client: TestClient, key: Str) -> TestClient {
-  client.with_header("idempotency-key", key)
 }
 
 // Saves the design "one" under this many new keys, and returns the first reply.
