@@ -8,9 +8,8 @@ import server/access_test { Customer }
 import server/request_search
 import server/rules
 import server/scenarios {
-  CommandResult, Reply, TestClient, anonymous, as_user, becomes_true, checkpoint,
-  count_writes_containing, day, kill, main_host, move_clock, power_loss, run_command, send_sigterm,
-  set_disk_fault, start, stored_rows, wait, write_file,
+  Reply, TestClient, anonymous, as_user, becomes_true, day, kill, move_clock, power_loss,
+  send_sigterm, set_disk_fault, start, stored_rows, wait,
 }
 import server/two_worlds
 import ./flaws { Flaw, Kind }
@@ -20,151 +19,16 @@ import ./scenes/helpers {
   SentStep, WeekNumber, ann_at, box, cancel, collect, cut, cut_at, cut_to_cubes, design_names,
   discard, final_names, inspect, join, leave, log_in, log_out, login_form, mondays, named, queue,
   queue_size, queued_ids, refusal, rejoined, replacing, save, set_clock, sign_up, skipped_in, small,
-  start_order, step, steps, time_in, time_until, timetable, trainee, trial, try_to_leave,
-  try_to_log_in, with_key,
+  start_order, step, steps, time_in, time_until, timetable, trainee, trial, try_to_log_in, with_key,
 }
 import ./stone { Stone }
 import ./weeks
 
-fn with_server(scenario: fn()) { scenarios.run(main, scenario) }
+pub fn with_server(scenario: fn()) { scenarios.run(main, scenario) }
 
-test "a trainee gets one stone a week, even across a crash" with scenarios {
-  with_server(() => {
-    ann = sign_up("ann")
-    expect collect(ann).text_at("appraisal_at") == "2027-03-08T00:00:00.000Z"
-
-    kill()
-    start([])
-    expect collect(ann).status() == 409
-
-    move_clock(day * 7)
-    expect collect(ann).text_at("week") == "2027-03-08"
-  })
-}
-
-test "leaving and rejoining doesn't earn a second stone" with scenarios {
-  with_server(() => {
-    leave(trainee("ann"), "ann")
-    ann = sign_up("Ann")
-    expect refusal(collect(ann)) == "409 already_collected"
-    expect ann.get("/stones/current").status() == 404
-    expect ann.get("/appraisals").int_at("appraisals.size") == 0
-
-    kill()
-    start([])
-    expect refusal(collect(ann)) == "409 already_collected"
-    set_clock("2027-03-07T23:59:00Z")
-    wait(5s)
-    expect refusal(collect(ann)) == "409 already_collected"
-
-    set_clock("2027-03-08T00:00:00Z")
-    expect collect(ann).status() == 201
-    wait(5s)
-    past = ann.get("/standings/2027-03-01")
-    expect past.json_at("is_final") == "true" and past.int_at("standings.size") == 0
-  })
-}
-
-test "leaving before collecting doesn't use up the week's stone" with scenarios {
-  with_server(() => {
-    leave(sign_up("ann"), "ann")
-    ann = trainee("ann")
-    move_clock(day * 7)
-    leave(ann, "ann")
-    expect collect(sign_up("ann")).status() == 201
-  })
-}
-
-test "all that's kept of a trainee who left is a receipt, until the week ends" with scenarios {
-  with_server(() => {
-    leave(trainee("annabel"), "annabel")
-    wait(1m)
-    kept = stored_rows().filter(row => "{row.key} {row.value}".contains("annabel"))
-    expect kept.map(row => row.table) == ["receipts"] and stored_rows("benches").is_empty()
-
-    move_clock(day * 7)
-    expect becomes_true(1m, () => stored_rows("receipts").is_empty())
-  })
-}
-
-test "whatever fails, collecting while leaving and rejoining earns one stone" with scenarios {
-  with_server(() => {
-    ann = sign_up("ann")
-    (first, _) = simulate(() => tasks.all(() => collect(ann), () => ann.delete("/me")))
-    _ = try_to_leave(ann, "ann")  // A fault may have stopped it.
-    second = collect(sign_up("ann"))
-    if first.end is :status(201) { expect refusal(second) == "409 already_collected" }
-    if first.end is :status(400..=499) { expect second.status() == 201 }
-  })
-}
-
-// Five different names, each spelled in two ways.
-const spellings = [
-  ["ann", "zoé", "voß", "voss", "\u{6cc}\u{200c}\u{646}"],
-  ["ANN", "ZOE\u{301}", "VOẞ", "Voss", "\u{6cc}\u{646}"],
-]
-
-type Spelling = Int where 0 <= it < 2
-
-type Event = all_collect | all_rejoin(Spelling) | power_cut | three_days_pass
-
-test "whatever becomes of its account, a name gets exactly one stone a week" (events: [Event; 10])
-    with scenarios {
-  set_time_limit(3m)
-  with_server(() => {
-    var lab = spellings[0]
-    for name in lab { _ = sign_up(name) }
-
-    var days = 0, weeks_served = Set<Int>()
-    for event in events {
-      match event {
-        :all_collect => {
-          expected = if weeks_served.add(days / 7) { 201 } else { 409 }
-          for name in lab { expect collect(log_in(name)).status() == expected }
-        }
-        :all_rejoin(spelling) => {
-          for name in lab { leave(log_in(name), name) }
-          lab = spellings[spelling]
-          for name in lab { _ = sign_up(name) }
-        }
-        :power_cut => {
-          power_loss()
-          start([])
-        }
-        :three_days_pass => {
-          move_clock(day * 3)
-          wait(3s)
-          days += 3
-        }
-      }
-    }
-  })
-}
-
-test "when two requests collect a stone at once, only one succeeds" with scenarios {
-  with_server(() => {
-    ann = sign_up("ann")
-    statuses = simulate(only: [], () => tasks.map_index(2, _ => collect(ann).status()))
-    expect statuses.sorted() == [201, 409]
-  })
-}
-
-test "trainees get the same rough in one week, and a new one in the next" with scenarios {
-  with_server(() => {
-    (ann, bo) = (trainee("ann"), sign_up("bo"))
-    expect bo.get("/stones/current").status() == 404
-
-    move_clock(day * 3)
-    expect collect(bo).status() == 201
-    first = ann.get("/stones/current")
-    expect bo.get("/stones/2027-03-01").body == first.body
-
-    move_clock(day * 4)
-    expect collect(ann).status() == 201
-    expect ann.get("/stones/current").int_at("estimate.weight_mg")
-      != first.int_at("estimate.weight_mg")
-    expect ann.get("/stones/{each("2027-03-02", "9999-12-27", "soon")}").status() == 404
-  })
+// Leaves it to the scene to start the server, which will keep its data in the folder "lab".
+pub fn before_first_start(scenario: fn()) {
+  scenarios.run(main, autostart: false, settings: ["DATA=lab"], scenario)
 }
 
 test "a cut takes two hours, even if the server is down for them" with scenarios {
@@ -443,7 +307,7 @@ const flawed = [
 ]
 
 // Runs the real server, after saving the week's rough that the setting ROUGH names.
-fn main_with_rough() -> u8 {
+pub fn main_with_rough() -> u8 {
   if Env.get("ROUGH") is some(name) {
     save_rough(flaws_named(name)) catch _ { return 1 }
   }
@@ -478,7 +342,7 @@ fn save_rough(flaws: [Flaw]) {
   }
 }
 
-fn collect_from(client: TestClient, rough_name: Str) -> Reply {
+pub fn collect_from(client: TestClient, rough_name: Str) -> Reply {
   kill()
   start(["ROUGH={rough_name}"])
   collect(client)
@@ -573,151 +437,6 @@ test "no sequence of requests breaks a rule" (seed: request_search.Seed) with sc
   set_time_limit(3m)
   request_search.run(with_server, seed, set_up_customer)
 }
-
-test "an old session needs the password to delete the account" with scenarios {
-  with_server(() => {
-    ann = sign_up("ann")
-    wait(day)
-    expect ann.delete("/me").status() == 403
-    left = if each(true, false) {
-      try_to_leave(ann, "ann")
-    } else {
-      ann.call("DELETE", "/me", "password=ann+password", :form)
-    }
-
-    expect left.status() == 204
-  })
-}
-
-const anns_code = "quartz-7391-lap"
-const bos_code = "garnet-2208-dop"
-const the_roster = "quartz-7391-lap ann\ngarnet-2208-dop bo li\n"
-
-fn start_with_roster(contents: Str) {
-  write_file("roster.txt", contents)
-  start(["ROSTER=roster.txt"])
-}
-
-// Joins as Ann, with any JSON value for her code.
-fn join_by_json(code: Str) -> Reply {
-  anonymous().post("/join", `{"name":"ann","password":"ann password","code":` + code + `}`)
-}
-
-test "without a roster, a code is ignored" with scenarios {
-  with_server(() => {
-    expect join_by_json(each(`"anything"`, "7", "null")).status() == 200
-  })
-}
-
-test "without a roster, a name that can't be read is a bad name" with scenarios {
-  with_server(() => {
-    for body in [`{"password":"ann password"}`, `{"name":7}`, "[]"] {
-      expect refusal(anonymous().post("/join", body)) == "400 bad_name"
-    }
-  })
-}
-
-test "with a roster, joining takes a listed name and its own code" with scenarios {
-  with_server(() => {
-    since = checkpoint()
-    start_with_roster(the_roster)
-    var refused: List<Reply> = [
-      join("ann"),
-      join("ann", bos_code),
-      join("cyd", anns_code),
-      join("\u{430}nn", anns_code),
-    ]
-    for name in ["ann", "cyd", "\u{430}nn"] { expect try_to_log_in(name).status() == 401 }
-
-    admitted = [join("Ann", anns_code), join("bo li", bos_code), join("ann", anns_code)]
-    expect admitted[0].status() == 200 and admitted[1].status() == 200
-    expect refusal(admitted[2]) == "409 taken"
-
-    // The answer is the same though the name is taken, or the request has other mistakes.
-    refused.extend([join("ann", bos_code), join("a/b", anns_code), join(anns_code, "ann")])
-    for code in ["7", "null", `"\u0000"`, "[\"{anns_code}\"]"] { refused.push(join_by_json(code)) }
-    for body in [`{"name":"ann"}`, `{}`, anns_code] {
-      refused.push(anonymous().post("/join", body))
-    }
-
-    for reply in refused {
-      expect refusal(reply) == "403 not_enrolled" and reply.body == refused[0].body
-    }
-
-    wait(1m)
-    for code in [anns_code, bos_code] {
-      expect not (refused + admitted).any(reply => reply.contains(code))
-      expect since.places_reached(code) == [] and not since.output().contains(code)
-      expect count_writes_containing(code) == 0
-    }
-  })
-}
-
-test "an empty roster isn't the same as none" with scenarios {
-  with_server(() => {
-    start_with_roster("")
-    expect refusal(join("ann", anns_code)) == "403 not_enrolled"
-  })
-}
-
-test "a code works again after leaving, for one account and no second stone" with scenarios {
-  with_server(() => {
-    start_with_roster(the_roster)
-    ann = as_user("ann").with_login(join("ann", anns_code))
-    expect collect(ann).status() == 201
-    leave(ann, "ann")
-    expect refusal(join("ann")) == "403 not_enrolled"
-
-    statuses = simulate(only: [], () => {
-      tasks.map_index(2, at => join(["ann", "ANN"][at], anns_code).status())
-    })
-
-    expect statuses.sorted() == [200, 409]
-    rejoined = log_in(if statuses[0] == 200 { "ann" } else { "ANN" })
-    expect refusal(collect(rejoined)) == "409 already_collected"
-  })
-}
-
-test "an account that's older than the roster needs to be listed only to collect" with scenarios {
-  with_server(() => {
-    _ = (sign_up("Ann"), trainee("cyd"))
-    start_with_roster(the_roster)
-    (ann, cyd) = (log_in("Ann"), log_in("cyd"))
-    expect collect(ann).status() == 201
-    expect refusal(collect(cyd)) == "403 not_enrolled"
-    expect cut(cyd, 0, 0, 6_600).status() == 201
-
-    move_clock(day * 7)
-    wait(5s)
-    past = cyd.get("/standings/2027-03-01")
-    expect past.json_at("is_final") == "true" and past.int_at("standings.size") == 2
-    expect collect(ann).status() == 201
-    expect refusal(collect(cyd)) == "403 not_enrolled"
-    stone = cyd.get("/stones/2027-03-01")
-    expect stone.int_at("finished.size") == 1
-    expect stone.json_at("appraisal") == cyd.get("/appraisals").json_at("appraisals.0.appraisal")
-    leave(cyd, "cyd")
-  })
-}
-
-test "a bad roster stops the server before it touches its data" with scenarios {
-  scenarios.run(main, autostart: false, settings: ["DATA=lab"], () => {
-    missing = run_command("ROSTER=roster.txt")
-    expect missing.exit_code == 2 and missing.stderr.contains("roster.txt")
-    for line in ["topaz-5512-wax ANN", "elevenchars cyd", "topaz-5512-wax"] {
-      write_file("roster.txt", "{the_roster}{line}\n")
-      CommandResult { exit_code, stdout, stderr } = run_command("ROSTER=roster.txt")
-      expect exit_code == 2 and stdout == "" and stderr.contains("line 3")
-      for code in [anns_code, bos_code, line.cut(' ').0] { expect not stderr.contains(code) }
-    }
-
-    expect not has_data_folder()
-    start_with_roster("{the_roster}twelve-chars cyd\n\n".replace("\n", "\r\n"))
-    expect join("cyd", "twelve-chars").status() == 200 and has_data_folder()
-  })
-}
-
-fn has_data_folder() -> Bool { main_host().edit_disk(disk => disk.is_folder("lab")) }
 
 test "a design is queued as ordinary orders, and again adds only what's missing" with scenarios {
   with_server(() => {
@@ -1601,23 +1320,6 @@ test "no route, session, race or restart gets a trainee past the limit on keys" 
     expect log_out(with_key(again, "out")).status() == 204
     expect with_key(ann, "leave").delete("/me").status() == 429
     leave(ann, "ann")
-  })
-}
-
-test "two rosters that each began with a byte order mark can be joined" with scenarios {
-  with_server(() => {
-    start_with_roster("\u{feff}quartz-7391-lap ann\n\u{feff}garnet-2208-dop bo li\n\u{feff}")
-    expect join("ann", anns_code).status() == 200 and join("bo li", bos_code).status() == 200
-  })
-}
-
-test "a byte order mark can't hide in a code, or make a short one long enough" with scenarios {
-  scenarios.run(main, autostart: false, settings: ["DATA=lab"], () => {
-    line = each("garnet-\u{feff}2208-dop bo li", "\u{feff}elevenchars cyd")
-    write_file("roster.txt", "quartz-7391-lap ann\n{line}\n")
-    CommandResult { exit_code, stdout, stderr } = run_command("ROSTER=roster.txt")
-    expect exit_code == 2 and stdout == "" and stderr.contains("line 2") and not has_data_folder()
-    for part in [anns_code, "garnet", "2208", "elevenchars"] { expect not stderr.contains(part) }
   })
 }
 
