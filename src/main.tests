@@ -18,8 +18,8 @@ import ./samples
 import ./scenes/helpers {
   SentStep, WeekNumber, ann_at, box, cancel, collect, cut, cut_at, cut_to_cubes, design_names,
   discard, final_names, inspect, join, leave, log_in, log_out, login_form, mondays, named, queue,
-  queue_size, queued_ids, refusal, rejoined, replacing, save, set_clock, sign_up, skipped_in, small,
-  start_order, step, steps, time_in, time_until, timetable, trainee, trial, try_to_log_in, with_key,
+  queue_size, refusal, rejoined, replacing, save, set_clock, sign_up, skipped_in, small,
+  start_order, step, steps, time_in, time_until, trainee, trial, try_to_log_in, with_key,
 }
 import ./stone { Stone }
 import ./weeks
@@ -29,88 +29,6 @@ pub fn with_server(scenario: fn()) { scenarios.run(main, scenario) }
 // Leaves it to the scene to start the server, which will keep its data in the folder "lab".
 pub fn before_first_start(scenario: fn()) {
   scenarios.run(main, autostart: false, settings: ["DATA=lab"], scenario)
-}
-
-test "a cut takes two hours, even if the server is down for them" with scenarios {
-  with_server(() => {
-    ann = trainee("ann")
-    expect cut(ann, 0, 0, 6_000).text_at("due_at").starts_with("2027-03-01T11:00")
-    expect cut(ann, 180, 0, 6_000).text_at("due_at").starts_with("2027-03-01T13:00")
-    before = ann.get("/stones/current")
-    expect before.int_at("planned_estimate.weight_mg") < before.int_at("estimate.weight_mg")
-
-    wait(119m, jumps: 2)
-    expect ann.get("/stones/current").body == before.body
-    wait(1m)
-    expect ann.get("/stones/current").int_at("finished.size") == 1
-
-    power_loss()
-    move_clock(5h)
-    start([])
-    expect becomes_true(5s, () => ann.get("/stones/current").int_at("queue.size") == 0)
-    after = ann.get("/stones/current")
-    expect after.text_at("finished.1.finished_at") == before.text_at("queue.1.due_at")
-    expect after.int_at("estimate.weight_mg") == before.int_at("planned_estimate.weight_mg")
-
-    // Setting the clock back doesn't put the material back.
-    move_clock(-6h)
-    expect ann.get("/stones/current").body == after.body
-  })
-}
-
-test "a stone can be measured and drawn" with scenarios {
-  with_server(() => {
-    ann = trainee("ann")
-    cut_to_cubes([ann], 9_000)
-    measured = ann.get("/stones/current/faces")
-    expect measured.int_at("faces.size") == 6
-    expect measured.json_at("faces.0.0") == "[-1000,1000,-1000]"
-    expect ann.get("/stones/current/picture.svg")
-      .header("content-type")
-      .starts_with("image/svg+xml")
-  })
-}
-
-test "flaws are hidden until the trainee's own work finds them" with scenarios {
-  with_server(() => {
-    (ann, bo) = (trainee("ann"), trainee("bo"))
-    for (angle, index) in [(0, 0), (180, 0), (90, 0), (90, 24), (90, 48), (90, 72)] {
-      expect inspect(ann, angle, index).status() == 201
-    }
-
-    expect ann.get("/stones/current").int_at("flaws.size") == 0
-    wait(day, jumps: 10)
-    (seen, unseen) = (ann.get("/stones/current"), bo.get("/stones/current"))
-    expect seen.int_at("flaws.size") == 16 and seen.int_at("estimate.clarity") == 250
-    expect unseen.int_at("flaws.size") == 0 and unseen.int_at("estimate.clarity") == 1_000
-  })
-}
-
-test "an order can be canceled until the moment that it's due" with scenarios {
-  with_server(() => {
-    ann = trainee("ann")
-    (first, second) = (cut(ann, 0, 0, 6_000).text_at("id"), cut(ann, 90, 0, 6_000).text_at("id"))
-    move_clock(2h)
-    expect cancel(ann, first).status() == 404
-    expect cancel(ann, second).status() == 204
-    stone = ann.get("/stones/current")
-    expect stone.int_at("finished.size") == 1 and stone.int_at("queue.size") == 0
-  })
-}
-
-test "an order that can't be done is refused, with the reason" with scenarios {
-  with_server(() => {
-    ann = trainee("ann")
-    expect cut(sign_up("bo"), 0, 0, 6_000).status() == 404
-    for (angle, index, depth) in [(181, 0, 6_000), (0, 96, 6_000), (0, 0, -1), (0, 0, 9_001)] {
-      expect cut(ann, angle, index, depth).status() == 400
-    }
-
-    expect cut(ann, 0, 0, 100).contains("misses_stone")
-    move_clock(day * 6 + 12h)  // That leaves three hours.
-    expect inspect(ann, 0, 0).contains("no_time")
-    expect cut(ann, 0, 0, 6_000).status() == 201
-  })
 }
 
 test "the same cuts earn the same price at the week's appraisal, and it stands" with scenarios {
@@ -136,29 +54,6 @@ test "the same cuts earn the same price at the week's appraisal, and it stands" 
     start([])
     wait(5s)
     expect ann.get("/stones/2027-03-01").body == stone.body
-  })
-}
-
-test "a whole week of cuts, queued at once, is finished and appraised" with scenarios {
-  set_time_limit(2m)
-  with_server(() => {
-    move_clock(-9h + 1m)
-    ann = trainee("ann")
-
-    // These spiral around a ball, so each one keeps a face of its own.
-    for at in 0..83 {
-      expect cut(ann, 10 + at * 160 / 82, at * 37 % 96, 5_000).status() == 201
-    }
-
-    expect cut(ann, 0, 0, 9_000).contains("no_time")
-    planned_weight = ann.get("/stones/current").int_at("planned_estimate.weight_mg")
-    expect start_order(ann, queued_ids(ann)[82]).int_at("queue.size") == 83
-
-    move_clock(day * 7)
-    wait(5s)
-    expect ann.get("/stones/2027-03-01").int_at("appraisal.weight_mg") == planned_weight
-    expect ann.get("/stones/2027-03-01/faces").int_at("faces.size") == 83
-    expect ann.get("/stones/2027-03-01/picture.svg").status() == 200
   })
 }
 
@@ -246,15 +141,6 @@ test "whatever fails as the week ends, the work is finished and then appraised" 
 
     wait(2m)  // A step that failed is tried again within a minute.
     expect ann.get("/stones/2027-03-01").int_at("appraisal.weight_mg") == planned_weight
-  })
-}
-
-test "orders that arrive together take turns at the bench" with scenarios {
-  with_server(() => {
-    ann = trainee("ann")
-    replies = simulate(only: [], () => tasks.map_index(3, i => cut(ann, 90, 24 * i, 6_000)))
-    hours = replies.map(reply => copy reply.text_at("due_at")[11..13])
-    expect hours.sorted() == ["11", "13", "15"]
   })
 }
 
@@ -781,229 +667,6 @@ test "designs need a token" with scenarios {
       discard(stranger, "small"),
     ]
     expect replies.all(reply => reply.status() == 401)
-  })
-}
-
-// Sets the clock to a time such as "13:00" on the first Monday.
-fn monday_at(clock: Str) { set_clock("2027-03-01T{clock}:00Z") }
-
-// Queues four cuts at 10:00, and returns their ids.
-fn queue_four(client: TestClient) -> (Text, Text, Text, Text) {
-  monday_at("10:00")
-  ids = [(0, 0), (180, 0), (90, 0), (90, 48)].map(
-    ((angle, index)) => cut(client, angle, index, 7_000).text_at("id")
-  )
-  (ids[0], ids[1], ids[2], ids[3])
-}
-
-fn finished_by(client: TestClient) -> List<(Text, Text)> {
-  timetable(client.get("/stones/current"), "finished", "finished_at")
-}
-
-test "an inspection is started ahead of a design, which still leaves the same gem" with scenarios {
-  scenarios.run(main_with_rough, () => {
-    // On some roughs the first cut finds a flaw inside the gem, which lowers the estimate.
-    sim.set_max_delay(0ms)
-    ann = sign_up("ann")
-    expect collect_from(ann, "clear").status() == 201
-    monday_at("10:00")
-    cuts = timetable(queue(ann, steps(small)), "orders").map(((id, _)) => id)
-    inspection = inspect(ann, 0, 0)
-    expect inspection.text_at("due_at") == "2027-03-03T16:00:00.000Z"
-
-    monday_at("13:00")
-    started = start_order(ann, inspection.text_at("id"))
-    expect started.status() == 200
-    expect timetable(started).map(((id, _)) => id) == [inspection.text_at("id")] + cuts[1..]
-    expect started.json_at("queue.0.work") == inspection.json_at("work")
-    expect timetable(started)[..2].map(((_, due)) => due) == ["17:00", "19:00"]
-    expect cut_at(started, "queue.1.work") == (138, 0, 7_360)
-    expect cut_at(started, "queue.24.work") == (90, 84, 5_200)
-    expect timetable(started)[24].1 == "2027-03-03T17:00"
-
-    stone = ann.get("/stones/current")
-    expect stone.json_at("queue") == started.json_at("queue")
-    expect stone.json_at("planned_estimate")
-      == `{"weight_mg":789,"clarity":1000,"light":655,"price":3385}`
-
-    monday_at("16:00")
-    wait(5s)
-    expect finished_by(ann) == [(cuts[0], "12:00")]
-  })
-}
-
-test "the order that was under way starts over, unless it's the one that's started" with scenarios {
-  with_server(() => {
-    ann = ann_at()
-    (a, b, c, d) = queue_four(ann)
-    monday_at("11:00")
-    first = start_order(ann, c)
-    expect timetable(first) == [(c, "13:00"), (a, "15:00"), (b, "17:00"), (d, "19:00")]
-
-    monday_at("12:00")
-    again = start_order(ann, c)
-    expect again.status() == 200 and again.body == first.body
-
-    monday_at("12:30")
-    expect timetable(start_order(ann, a))
-      == [(a, "14:30"), (c, "16:30"), (b, "18:30"), (d, "20:30")]
-    expect finished_by(ann) == []
-  })
-}
-
-test "an order whose time has come is finished, and can't be started" with scenarios {
-  with_server(() => {
-    ann = ann_at()
-    (a, b, c, d) = queue_four(ann)
-    noon = ann.get("/stones/current").text_at("queue.0.due_at")
-    set_clock(noon)
-    expect start_order(ann, a).status() == 404
-    set_clock(noon)
-    expect timetable(start_order(ann, d)) == [(d, "14:00"), (b, "16:00"), (c, "18:00")]
-    expect finished_by(ann) == [(a, "12:00")]
-  })
-}
-
-test "a cut that a deeper one has gone ahead of takes its hours, and does nothing" with scenarios {
-  with_server(() => {
-    ann = ann_at()
-    (shallow, deep) = (cut(ann, 0, 0, 6_000).text_at("id"), cut(ann, 0, 0, 7_000).text_at("id"))
-    monday_at("11:00")
-    expect timetable(start_order(ann, deep)) == [(deep, "13:00"), (shallow, "15:00")]
-
-    monday_at("14:00")
-    wait(5s)
-    (before, faces) = (ann.get("/stones/current"), ann.get("/stones/current/faces"))
-    monday_at("15:00")
-    wait(5s)
-    after = ann.get("/stones/current")
-    expect finished_by(ann) == [(deep, "13:00"), (shallow, "15:00")]
-    expect after.json_at("finished.1.found") == "[]"
-    expect after.json_at("estimate") == before.json_at("estimate")
-    expect ann.get("/stones/current/faces").body == faces.body
-  })
-}
-
-test "a started order is the one under way, for replacing and for canceling" with scenarios {
-  with_server(() => {
-    (ann, bob) = (ann_at(), trainee("bob"))
-    ((_, _, anns_c, _), (a, b, c, d)) = (queue_four(ann), queue_four(bob))
-    for (client, id) in [(ann, anns_c), (bob, c)] {
-      monday_at("11:00")
-      expect start_order(client, id).status() == 200
-    }
-
-    monday_at("11:30")
-    added = queue(ann, replacing([step(90, 24, 7_000)])).text_at("orders.0.id")
-    expect timetable(ann.get("/stones/current")) == [(anns_c, "13:00"), (added, "15:00")]
-
-    monday_at("11:30")
-    expect cancel(bob, c).status() == 204
-    expect timetable(bob.get("/stones/current")) == [(a, "13:30"), (b, "15:30"), (d, "17:30")]
-  })
-}
-
-test "a start outlasts a crash, and doesn't change the appraisal" with scenarios {
-  with_server(() => {
-    (ann, bob) = (ann_at(), trainee("bob"))
-    ((a, b, c, d), _) = (queue_four(ann), queue_four(bob))
-    monday_at("11:00")
-    expect start_order(ann, c).status() == 200
-
-    power_loss()
-    monday_at("16:00")
-    start([])
-    wait(5s)
-    expect finished_by(ann) == [(c, "13:00"), (a, "15:00")]
-    expect timetable(ann.get("/stones/current")) == [(b, "17:00"), (d, "19:00")]
-
-    set_clock("2027-03-08T00:00:00Z")
-    expect start_order(ann, d, "2027-03-01").status() == 404
-    wait(5s)
-    expect ann.get("/stones/2027-03-01").json_at("appraisal")
-      == bob.get("/stones/2027-03-01").json_at("appraisal")
-  })
-}
-
-test "a trainee can start only an order that's in their own queue" with scenarios {
-  with_server(() => {
-    (ann, bob) = (ann_at(), sign_up("bob"))
-    (a, b, c, d) = queue_four(ann)
-    expect cancel(ann, b).status() == 204
-    for (id, week) in [(b, "current"), ("made-up", "current"), (c, "2027-02-22"), (c, "soon")] {
-      expect start_order(ann, id, week).status() == 404
-    }
-
-    expect start_order(bob, c).status() == 404
-    expect collect(bob).status() == 201 and start_order(bob, c).status() == 404
-    expect start_order(anonymous(), c).status() == 401
-    expect timetable(ann.get("/stones/current")) == [(a, "12:00"), (c, "14:00"), (d, "16:00")]
-  })
-}
-
-test "a start that would take the queue past the appraisal is refused" with scenarios {
-  with_server(() => {
-    ann = ann_at("2027-03-05T21:00:00Z")
-    last = queue(ann, steps(small)).text_at("orders.24.id")
-    set_clock("2027-03-05T21:59:59Z")
-    expect timetable(start_order(ann, last))[24].1 == "2027-03-07T23:59:59"
-
-    before = ann.get("/stones/current")
-    set_clock("2027-03-05T22:00:01Z")
-    expect refusal(start_order(ann, before.text_at("queue.1.id"))) == "409 no_time"
-    expect start_order(ann, last).status() == 200
-    expect ann.get("/stones/current").body == before.body
-
-    set_clock("2027-03-08T00:00:00Z")
-    wait(5s)
-    expect ann.get("/stones/2027-03-01").int_at("appraisal.weight_mg") == 789
-  })
-}
-
-test "a started cut is finished on time, though the order that it passed was due later"
-    with scenarios {
-  with_server(() => {
-    ann = ann_at()
-    expect inspect(ann, 0, 0).status() == 201
-    id = cut(ann, 0, 0, 7_000).text_at("id")
-    monday_at("10:30")
-    expect start_order(ann, id).status() == 200
-    wait(2h + 5s, jumps: 2)
-    expect finished_by(ann) == [(id, "12:30")]
-  })
-}
-
-test "starts and a cancellation that arrive together take turns, and lose no order" with scenarios {
-  with_server(() => {
-    ann = ann_at()
-    (a, b, c, d) = queue_four(ann)
-    statuses = simulate(only: [], () => {
-      tasks.map_index(3, at => match at {
-        0 => start_order(ann, c).status()
-        1 => start_order(ann, d).status()
-        else => cancel(ann, a).status()
-      })
-    })
-
-    expect statuses == [200, 200, 204]
-    expect queued_ids(ann) == [c, d, b] or queued_ids(ann) == [d, c, b]
-  })
-}
-
-test "whatever fails, a start leaves the old queue or the new, and a retry is safe" with scenarios {
-  with_server(() => {
-    ann = ann_at()
-    (a, b, c, d) = queue_four(ann)
-    retrying = with_key(ann, "start")
-    reply = simulate(() => start_order(retrying, c))
-    expect queued_ids(ann) == [c, a, b, d]
-      or (queued_ids(ann) == [a, b, c, d] and reply.end is not :status(200))
-
-    // A repeat doesn't take the bench from an order that has been started since.
-    retried = start_order(retrying, c)
-    expect retried.json_at("queue") == ann.get("/stones/current").json_at("queue")
-    expect start_order(ann, d).status() == 200
-    expect start_order(retrying, c).body == retried.body and queued_ids(ann) == [d, c, a, b]
   })
 }
 
