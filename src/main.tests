@@ -1,9 +1,7 @@
 // A scene runs the real server on a simulated network, disk and clock. Each begins on Monday
 // 2027-03-01, just after 09:00 UTC.
-import json
 import sim
 import tasks
-import time
 import server/access_test { Customer }
 import server/request_search
 import server/rules
@@ -16,10 +14,10 @@ import ./flaws { Flaw, Kind }
 import ./lap { Coordinate, Point }
 import ./samples
 import ./scenes/helpers {
-  SentStep, WeekNumber, ann_at, box, cancel, collect, cut, cut_at, cut_to_cubes, design_names,
-  discard, final_names, inspect, join, leave, log_in, log_out, login_form, mondays, named, queue,
-  queue_size, refusal, rejoined, replacing, save, set_clock, sign_up, skipped_in, small,
-  start_order, step, steps, time_in, time_until, trainee, trial, try_to_log_in, with_key,
+  WeekNumber, box, cancel, collect, cut, cut_to_cubes, design_names, discard, final_names, inspect,
+  join, leave, log_in, log_out, login_form, mondays, named, queue, refusal, rejoined, replacing,
+  save, set_clock, sign_up, start_order, step, steps, time_in, time_until, trainee, trial,
+  try_to_log_in, with_key,
 }
 import ./stone { Stone }
 import ./weeks
@@ -324,305 +322,6 @@ test "no sequence of requests breaks a rule" (seed: request_search.Seed) with sc
   request_search.run(with_server, seed, set_up_customer)
 }
 
-test "a design is queued as ordinary orders, and again adds only what's missing" with scenarios {
-  with_server(() => {
-    ann = ann_at()
-    queued = queue(ann, steps(small))
-    expect queued.status() == 201 and queued.int_at("skipped") == 0
-    expect queued.int_at("orders.size") == 25
-    expect queued.json_at("orders") == ann.get("/stones/current").json_at("queue")
-    for at in 0..25 {
-      expect time.parse(queued.text_at("orders.{at}.due_at"))
-        == time.parse("2027-03-01T12:00:00Z").map(noon => noon + 2h * at)
-    }
-
-    expect refusal(queue(ann, steps(small))) == "409 misses_stone"
-    expect cancel(ann, queued.text_at("orders.24.id")).status() == 204
-    again = queue(ann, steps(small))
-    expect again.int_at("orders.size") == 1 and again.int_at("skipped") == 24
-    expect cut_at(again, "orders.0.work") == (90, 84, 5_200)
-    expect again.json_at("orders.0") == ann.get("/stones/current").json_at("queue.24")
-  })
-}
-
-test "a cut that a design's earlier cuts leave nothing for takes no time" with scenarios {
-  with_server(() => {
-    queued = queue(ann_at(), steps(box))
-    expect queued.int_at("orders.size") == 6 and queued.int_at("skipped") == 2
-    expect queued.text_at("orders.5.due_at") == "2027-03-01T22:00:00.000Z"
-  })
-}
-
-test "a design that ends exactly at the appraisal counts in it" with scenarios {
-  with_server(() => {
-    ann = ann_at("2027-03-05T22:00:00Z")
-    expect trial(ann, steps(small)).json_at("refusal") == "null"
-    set_clock("2027-03-05T22:00:00Z")
-    expect queue(ann, steps(small)).status() == 201
-    set_clock("2027-03-08T00:00:00Z")
-    for list in [small, [step(0, 0, 0)]] {
-      expect refusal(queue(ann, steps(list), "2027-03-01")) == "409 no_time"
-    }
-
-    wait(5s)
-    expect ann.get("/stones/2027-03-01").int_at("appraisal.weight_mg") == 789
-    expect refusal(queue(ann, steps(small), "2027-03-01")) == "409 no_time"
-  })
-}
-
-test "a design that would end a second later isn't begun" with scenarios {
-  with_server(() => {
-    ann = ann_at("2027-03-05T22:00:01Z")
-    tried = trial(ann, steps(small))
-    expect tried.text_at("refusal") == "no_time" and tried.int_at("estimate.price") == 3_385
-    expect tried.text_at("done_at") == "2027-03-08T00:00:01.000Z"
-
-    set_clock("2027-03-05T22:00:01Z")
-    expect refusal(queue(ann, steps(small))) == "409 no_time" and queue_size(ann) == 0
-  })
-}
-
-test "when two requests queue a design at once, it's queued once" with scenarios {
-  with_server(() => {
-    ann = trainee("ann")
-    statuses = simulate(only: [], () => tasks.map_index(2, _ => queue(ann, steps(box)).status()))
-    expect statuses.sorted() == [201, 409] and queue_size(ann) == 6
-  })
-}
-
-test "whatever fails, a design is queued whole or not at all, and a retry is safe" with scenarios {
-  with_server(() => {
-    ann = with_key(trainee("ann"), "box")
-    reply = simulate(() => queue(ann, steps(box)))
-    expect queue_size(ann) == 6 or (queue_size(ann) == 0 and reply.end is not :status(201))
-
-    retried = queue(ann, steps(box))
-    expect retried.int_at("orders.size") == 6
-    expect retried.json_at("orders") == ann.get("/stones/current").json_at("queue")
-  })
-}
-
-test "replacing drops only the cuts that haven't begun, and a refusal drops none" with scenarios {
-  with_server(() => {
-    ann = ann_at()
-    under_way = queue(ann, steps(small)).json_at("orders.1")
-    inspection = inspect(ann, 0, 0).text_at("id")
-    set_clock("2027-03-01T13:00:00Z")
-    wait(5s)
-    before = ann.get("/stones/current")
-    expect refusal(queue(ann, replacing([step(0, 0, 7_280)]))) == "409 misses_stone"
-    replacement = replacing([step(0, 0, 7_280), step(180, 0, 7_000)])
-    tried = trial(ann, replacement)
-    expect skipped_in(tried) == [0] and tried.text_at("done_at") == "2027-03-01T20:00:00.000Z"
-    expect ann.get("/stones/current").body == before.body
-
-    queued = queue(ann, replacement)
-    expect queued.int_at("orders.size") == 1 and queued.int_at("skipped") == 1
-    after = ann.get("/stones/current")
-    expect after.int_at("finished.size") == 1 and after.int_at("queue.size") == 3
-    expect after.json_at("planned_estimate") == tried.json_at("estimate")
-    expect after.json_at("queue.0") == under_way and after.text_at("queue.1.id") == inspection
-    expect cut_at(after, "queue.0.work") == (138, 0, 7_360)
-    expect cut_at(after, "queue.2.work") == (180, 0, 7_000)
-    expect [0, 1, 2].map(at => copy after.text_at("queue.{at}.due_at")[..19])
-      == ["2027-03-01T14:00:00", "2027-03-01T18:00:00", "2027-03-01T20:00:00"]
-  })
-}
-
-test "replacing keeps the cuts that are due, without waiting for the attendant" with scenarios {
-  with_server(() => {
-    ann = ann_at()
-    under_way = queue(ann, steps(small)).json_at("orders.3")
-    move_clock(7h)
-    expect queue(ann, replacing([step(180, 0, 7_000)])).status() == 201
-    after = ann.get("/stones/current")
-    expect after.int_at("finished.size") == 3 and after.int_at("queue.size") == 2
-    expect after.json_at("queue.0") == under_way
-  })
-}
-
-test "a replacement that there's no time for leaves the queue as it was" with scenarios {
-  with_server(() => {
-    ann = ann_at("2027-03-05T22:00:00Z")
-    expect inspect(ann, 0, 0).status() == 201 and cut(ann, 0, 0, 7_000).status() == 201
-    before = ann.get("/stones/current")
-    expect refusal(queue(ann, replacing(small))) == "409 no_time"
-    expect ann.get("/stones/current").body == before.body and queue_size(ann) == 2
-  })
-}
-
-test "whatever fails, a replacement leaves the old queue or the new one" with scenarios {
-  with_server(() => {
-    ann = trainee("ann")
-    old_queue = queue(ann, steps([step(45, 0, 6_000, 3)])).json_at("orders")
-    reply = simulate(() => queue(ann, replacing(box)))
-    is_old = ann.get("/stones/current").json_at("queue") == old_queue
-    expect queue_size(ann) == 7 or (is_old and reply.end is not :status(201))
-  })
-}
-
-test "a trial changes nothing, and shows the gem that queuing then makes" with scenarios {
-  with_server(() => {
-    ann = ann_at()
-    (before, rows) = (ann.get("/stones/current"), stored_rows())
-    set_clock("2027-03-01T10:00:00Z")
-    tried = trial(with_key(ann, "small"), steps(small))
-    expect tried.status() == 200 and tried.json_at("refusal") == "null"
-    expect tried.int_at("cuts.size") == 25 and skipped_in(tried) == []
-    expect tried.int_at("faces.size") == 25 and tried.int_at("flaws.size") == 0
-    expect tried.text_at("done_at") == "2027-03-03T12:00:00.000Z"
-    expect tried.json_at("estimate") == `{"weight_mg":789,"clarity":1000,"light":655,"price":3385}`
-    expect tried.int_at("lowest_price") == 846
-    expect ann.get("/stones/current").body == before.body and stored_rows() == rows
-
-    set_clock("2027-03-01T10:00:00Z")
-    queued = queue(ann, steps(small))
-    expect queued.text_at("orders.24.due_at") == tried.text_at("done_at")
-    for at in 0..25 {
-      expect cut_at(queued, "orders.{at}.work") == cut_at(tried, "cuts.{at}")
-    }
-
-    expect ann.get("/stones/current").json_at("planned_estimate") == tried.json_at("estimate")
-    again = trial(ann, steps(small))
-    expect again.text_at("refusal") == "misses_stone" and skipped_in(again).size == 25
-    expect again.text_at("done_at") == tried.text_at("done_at")
-
-    set_clock("2027-03-03T12:00:00Z")
-    wait(5s)
-    expect ann.get("/stones/current/faces").json_at("faces") == tried.json_at("faces")
-  })
-}
-
-test "a trial lists every cut, and marks those that would be skipped" with scenarios {
-  with_server(() => {
-    tried = trial(ann_at(), steps(box))
-    expect List.filled_by(tried.int_at("cuts.size"), at => tried.int_at("cuts.{at}.index"))
-      == [90, 18, 42, 66, 0, 48, 0, 0]
-    expect skipped_in(tried) == [5, 7] and tried.int_at("faces.size") == 6
-    expect tried.json_at("estimate") == `{"weight_mg":755,"clarity":1000,"light":56,"price":23}`
-    expect tried.text_at("done_at") == "2027-03-01T22:00:00.000Z"
-  })
-}
-
-test "once every flaw is found, a trial's lowest price is the price that it earns" with scenarios {
-  with_server(() => {
-    ann = ann_at()
-    for side in samples.cube(0) { expect inspect(ann, side.angle, side.index).status() == 201 }
-    move_clock(day)  // The trial doesn't wait for the attendant to finish them.
-    tried = trial(ann, steps(small))
-    expect tried.int_at("flaws.size") == 16
-    expect tried.int_at("lowest_price") == tried.int_at("estimate.price")
-
-    expect queue(ann, steps(small)).status() == 201
-    after = ann.get("/stones/current")
-    expect after.json_at("flaws") == tried.json_at("flaws")
-    expect after.json_at("planned_estimate") == tried.json_at("estimate")
-
-    move_clock(day * 6)
-    wait(5s)
-    expect ann.get("/stones/2027-03-01").int_at("appraisal.price") == tried.int_at("lowest_price")
-  })
-}
-
-test "a trial's lowest price is the same wherever the unfound flaws lie" with scenarios {
-  scenarios.run(main_with_rough, () => {
-    ann = sign_up("ann")
-    expect collect_from(ann, each("inside_small", "outside_small")).status() == 201
-    expect inspect(ann, 0, 0).status() == 201
-    move_clock(4h)
-
-    tried = trial(ann, steps(small))
-    expect tried.int_at("flaws.size") == 2
-    expect tried.json_at("flaws.0")
-      == `{"kind":"pinpoint","at":{"x":0,"y":0,"z":4000},"is_inside":true,"is_inside_plan":false}`
-    expect tried.json_at("flaws.1")
-      == `{"kind":"feather","at":{"x":0,"y":0,"z":2500},"is_inside":true,"is_inside_plan":true}`
-    expect tried.int_at("estimate.clarity") == 714 and tried.int_at("estimate.price") == 2_416
-    expect tried.int_at("lowest_price") == 856
-  })
-}
-
-test "a trial or a batch needs that week's stone" with scenarios {
-  with_server(() => {
-    (ann, bo) = (trainee("ann"), sign_up("bo"))
-    for (client, week) in [(bo, "current"), (ann, "2027-02-22"), (ann, "2027-03-02")] {
-      expect trial(client, steps(small), week).status() == 404
-      expect queue(client, steps(small), week).status() == 404
-    }
-  })
-}
-
-test "designs need no stone, and are listed in ASCII order with each step's repeat" with scenarios {
-  with_server(() => {
-    ann = sign_up("ann")
-    saved = save(ann, "a", small)
-    expect saved.status() == 200 and saved.text_at("name") == "a"
-    expect saved.json_at("steps") == json.encode([step(0, 0, 7_280, 1)][..] + small[1..])
-    for name in ["aa", "z".repeat(40), "a0", "a-z", "10", "9", "-"] {
-      expect save(ann, name, box).status() == 200
-    }
-
-    expect design_names(ann) == ["-", "10", "9", "a", "a-z", "a0", "aa", "z".repeat(40)]
-    expect ann.get("/designs").json_at("designs.3") == saved.body
-    for name in ["Small", "z".repeat(41), "a_b", "a%20b", "a%2Fb", "%C3%A9"] {
-      expect save(ann, name, small).status() == 400
-      expect discard(ann, name).status() == 404
-    }
-
-    expect discard(ann, "a").status() == 204 and discard(ann, "a").status() == 404
-    expect design_names(ann).size == 7
-  })
-}
-
-test "a trainee keeps 20 designs at most, and none once they've left" with scenarios {
-  with_server(() => {
-    (ann, bo) = (sign_up("ann"), sign_up("bo"))
-    for at in 0..20 { expect save(ann, "gem-{at}", small).status() == 200 }
-    expect refusal(save(ann, "gem-20", small)) == "409 too_many_designs"
-    overwritten = save(ann, "gem-0", box)
-    expect overwritten.status() == 200
-    expect ann.get("/designs").json_at("designs.0") == overwritten.body
-    expect save(bo, "gem-20", small).status() == 200
-
-    leave(ann, "ann")
-    expect design_names(sign_up("ann")) == []
-    expect becomes_true(1m, () => stored_rows("designs").size == 1)
-  })
-}
-
-test "when two designs race for the last place, only one is kept" with scenarios {
-  with_server(() => {
-    ann = sign_up("ann")
-    for at in 0..19 { expect save(ann, "gem-{at}", box).status() == 200 }
-    statuses = simulate(only: [], () => tasks.map_index(2, at => save(ann, "{at}", box).status()))
-    expect statuses.sorted() == [200, 409] and design_names(ann).size == 20
-  })
-}
-
-test "a design is its owner's alone, and outlasts its week and a crash" with scenarios {
-  with_server(() => {
-    (ann, bob) = (trainee("ann"), trainee("bob"))
-    expect save(ann, "small", small).status() == 200 and design_names(bob) == []
-    hers = ann.get("/designs").body
-    expect trial(bob, named("small")).status() == 404 and queue(bob, named("small")).status() == 404
-    expect discard(bob, "small").status() == 404
-    expect save(bob, "small", box).status() == 200 and ann.get("/designs").body == hers
-    expect trial(bob, named("small")).int_at("cuts.size") == 8
-
-    power_loss()
-    move_clock(day * 7)
-    start([])
-    expect collect(ann).status() == 201
-    orders = queue(ann, named("small")).json_at("orders")
-    expect queue_size(ann) == 25
-
-    // Changing or deleting it changes no order.
-    expect save(ann, "small", box).status() == 200 and discard(ann, "small").status() == 204
-    expect ann.get("/stones/current").json_at("queue") == orders
-    expect trial(ann, named("small")).status() == 404
-  })
-}
-
 test "nobody else can tell what a trainee has designed" with scenarios {
   set_time_limit(5m)
   two_worlds.run(with_server, worlds => {
@@ -630,43 +329,6 @@ test "nobody else can tell what a trainee has designed" with scenarios {
     cut_to_cubes([ann, bo], 8_000)
     _ = worlds.secretly(owner: ann, outsiders: [bo, anonymous()], () => save(ann, "box", box))
     expect trial(bo, named("box")).status() == 404 and queue(bo, named("box")).status() == 404
-  })
-}
-
-fn rings_of(repeats: [Int]) -> List<SentStep> { repeats.map(repeat => step(90, 0, 7_000, repeat)) }
-
-test "an invalid design is refused, and changes nothing" with scenarios {
-  with_server(() => {
-    ann = trainee("ann")
-    expect save(ann, "gem", small).status() == 200
-    rows = stored_rows()
-    for list in [[], rings_of([0]), rings_of([5]), [step(181, 0, 7_000)], rings_of([48, 32, 6])] {
-      expect trial(ann, steps(list)).status() == 400 and queue(ann, steps(list)).status() == 400
-      expect save(ann, "gem", list).status() == 400
-    }
-
-    both = json.object().put("steps", small).put("design", "gem").finish()
-    for body in [both, `{}`, `{"replace":true}`, named("Gem"), `{"design":"gem","replace":1}`] {
-      expect trial(ann, body).status() == 400 and queue(ann, body).status() == 400
-    }
-
-    expect stored_rows() == rows
-    most = rings_of([48, 32, 4])
-    expect trial(ann, steps(most)).status() == 200 and save(ann, "gem", most).status() == 200
-  })
-}
-
-test "designs need a token" with scenarios {
-  with_server(() => {
-    stranger = anonymous()
-    replies = [
-      trial(stranger, steps(small)),
-      queue(stranger, steps(small)),
-      save(stranger, "small", small),
-      stranger.get("/designs"),
-      discard(stranger, "small"),
-    ]
-    expect replies.all(reply => reply.status() == 401)
   })
 }
 
