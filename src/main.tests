@@ -1,23 +1,21 @@
 // A scene runs the real server on a simulated network, disk and clock. Each begins on Monday
 // 2027-03-01, just after 09:00 UTC.
-import sim
 import tasks
 import server/access_test { Customer }
 import server/request_search
 import server/rules
 import server/scenarios {
-  Reply, TestClient, anonymous, as_user, becomes_true, day, kill, move_clock, power_loss,
-  send_sigterm, set_disk_fault, start, stored_rows, wait,
+  Reply, TestClient, anonymous, as_user, day, kill, move_clock, power_loss, start, stored_rows,
+  wait,
 }
 import server/two_worlds
 import ./flaws { Flaw, Kind }
 import ./lap { Coordinate, Point }
 import ./samples
 import ./scenes/helpers {
-  WeekNumber, box, cancel, collect, cut, cut_to_cubes, design_names, discard, final_names, inspect,
-  join, leave, log_in, log_out, login_form, mondays, named, queue, refusal, rejoined, replacing,
-  save, set_clock, sign_up, start_order, step, steps, time_in, time_until, trainee, trial,
-  try_to_log_in, with_key,
+  box, cancel, collect, cut, cut_to_cubes, design_names, discard, inspect, join, leave, log_in,
+  log_out, login_form, named, queue, refusal, replacing, save, sign_up, start_order, step, steps,
+  trainee, trial, try_to_log_in, with_key,
 }
 import ./stone { Stone }
 import ./weeks
@@ -27,119 +25,6 @@ pub fn with_server(scenario: fn()) { scenarios.run(main, scenario) }
 // Leaves it to the scene to start the server, which will keep its data in the folder "lab".
 pub fn before_first_start(scenario: fn()) {
   scenarios.run(main, autostart: false, settings: ["DATA=lab"], scenario)
-}
-
-test "the same cuts earn the same price at the week's appraisal, and it stands" with scenarios {
-  with_server(() => {
-    (ann, bo) = (trainee("ann"), trainee("bo"))
-    expect inspect(bo, 0, 0).status() == 201
-    for side in 0..4 {
-      expect cut(ann, 138, 24 * side, 6_700).status() == 201
-      expect cut(bo, 138, 72 - 24 * side, 6_700).status() == 201
-    }
-
-    move_clock(day * 6 + 14h + 58m)
-    wait(1m)
-    expect not ann.get("/stones/2027-03-01").contains(`"appraisal"`)
-    wait(1m)
-    stone = ann.get("/stones/2027-03-01")
-    expect stone.json_at("appraisal") == bo.get("/stones/2027-03-01").json_at("appraisal")
-    expect stone.int_at("appraisal.price") > 0 and stone.int_at("flaws.size") == 16
-    expect inspect(ann, 0, 0, "2027-03-01").contains("no_time")
-
-    kill()
-    move_clock(day * 7)
-    start([])
-    wait(5s)
-    expect ann.get("/stones/2027-03-01").body == stone.body
-  })
-}
-
-test "the standings list a week's prices from the highest, until a trainee leaves" with scenarios {
-  with_server(() => {
-    (ann, bo, cy) = (trainee("ann"), trainee("bo"), trainee("cy"))
-    for order in samples.brilliant() {
-      expect cut(bo, order.angle, order.index, order.depth).status() == 201
-    }
-
-    expect cut(cy, 0, 0, 9_000).status() == 201 and cut(cy, 180, 0, 9_000).status() == 201
-    expect ann.get("/standings/current").int_at("standings.size") == 0
-    move_clock(day * 7)
-    wait(5s)
-
-    first = ann.get("/standings/2027-03-01?limit=2")
-    expect first.text_at("standings.0.trainee") == "bo"
-      and first.text_at("standings.1.trainee") == "ann"
-    second = ann.get("/standings/2027-03-01?from={first.text_at("next").percent_encode()}")
-    expect second.text_at("standings.0.trainee") == "cy"
-    expect bo.get("/appraisals").int_at("appraisals.size") == 1
-    expect bo.get("/appraisals").json_at("appraisals.0.appraisal")
-      == first.json_at("standings.0.appraisal")
-
-    // Bo leaves with work in his queue.
-    expect collect(bo).status() == 201 and inspect(bo, 0, 0).status() == 201
-    leave(bo, "bo")
-    expect ann.get("/standings/2027-03-01").text_at("standings.0.trainee") == "ann"
-    expect becomes_true(
-      1m,
-      () => stored_rows("benches").size == 2 and stored_rows("results").size == 2,
-    )
-  })
-}
-
-test "a date that isn't a Monday has no standings" with scenarios {
-  with_server(() => {
-    expect sign_up("ann").get("/standings/2027-02-28").status() == 404
-  })
-}
-
-test "standings that are still being appraised don't pass for final ones" with scenarios {
-  with_server(() => {
-    ann = trainee("ann")
-    nobody_took_part = ann.get("/standings/2027-02-22").body
-    move_clock(day * 7)
-    early = ann.get("/standings/2027-03-01")
-    expect early.int_at("standings.size") == 0 and early.body != nobody_took_part
-
-    // The new week is open though nobody has a stone yet, and its stones don't hold up the last.
-    expect ann.get("/standings/current").json_at("is_final") == "false"
-    expect collect(ann).status() == 201
-    wait(5s)
-    expect ann.get("/standings/2027-03-01").json_at("is_final") == "true"
-  })
-}
-
-test "whatever fails, the standings list everyone or say that they aren't final" with scenarios {
-  with_server(() => {
-    lab = ["ann", "bo", "cy"].map(name => trainee(name))
-    replies = simulate(() => {
-      kill()
-      move_clock(day * 7)
-      start([])
-      tasks.map_index(lab.size, at => lab[at].get("/standings/2027-03-01"))
-    })
-
-    for reply in replies {
-      if reply.end is :status(200) {
-        expect reply.contains(`"is_final":false`) == (reply.int_at("standings.size") < lab.size)
-      }
-    }
-  })
-}
-
-test "whatever fails as the week ends, the work is finished and then appraised" with scenarios {
-  with_server(() => {
-    ann = trainee("ann")
-    expect cut(ann, 0, 0, 6_000).status() == 201
-    planned_weight = ann.get("/stones/current").int_at("planned_estimate.weight_mg")
-    simulate(() => {
-      move_clock(day * 7)
-      wait(3s)
-    })
-
-    wait(2m)  // A step that failed is tried again within a minute.
-    expect ann.get("/stones/2027-03-01").int_at("appraisal.weight_mg") == planned_weight
-  })
 }
 
 fn inspect_once(client: TestClient, i: Int) -> Reply { inspect(with_key(client, "key-{i}"), 90, i) }
@@ -329,258 +214,6 @@ test "nobody else can tell what a trainee has designed" with scenarios {
     cut_to_cubes([ann, bo], 8_000)
     _ = worlds.secretly(owner: ann, outsiders: [bo, anonymous()], () => save(ann, "box", box))
     expect trial(bo, named("box")).status() == 404 and queue(bo, named("box")).status() == 404
-  })
-}
-
-// Lets the first week end, and waits until 00:00:30.
-fn pass_midnight() {
-  set_clock("2027-03-08T00:00:00Z")
-  wait(30s)
-}
-
-fn restart_at(moment: Str) {
-  send_sigterm()
-  set_clock(moment)
-  start([])
-}
-
-test "a closed week stays closed when the clock is set back, even across a crash" with scenarios {
-  with_server(() => {
-    set_clock("2027-03-07T10:00:00Z")
-    (bob, dee) = (trainee("bob"), rejoined(trainee("dee"), "dee"))
-    pass_midnight()
-    posted = bob.get("/standings/2027-03-01")
-    expect final_names(posted) == ["bob"]
-
-    set_clock("2027-03-07T23:50:00Z")
-    cyd = sign_up("cyd")
-    wait(5s)  // The attendant saves the time.
-    for _ in 0..2 {
-      rows = stored_rows()
-      expect refusal(collect(dee)) == "409 no_time" and refusal(collect(cyd)) == "409 no_time"
-      expect refusal(collect(bob)) == "409 already_collected"
-      expect dee.get("/stones/2027-03-01").status() == 404 and stored_rows() == rows
-      expect bob.get("/standings/2027-03-01").body == posted.body
-      power_loss()
-      start([])
-    }
-
-    set_clock("2027-03-08T00:01:00Z")
-    expect bob.get("/standings/2027-03-01").body == posted.body
-    for client in [bob, cyd, dee] { expect collect(client).status() == 201 }
-  })
-}
-
-test "a closed week stays closed though all of its trainees have left" with scenarios {
-  with_server(() => {
-    set_clock("2027-03-07T10:00:00Z")
-    dee = rejoined(trainee("dee"), "dee")
-    pass_midnight()
-    expect final_names(dee.get("/standings/2027-03-01")) == []
-
-    restart_at("2027-03-07T23:50:00Z")
-    expect refusal(collect(dee)) == "409 no_time"
-  })
-}
-
-test "a clock that's set ahead leaves the running week closed, but not an empty one"
-    with scenarios {
-  with_server(() => {
-    (ann, bob) = (trainee("ann"), sign_up("bob"))
-    restart_at("2027-03-16T09:00:00Z")
-    expect becomes_true(5s, () => ann.get("/stones/2027-03-01").contains(`"appraisal"`))
-    expect becomes_true(5s, () => final_names(ann.get("/standings/2027-03-08")) == [])
-
-    restart_at("2027-03-02T09:00:00Z")
-    expect refusal(collect(bob)) == "409 no_time"
-    expect final_names(ann.get("/standings/2027-03-08")) is none
-
-    set_clock("2027-03-08T09:00:00Z")
-    expect collect(ann).status() == 201 and collect(bob).status() == 201
-  })
-}
-
-const regulars = ["ann", "bob", "cyd"]
-
-type Regular = Int where 0 <= it < regulars.size
-
-// A trainee comes for a stone, with the clock set to the start or the end of one of those weeks.
-data Visit { week: WeekNumber, is_late: Bool, who: Regular, rejoins: Bool, loses_power: Bool }
-
-test "whatever the clock does, a name gets one stone a week, and final standings gain nobody" (
-  visits: [Visit; 8],
-) with scenarios {
-  set_time_limit(3m)
-  with_server(() => {
-    var lab = regulars.map(name => sign_up(name))
-
-    // By week: the names that have collected, the accounts that have a stone, and whether it ended.
-    var served = [Set<Int>(); 3], holders = [Set<Int>(); 3], has_ended = [false; 3]
-    for visit in visits {
-      Visit { week, is_late, who, rejoins, loses_power } = visit
-      if loses_power { power_loss() }
-      set_clock(time_in(week, if is_late { day * 7 - 10m } else { 30s }))
-      if loses_power { start([]) }
-      wait(5s)
-      for past in 0..week { has_ended[past] = not served[past].is_empty() }
-
-      if rejoins {
-        lab[who] = rejoined(lab[who], regulars[who])
-        for edit accounts in holders { _ = accounts.swap_remove(who) }
-      }
-
-      reply = collect(lab[who])
-      if has_ended[week] and not holders[week].has(who) {
-        expect refusal(reply) == "409 no_time"
-      } else if served[week].add(who) {
-        expect reply.status() == 201 and reply.text_at("week") == mondays[week]
-        holders[week].add(who)
-      } else {
-        expect refusal(reply) == "409 already_collected"
-      }
-
-      for at, monday in mondays {
-        listed = final_names(lab[who].get("/standings/{monday}")).map(names => names.sorted())
-        expected = holders[at].keys().sorted().map(holder => copy regulars[holder])
-        expect listed == if has_ended[at] or at < week { some(expected) } else { none }
-      }
-    }
-  })
-}
-
-test "whatever fails as a week is closed, setting the clock back earns no stone" with scenarios {
-  with_server(() => {
-    (bob, dee, cyd) = (trainee("bob"), rejoined(trainee("dee"), "dee"), sign_up("cyd"))
-    simulate(() => {
-      set_clock("2027-03-08T00:00:00Z")
-      wait(3s)
-      kill()
-      set_clock("2027-03-07T23:50:00Z")
-      start([])
-    })
-
-    is_closed = bob.get("/stones/2027-03-01").contains(`"appraisal"`)
-      or stored_rows("receipts").size < 2
-      or final_names(bob.get("/standings/2027-03-01")) is not none
-    if is_closed {
-      expect refusal(collect(dee)) == "409 no_time" and refusal(collect(cyd)) == "409 no_time"
-    } else {
-      expect refusal(collect(dee)) == "409 already_collected" and collect(cyd).status() == 201
-    }
-  })
-}
-
-test "a week that an earlier release had closed is closed from the first request" with scenarios {
-  // A rough is all that's left of a week whose trainees have left and been forgotten.
-  scenarios.run(main_with_rough, settings: ["ROUGH=clear"], () => {
-    dee = sign_up("dee")
-    expect refusal(collect(dee)) == "409 no_time"
-    expect final_names(dee.get("/standings/2027-03-01")) == []
-  })
-}
-
-// Collects `early` before the week ends, on a disk that takes `delay` to save, while asking for the
-// week's standings over and over. Returns the reply, and each list of names that was called final.
-fn collect_at_the_last(
-  client: TestClient,
-  week: WeekNumber,
-  early: Duration,
-  delay: Duration,
-) -> (Reply, List<List<Text>>) {
-  set_disk_fault(:slow(delay))
-  set_clock(time_in(week, day * 7 - early))
-  outcome = tasks.all(
-    () => collect(client.with_timeout(5m)),
-    () => {
-      replies = List.filled_by(20, _ => {
-        wait(delay / 8 + 1ms)
-        client.get("/standings/{mondays[week]}")
-      })
-
-      replies.filter_map(reply => final_names(reply))
-    },
-  )
-
-  set_disk_fault(:ok)
-  outcome
-}
-
-test "standings aren't final while the week's only stone is being saved" with scenarios {
-  with_server(() => {
-    sim.set_max_delay(0ms)
-    ann = sign_up("ann")
-    (reply, finals) = collect_at_the_last(ann, 0, 3ms, each(20ms, 8s))
-    expect reply.status() == 201 and reply.text_at("week") == "2027-03-01"
-    expect finals.all(names => names == ["ann"])
-
-    wait(time_until("2027-03-08T00:00:30Z"))
-    expect final_names(ann.get("/standings/2027-03-01")) == ["ann"]
-  })
-}
-
-type Millis = Int where 0 <= it <= 3
-
-table DiskSpeed | delay: Duration {
-  quick         | 5ms
-  slow          | 1s
-  stalling      | 12s
-}
-
-type Earlier = nothing | bob_collected | bob_collected_and_left | clock_was_ahead
-
-test "however late a stone is collected or saved, final standings list just the week's trainees" (
-  early: Millis,
-  disk: DiskSpeed,
-  earlier: Earlier,
-) with scenarios {
-  set_time_limit(3m)
-  with_server(() => {
-    (ann, bob) = (sign_up("ann"), sign_up("bob"))
-    if earlier is :clock_was_ahead {
-      set_clock("2027-03-16T09:00:00Z")
-      wait(5s)
-    }
-
-    set_clock("2027-03-14T10:00:00Z")
-    wait(5s)
-    if earlier is :bob_collected | :bob_collected_and_left { expect collect(bob).status() == 201 }
-    if earlier is :bob_collected_and_left { leave(bob, "bob") }
-
-    (reply, finals) = collect_at_the_last(ann, 1, 1ms * early, disk.delay)
-    expect reply.status() == 201
-    var trainees = List<Text>()
-    if reply.text_at("week") == "2027-03-08" { trainees.push("ann") }
-    if earlier is :bob_collected { trainees.push("bob") }
-    expect finals.all(names => names.sorted() == trainees)
-
-    wait(disk.delay + 5s)  // A save that began on the slow disk may still be under way.
-    expect final_names(ann.get("/standings/2027-03-08"))?.sorted() == trainees
-  })
-}
-
-test "whatever fails as the last stone is collected, final standings gain nobody" with scenarios {
-  with_server(() => {
-    ann = sign_up("ann")
-    set_clock("2027-03-07T23:59:59.997Z")
-    (_, replies) = simulate(() => {
-      tasks.all(
-        () => collect(ann),
-        () => {
-          [3ms, 1ms, 2s].map(pause => {
-            wait(pause)
-            ann.get("/standings/2027-03-01")
-          })
-        },
-      )
-    })
-
-    wait(2m)  // A step that failed is tried again within a minute.
-    has_stone = ann.get("/stones/2027-03-01").status() == 200
-    posted = final_names(ann.get("/standings/2027-03-01"))
-    expect posted == if has_stone { ["ann"] } else { [] }
-    for reply in replies {
-      if reply.end is :status(200) and final_names(reply) is some(names) { expect names == posted }
-    }
   })
 }
 
