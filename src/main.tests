@@ -64,7 +64,7 @@ fn flaw(kind: Kind, x: Coordinate, y: Coordinate, z: Coordinate) -> Flaw {
   Flaw { kind, at: Point { x, y, z } }
 }
 
-// In the scene below, Ann sees the first through the loupe, and the second beneath a new face.
+// In scenes/privacy.tests, Ann sees the first through the loupe, and the second beneath a new face.
 const top_flaw = flaw(:cloud, 0, 0, 3_000)
 const side_flaw = flaw(:crystal, 3_500, 0, 0)
 

@@ -29,6 +29,22 @@ test "a design is queued as ordinary orders, and again adds only what's missing"
   })
 }
 
+test "canceling a cut doesn't bring back one that it made a design skip, but queuing again does"
+    with scenarios {
+  with_server(() => {
+    ann = ann_at()
+    deep = cut(ann, 0, 0, 8_000).text_at("id")
+    queued = queue(ann, steps(small))
+    expect queued.int_at("orders.size") == 24 and queued.int_at("skipped") == 1
+    expect cancel(ann, deep).status() == 204 and queue_size(ann) == 24
+
+    again = queue(ann, steps(small))
+    expect again.int_at("orders.size") == 1 and again.int_at("skipped") == 24
+    expect cut_at(again, "orders.0.work") == (0, 0, 7_280)
+    expect ann.get("/stones/current").int_at("planned_estimate.price") == 3_385
+  })
+}
+
 test "a cut that a design's earlier cuts leave nothing for takes no time" with scenarios {
   with_server(() => {
     queued = queue(ann_at(), steps(box))

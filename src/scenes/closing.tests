@@ -4,8 +4,8 @@ import server/scenarios {
 }
 import ../main { main_with_rough, with_server }
 import ./helpers {
-  WeekNumber, collect, final_names, mondays, refusal, rejoined, set_clock, sign_up, time_in,
-  trainee,
+  WeekNumber, collect, cut, final_names, mondays, refusal, refusal_in_full, rejoined, set_clock,
+  sign_up, start_order, time_in, trainee,
 }
 
 // Lets the first week end, and waits until 00:00:30.
@@ -26,6 +26,30 @@ type Regular = Int where 0 <= it < regulars.size
 
 // A trainee comes for a stone, with the clock set to the start or the end of one of those weeks.
 data Visit { week: WeekNumber, is_late: Bool, who: Regular, rejoins: Bool, loses_power: Bool }
+
+test "each refusal at the end of a week gives its own reason" with scenarios {
+  with_server(() => {
+    set_clock("2027-03-07T19:00:00Z")
+    ann = trainee("ann")
+    expect cut(ann, 0, 0, 7_000).status() == 201
+    second = cut(ann, 180, 0, 7_000).text_at("id")
+
+    set_clock("2027-03-07T20:30:00Z")
+    expect refusal_in_full(cut(ann, 90, 0, 7_000))
+      == "409 no_time: That wouldn't be finished before the appraisal."
+    expect refusal_in_full(start_order(ann, second))
+      == "409 no_time: Starting over would take your queue past the appraisal."
+    expect refusal_in_full(collect(ann))
+      == "409 already_collected: You already have this week's stone."
+    again = rejoined(ann, "ann")
+    expect refusal_in_full(collect(again))
+      == "409 already_collected: This name has already had this week's stone."
+
+    pass_midnight()
+    set_clock("2027-03-07T23:50:00Z")
+    expect refusal_in_full(collect(again)) == "409 no_time: This week has already been closed."
+  })
+}
 
 test "a closed week stays closed when the clock is set back, even across a crash" with scenarios {
   with_server(() => {

@@ -4,8 +4,8 @@ import tasks
 import server/scenarios { anonymous, becomes_true, day, move_clock, power_loss, start, stored_rows }
 import ../main { with_server }
 import ./helpers {
-  SentStep, box, collect, design_names, discard, leave, named, queue, queue_size, refusal, save,
-  sign_up, small, step, steps, trainee, trial,
+  SentStep, box, collect, design_names, discard, leave, named, queue, queue_size, refusal_in_full,
+  save, sign_up, small, step, steps, trainee, trial,
 }
 
 fn rings_of(repeats: [Int]) -> List<SentStep> { repeats.map(repeat => step(90, 0, 7_000, repeat)) }
@@ -36,7 +36,8 @@ test "a trainee keeps 20 designs at most, and none once they've left" with scena
   with_server(() => {
     (ann, bo) = (sign_up("ann"), sign_up("bo"))
     for at in 0..20 { expect save(ann, "gem-{at}", small).status() == 200 }
-    expect refusal(save(ann, "gem-20", small)) == "409 too_many_designs"
+    expect refusal_in_full(save(ann, "gem-20", small))
+      == "409 too_many_designs: You can keep 20 designs. Delete one first."
     overwritten = save(ann, "gem-0", box)
     expect overwritten.status() == 200
     expect ann.get("/designs").json_at("designs.0") == overwritten.body

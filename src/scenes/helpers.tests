@@ -142,6 +142,8 @@ pub fn discard(client: TestClient, name: Str) -> Reply { client.delete("/designs
 
 pub fn refusal(reply: Reply) -> Text { "{reply.status()} {reply.text_at("error")}" }
 
+pub fn refusal_in_full(reply: Reply) -> Text { "{refusal(reply)}: {reply.text_at("message")}" }
+
 // The angle, index and depth of the cut at this path.
 pub fn cut_at(reply: Reply, path: Str) -> (Int, Int, Int) {
   (reply.int_at("{path}.angle"), reply.int_at("{path}.index"), reply.int_at("{path}.depth"))

@@ -1,8 +1,11 @@
 // Queuing single cuts and inspections, canceling them, and what their work shows.
 import tasks
-import server/scenarios { becomes_true, day, move_clock, power_loss, start, wait }
+import server/scenarios { anonymous, becomes_true, day, move_clock, power_loss, start, wait }
 import ../main { with_server }
-import ./helpers { cancel, cut, cut_to_cubes, inspect, queued_ids, sign_up, start_order, trainee }
+import ./helpers {
+  ann_at, cancel, cut, cut_to_cubes, inspect, queue, queued_ids, sign_up, start_order, step, steps,
+  trainee, trial,
+}
 
 test "a cut takes two hours, even if the server is down for them" with scenarios {
   with_server(() => {
@@ -83,6 +86,19 @@ test "an order that can't be done is refused, with the reason" with scenarios {
     move_clock(day * 6 + 12h)  // That leaves three hours.
     expect inspect(ann, 0, 0).contains("no_time")
     expect cut(ann, 0, 0, 6_000).status() == 201
+  })
+}
+
+test "a missing token is refused first, then a bad cut, and then a bad week" with scenarios {
+  with_server(() => {
+    ann = ann_at()
+    expect cut(anonymous(), 181, 0, 7_000, "soon").status() == 401
+    for (angle, status) in [(181, 400), (0, 404)] {
+      expect cut(ann, angle, 0, 7_000, "soon").status() == status
+      body = steps([step(angle, 0, 7_000)])
+      expect queue(ann, body, "soon").status() == status
+      expect trial(ann, body, "soon").status() == status
+    }
   })
 }
 

@@ -7,8 +7,20 @@ import server/scenarios {
 import ../main { with_server }
 import ../samples
 import ./helpers {
-  WeekNumber, collect, cut, final_names, inspect, leave, mondays, set_clock, sign_up, time_in,
-  time_until, trainee,
+  WeekNumber, ann_at, collect, cut, final_names, inspect, leave, mondays, set_clock, sign_up,
+  time_in, time_until, trainee,
+}
+
+// Follows `next` to the end of a list, with one item on each page.
+fn pages_of_one(client: TestClient, path: Str, list: Str) -> List<Reply> {
+  var pages = List<Reply>(), from = ""
+  loop {
+    page = client.get("{path}?limit=1&from={from.percent_encode()}")
+    expect page.int_at("{list}.size") == 1
+    pages.push(page)
+    if not page.contains(`"next"`) { return pages }
+    from = page.text_at("next")
+  }
 }
 
 // Collects `early` before the week ends, on a disk that takes `delay` to save, while asking for the
@@ -117,6 +129,26 @@ test "the standings list a week's prices from the highest, until a trainee leave
       1m,
       () => stored_rows("benches").size == 2 and stored_rows("results").size == 2,
     )
+  })
+}
+
+test "past appraisals and tied standings are listed once each, a page at a time" with scenarios {
+  with_server(() => {
+    (ann, _, _) = (ann_at(), trainee("bob"), trainee("cyd"))
+    set_clock("2027-03-08T10:00:00Z")
+    expect collect(ann).status() == 201
+    set_clock("2027-03-15T10:00:00Z")
+    wait(5s)
+
+    past = pages_of_one(ann, "/appraisals", "appraisals")
+    expect past.map(page => page.text_at("appraisals.0.week")) == ["2027-03-08", "2027-03-01"]
+    tied = pages_of_one(ann, "/standings/2027-03-01", "standings")
+    expect tied.map(page => page.text_at("standings.0.trainee")).sorted() == ["ann", "bob", "cyd"]
+    expect Set.of(tied.map(page => page.int_at("standings.0.appraisal.price"))).size == 1
+
+    for path in ["/appraisals", "/standings/2027-03-01"] {
+      expect [200, 0, 201].map(limit => ann.get("{path}?limit={limit}").status()) == [200, 400, 400]
+    }
   })
 }
 

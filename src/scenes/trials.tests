@@ -3,8 +3,8 @@ import server/scenarios { day, move_clock, stored_rows, wait }
 import ../main { collect_from, main_with_rough, with_server }
 import ../samples
 import ./helpers {
-  ann_at, box, cut_at, inspect, queue, set_clock, sign_up, skipped_in, small, steps, trainee, trial,
-  with_key,
+  SentStep, ann_at, box, cut, cut_at, inspect, queue, queued_ids, refusal, replacing, set_clock,
+  sign_up, skipped_in, small, step, steps, trainee, trial, with_key,
 }
 
 test "a trial changes nothing, and shows the gem that queuing then makes" with scenarios {
@@ -95,5 +95,35 @@ test "a trial or a batch needs that week's stone" with scenarios {
       expect trial(client, steps(small), week).status() == 404
       expect queue(client, steps(small), week).status() == 404
     }
+  })
+}
+
+test "the way that a gem faces changes its light and its price, but not its weight" with scenarios {
+  with_server(() => {
+    ann = ann_at()
+    for (index, light, price) in [
+      (0, 655, 3_385),
+      (1, 645, 3_282),
+      (6, 688, 3_734),
+      (12, 655, 3_385),
+    ] {
+      tried = trial(ann, steps(small.map(ring => SentStep { ..ring, index })))
+      expect tried.int_at("estimate.weight_mg") == 789
+      expect tried.int_at("estimate.light") == light and tried.int_at("estimate.price") == price
+    }
+  })
+}
+
+test "a replacement that would be refused is tried without the cuts that it would drop"
+    with scenarios {
+  with_server(() => {
+    ann = ann_at()
+    (top, bottom) = (cut(ann, 0, 0, 7_000), cut(ann, 180, 0, 7_000))
+    body = replacing([step(0, 0, 7_000)])
+    tried = trial(ann, body)
+    expect tried.text_at("refusal") == "misses_stone"
+    expect tried.text_at("done_at") == top.text_at("due_at")
+    expect refusal(queue(ann, body)) == "409 misses_stone"
+    expect queued_ids(ann) == [top.text_at("id"), bottom.text_at("id")]
   })
 }
