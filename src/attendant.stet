@@ -1,5 +1,9 @@
-// What the lab does by itself as time passes: it finishes orders, and at the end of a week it
-// appraises the stones and forgets who collected them. The first of those closes the week.
+// What the lab does by itself as time passes. It has three jobs:
+// - `attend` finishes a bench's orders as they come due, and appraises its stone as the week ends.
+// - `forget_receipt` forgets a name that collected, once its week is over.
+// - `mark_each_week` saves the time as each week begins, in case nobody collected in the last.
+//
+// week_end.stet explains how they end a week between them.
 import tasks
 import server/http
 import server/jobs
@@ -29,26 +33,15 @@ pub fn add_to(edit router: http.Router<Text>) {
 // miss the weeks that come again after a clock that was ahead is put right.
 fn mark_each_week() {
   loop {
-    if weeks.containing(Clock.now()) != weeks.containing(database.state().saved_until) {
+    if weeks.containing(Clock.now()) != weeks.containing(database.state().all_stones_saved_before) {
       database.change(rules.no_caller(), (state, tx) => {
         tx.allow_when_full()
-        state.saved_until = tx.now
+        state.all_stones_saved_before = tx.now
       })
     }
 
     if tasks.sleep(1s) is not :woke { return }
   }
-}
-
-// Settles the past weeks of new data, or of an earlier release's. This comes before the first
-// request, since the clock may be set back into one of them.
-pub fn settle_old_weeks() {
-  if database.state().has_closed_old_weeks { return }
-  database.change(rules.no_caller(), (state, tx) => {
-    tx.allow_when_full()
-    state.close_old_weeks()
-    state.saved_until = tx.now
-  })
 }
 
 fn forget_receipt(edit state: State, edit tx: Tx, key: ReceiptKey) {

@@ -90,7 +90,7 @@ fn main() {
   // Check the settings first, since opening the data may upgrade it, and that can't be undone.
   http_config.validate(host)
   with settings.Given = settings.give(lab_roster), saved_state.Store = database.open(retries) {
-    attendant.settle_old_weeks()
+    state.upgrade_once()
     cores.each(config.core_count(port), _ => {
       http.serve(
         host,

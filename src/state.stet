@@ -1,7 +1,8 @@
 // The stored data. Every change to it has to pass `State.rules`, at the end of this file.
-part state_rules
+part state_rules, upgrade, week_end
 
 import server/private_rows { Private }
+import server/rules
 import server/saved_state { Tx }
 import server/store
 import ./access
@@ -57,16 +58,15 @@ pub type State {
   pub receipts: store.Table<ReceiptKey, (), store.InMemory, ReceiptIndexes> = store.Table(),
   pub designs: store.Table<DesignKey, Private<Design>> = store.Table(),
 
-  // The clock can be set back, so the end of a week in which anyone collected is saved here.
+  // These two say which weeks have ended, as week_end.stet explains.
   pub closed_weeks: store.Table<Week, ()> = store.Table(),
-  pub readonly has_closed_old_weeks: Bool = false,
+  pub all_stones_saved_before: Moment = Moment.epoch(),
 
-  // The time of a change that's made as each week begins. Changes are saved in the order of their
-  // times, so no stone from before it is still being saved.
-  pub saved_until: Moment = Moment.epoch(),
+  // Whether upgrade.stet has run on this data.
+  has_closed_old_weeks: Bool = false,
 }
 
-pub State is store.Tables
+pub State is store.Tables { all_stones_saved_before as "saved_until" }
 
 pub const database = saved_state.Database<State>.new()
 
@@ -78,34 +78,6 @@ pub fn State.rough_of(self, week: Week) -> Rough {
 pub fn State.has_rough(self, week: Week) -> Bool { @roughs.has(week) }
 
 pub fn State.add_rough(edit self, week: Week, take rough: Rough) { @roughs.insert(week, rough) }
-
-pub fn State.is_closed(self, week: Week) -> Bool { @closed_weeks.has(week) }
-
-pub fn State.close(edit self, week: Week) {
-  if not @is_closed(week) { @closed_weeks.insert(week, ()) }
-}
-
-// Whether the week's last stone has been collected and saved.
-pub fn State.has_all_stones(self, week: Week) -> Bool {
-  if @has_rough(week) { @is_closed(week) } else { week < weeks.containing(@saved_until) }
-}
-
-// Earlier releases saved no closed weeks, so this finds them by what those releases left: an
-// appraisal, or a rough with no trace of who collected it.
-pub fn State.close_old_weeks(edit self) {
-  appraised = Set.of(@results.all().keys().map(key => key.1))
-  var remembered = Set.of(@receipts.all().keys().map(key => key.1))
-  remembered.extend(@benches.all().keys().map(key => key.1))
-  for week in @roughs.all().keys() {
-    invariant every monday: Week {
-      if (old self).is_closed(monday) { @is_closed(monday) }
-    }
-
-    if appraised.has(week) or not remembered.has(week) { @close(week) }
-  }
-
-  @has_closed_old_weeks = true
-}
 
 pub spec fn State.rough_at(self, week: Week) -> Rough? { @roughs.row(week) }
 
@@ -120,7 +92,7 @@ pub spec fn State.looks_like(self, other: State) -> Bool {
     designs,
     closed_weeks,
     has_closed_old_weeks: _,
-    saved_until: _,
+    all_stones_saved_before: _,
   } = self
 
   same_weeks = every week: Week { closed_weeks.row(week) == other.closed_weeks.row(week) }
@@ -172,7 +144,7 @@ spec fn State.adds_no_late_stone(self, earlier: State, now: Moment) -> Bool {
   every key: BenchKey {
     is_new = earlier.benches.row(key) is none and @benches.row(key) is not none
     if is_new and earlier.has_all_stones(key.1) {
-      earlier.rough_at(key.1) is none and now < earlier.saved_until
+      earlier.rough_at(key.1) is none and now < earlier.all_stones_saved_before
     }
   }
 }
@@ -215,7 +187,7 @@ pub fn State.remove_member(edit self, edit tx: Tx, _member_id: Str) {
     designs: _,
     closed_weeks: _,
     has_closed_old_weeks: _,
-    saved_until: _,
+    all_stones_saved_before: _,
   } = self
 
   _ = @benches.remove_range(:under(tx.user_id))
@@ -236,7 +208,7 @@ pub State is saved_state.Stored {
       designs: _,
       closed_weeks: _,
       has_closed_old_weeks: _,
-      saved_until: _,
+      all_stones_saved_before: _,
     } = after
 
     keep_rough_rules(before, after, edit tx)
@@ -251,7 +223,7 @@ pub State is saved_state.Stored {
       proved require if before.is_valid() { after.is_valid() }
       proved require after.backdates_nothing(before, tx.now)
       proved require after.keeps_due_orders(before, tx.now)
-      proof weeks.later_time_is_in_no_earlier_week(before.saved_until, tx.now)
+      proof weeks.later_time_is_in_no_earlier_week(before.all_stones_saved_before, tx.now)
       proved require after.adds_no_late_stone(before, tx.now)
     }
   }

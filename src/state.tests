@@ -232,8 +232,9 @@ test "an appraisal closes its week, and so does forgetting a name" {
 }
 
 test "a change vouches only for its own time" {
-  expect rule_broken(by(""), (state, _) => state.saved_until = weeks.end_of(week)) is none
-  expect rule_broken(by(""), (state, _) => state.saved_until = weeks.end_of(week) + 1ms)
+  expect rule_broken(by(""), (state, _) => state.all_stones_saved_before = weeks.end_of(week))
+    is none
+  expect rule_broken(by(""), (state, _) => state.all_stones_saved_before = weeks.end_of(week) + 1ms)
     == "a change vouches only for its own time"
 }
 

@@ -98,7 +98,7 @@ fn keep_receipt_rules(before: State, after: State, edit tx: Tx) {
   proved require kept_enrolled
 }
 
-// A week is closed before anything that treats it as over is saved, and for good.
+// When a week has to be closed, and what that rules out. week_end.stet gives the reasons.
 fn keep_closing_rules(before: State, after: State, edit tx: Tx) {
   State { benches, results, receipts, closed_weeks, .. } = after
 
@@ -127,7 +127,8 @@ fn keep_closing_rules(before: State, after: State, edit tx: Tx) {
   kept_forgetting_closes = tx.keeps_rule("forgetting a name closes its week", forgetting_closes)
   proved require kept_forgetting_closes
 
-  true_time = after.saved_until == before.saved_until or after.saved_until == tx.now
+  true_time = after.all_stones_saved_before == before.all_stones_saved_before
+    or after.all_stones_saved_before == tx.now
   kept_true_time = tx.keeps_rule("a change vouches only for its own time", true_time)
   proved require kept_true_time
 }
