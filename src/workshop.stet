@@ -2,6 +2,8 @@
 import error
 import json { Json }
 import server/http { Created, Reply, Request, Response, SignedIn }
+import server/marks
+import server/saved_state { Tx }
 import server/verbs { Verbs }
 import ./access { Viewer }
 import ./bench { Batch, Bench, Order, Refusal, Work }
@@ -96,6 +98,24 @@ fn read_bench<T: Copy + Owned>(
   })
 }
 
+// Makes a change to the caller's bench. The change's own time says which week is "current".
+fn write_bench(
+  caller: SignedIn<Text>,
+  request: Request,
+  week: Str,
+  change: pure fn(
+    edit State,
+    edit Tx,
+    Viewer,
+    Week,
+  ) -> Response fails error.Error allowing marks.InTx,
+) -> Response {
+  database.write(request, caller, (state, tx) => {
+    monday = error.found(weeks.parse(week, tx.now))
+    change(edit state, edit tx, access.writer_for(tx), monday)
+  })
+}
+
 fn order_cut(caller: SignedIn<Text>, request: Request, week: Str, cut: Cut) -> Response {
   place_order(caller, request, week, :cut(cut))
 }
@@ -110,10 +130,9 @@ fn order_inspection(
 }
 
 fn place_order(caller: SignedIn<Text>, request: Request, week: Str, work: Work) -> Response {
-  database.write(request, caller, (state, tx) => {
+  write_bench(caller, request, week, (state, tx, viewer, monday) => {
     order = Order { id: tx.new_id(), work, placed_at: tx.now }
-    monday = error.found(weeks.parse(week, tx.now))
-    Created(add_to_queue(edit state, access.writer_for(tx), monday, order)).respond()
+    Created(add_to_queue(edit state, viewer, monday, order)).respond()
   })
 }
 
@@ -154,9 +173,7 @@ fn order_batch(
   week: Str,
   wanted: BatchRequest,
 ) -> Response {
-  database.write(request, caller, (state, tx) => {
-    monday = error.found(weeks.parse(week, tx.now))
-    viewer = access.writer_for(tx)
+  write_bench(caller, request, week, (state, tx, viewer, monday) => {
     batch = wanted.batch(state, viewer)
     ids = batch.cuts.map(_ => tx.new_id())
     Created(add_batch(edit state, viewer, monday, batch, ids, tx.now)).respond()
@@ -212,9 +229,8 @@ pub fn trial_of(
 }
 
 fn cancel(caller: SignedIn<Text>, request: Request, week: Str, id: Str) -> Response {
-  database.write(request, caller, (state, tx) => {
-    monday = error.found(weeks.parse(week, tx.now))
-    take_off_queue(edit state, access.writer_for(tx), monday, id, tx.now)
+  write_bench(caller, request, week, (state, tx, viewer, monday) => {
+    take_off_queue(edit state, viewer, monday, id, tx.now)
     http.empty(204)
   })
 }
@@ -238,9 +254,8 @@ pub fn take_off_queue(edit state: State, viewer: Viewer, week: Week, id: Str, no
 pub data Queue is Json { queue: List<QueuedOrder> }
 
 fn start(caller: SignedIn<Text>, request: Request, week: Str, id: Str) -> Response {
-  database.write(request, caller, (state, tx) => {
-    monday = error.found(weeks.parse(week, tx.now))
-    http.json_of(200, move_to_front(edit state, access.writer_for(tx), monday, id, tx.now))
+  write_bench(caller, request, week, (state, tx, viewer, monday) => {
+    http.json_of(200, move_to_front(edit state, viewer, monday, id, tx.now))
   })
 }
 
