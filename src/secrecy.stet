@@ -16,8 +16,7 @@ type Outcome = collected(Collected) | opened(Bench) | caught_up | refused(error.
 
 fn outcome_of(use: Use, edit state: State, viewer: Viewer, week: Week, now: Moment) -> Outcome {
   match use {
-    :hand_out =>
-      :collected(workshop.hand_out(edit state, viewer, week) catch e { return :refused(e) })
+    :hand_out => :collected(workshop.hand_out(edit state, viewer, week))
     :bench_as_of =>
       :opened(workshop.bench_as_of(state, viewer, week, now) catch e { return :refused(e) })
     :catch_up => {

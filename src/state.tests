@@ -280,7 +280,26 @@ test "a stone that's older than receipts still counts for its account" {
   state.add_rough(week, the_rough())
   put_bench(edit state, "ann")
   ann = access.writer_for(by("ann", week.start_of_day()))
-  expect workshop.hand_out(edit state, ann, week) fails error.Error { status: 409, .. }
+  expect workshop.check_may_collect(state, ann, names.key_of("ann"), week) fails error.Error {
+    status: 409,
+    ..,
+  }
+}
+
+// A scene can't hold the attendant between closing a week and forgetting a name.
+test "in a closed week, a name that rejoined is out of time even before it's forgotten" {
+  var state = lab()
+  state.close(week)
+  (holder, rejoined) = (access.writer_for(by("ann")), access.writer_for(by("ann again")))
+  expect workshop.check_may_collect(state, holder, names.key_of("ann"), week) fails error.Error {
+    code: "already_collected",
+    ..,
+  }
+
+  expect workshop.check_may_collect(state, rejoined, names.key_of("ann"), week) fails error.Error {
+    code: "no_time",
+    ..,
+  }
 }
 
 test "an earlier release's week is closed if it has an appraisal, or no trace of who collected" {

@@ -37,29 +37,24 @@ pub data Collected is Json { week: Week, appraisal_at: Moment }
 fn collect(caller: SignedIn<Text>, request: Request) -> Response {
   database.write(request, caller, (state, tx) => {
     name = access.writer_name(tx) else panic("a write is refused once its account is gone")
-    if not roster.is_enrolled(name) {
-      fail error.forbidden("Your name isn't on the lab's roster.", code: "not_enrolled")
-    }
+    (viewer, week) = (access.writer_for(tx), weeks.containing(tx.now))
+    check_may_collect(state, viewer, name, week)
 
-    week = weeks.containing(tx.now)
     if not state.has_rough(week) { state.add_rough(week, rough.invent()) }
-
-    collected = hand_out(edit state, access.writer_for(tx), week)
-    sign_receipt(edit state, name, week)
-    Created(collected).respond()
+    state.receipts.insert((name, week), ())
+    Created(hand_out(edit state, viewer, week)).respond()
   })
 }
 
-fn sign_receipt(edit state: State, name: NameKey, week: Week) {
-  if state.receipts.has((name, week)) {
-    fail error.conflict("This name has already had this week's stone.", code: "already_collected")
+// These are all of the reasons to refuse a stone. Several may apply, and the first is the answer,
+// so their sequence matters. In a closed week, an account that has the stone gets
+// `already_collected`. But a name that left and rejoined gets `no_time`, and so its answer doesn't
+// depend on whether the attendant has forgotten its receipt yet.
+pub fn check_may_collect(state: State, viewer: Viewer, name: NameKey, week: Week) {
+  if not roster.is_enrolled(name) {
+    fail error.forbidden("Your name isn't on the lab's roster.", code: "not_enrolled")
   }
 
-  state.receipts.insert((name, week), ())
-}
-
-// Gives the viewer the week's rough, which has to have been invented.
-pub fn hand_out(edit state: State, viewer: Viewer, week: Week) -> Collected {
   if state.benches.has(viewer.key(week)) {
     fail error.conflict("You already have this week's stone.", code: "already_collected")
   }
@@ -68,6 +63,13 @@ pub fn hand_out(edit state: State, viewer: Viewer, week: Week) -> Collected {
     fail error.conflict("This week has already been closed.", code: "no_time")
   }
 
+  if state.receipts.has((name, week)) {
+    fail error.conflict("This name has already had this week's stone.", code: "already_collected")
+  }
+}
+
+// Gives the viewer the week's rough, which has to have been invented.
+pub fn hand_out(edit state: State, viewer: Viewer, week: Week) -> Collected {
   appraisal_at = weeks.end_of(week)
   access.save_bench(edit state, viewer, week, Bench(state.rough_of(week), appraisal_at))
   Collected { week, appraisal_at }
