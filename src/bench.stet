@@ -87,7 +87,7 @@ pub fn Bench.new(rough: Rough, closes_at: Moment) -> Bench {
   Bench { stone: rough.stone, closes_at }
 }
 
-pub type Refusal = no_time | misses_stone | no_such_order
+pub type Refusal = no_time | no_time_to_start_over | misses_stone | no_such_order
 
 // Adds an order to the queue, and returns when it will be finished.
 pub fn Bench.place(edit self, take order: Order) -> Moment {
@@ -156,7 +156,7 @@ pub fn Bench.start(edit self, id: Str, now: Moment) {
     none => fails :no_such_order
     some(0) => succeeds and identical(self, old self)
     some(at) => if end_of(with_first(old @queue, at), max(old @free_at, now)) > old @closes_at {
-      fails :no_time
+      fails :no_time_to_start_over
     } else {
       succeeds and @queue == with_first(old @queue, at) and @free_at == max(old @free_at, now)
     }
@@ -174,7 +174,7 @@ pub fn Bench.start(edit self, id: Str, now: Moment) {
 
   queue = @queue[at..at + 1] + @queue[..at] + @queue[at + 1..]
   free_at = max(@free_at, now)
-  if last_finish(queue, free_at) > @closes_at { fail Refusal.no_time }
+  if last_finish(queue, free_at) > @closes_at { fail Refusal.no_time_to_start_over }
 
   @queue = queue
   @free_at = free_at

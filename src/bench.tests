@@ -107,7 +107,7 @@ test "an order isn't started if the time that's lost would leave work undone at 
   var bench = new_bench()
   _ = (bench.ask("a", look_from(0), 17h), bench.ask("b", cut_top(6_000), 17h))
   before = copy bench
-  expect bench.start("b", opening + 18h + 1ms) fails :no_time
+  expect bench.start("b", opening + 18h + 1ms) fails :no_time_to_start_over
   bench.start("a", opening + 20h)
   expect bench == before
 
@@ -378,7 +378,7 @@ test "starting agrees with working hour by hour, and never changes the planned s
         if model.waiting.is_empty() { continue }
         (before, started) = (copy bench, model.started(turn % model.waiting.size))
         if started.outcome().any(((_, at)) => at > bench.closes_at) {
-          expect bench.start(started.waiting[0].id, model.now) fails :no_time
+          expect bench.start(started.waiting[0].id, model.now) fails :no_time_to_start_over
           expect bench == before
         } else {
           bench.start(started.waiting[0].id, model.now)

@@ -277,11 +277,7 @@ pub fn move_to_front(edit state: State, viewer: Viewer, week: Week, id: Str, now
   }
 
   var bench = bench_as_of(state, viewer, week, now)
-  bench.start(id, now) catch refusal {
-    if refusal is not :no_time { fail explained(refusal) }
-    fail error.conflict("Starting over would take your queue past the appraisal.", code: "no_time")
-  }
-
+  bench.start(id, now) catch refusal { fail explained(refusal) }
   queue = report.queue_at(bench)
   access.save_bench(edit state, viewer, week, bench)
   Queue { queue }
@@ -297,6 +293,8 @@ pub fn bench_as_of(state: State, viewer: Viewer, week: Week, now: Moment) -> Ben
 pub fn explained(refusal: Refusal) -> error.Error {
   match refusal {
     :no_time => error.conflict("That wouldn't be finished before the appraisal.", code: "no_time")
+    :no_time_to_start_over =>
+      error.conflict("Starting over would take your queue past the appraisal.", code: "no_time")
     :misses_stone =>
       error.conflict("The lap wouldn't reach the stone. Cut deeper.", code: "misses_stone")
     :no_such_order => error.not_found("That order isn't in the queue.")
