@@ -25,7 +25,7 @@ pub fn Bench.try_batch(self, batch: Batch, now: Moment) -> Trial {
     == if @kept_by(batch).is_empty() and unskipped(result.cuts).is_empty() {
       now
     } else {
-      end_of_cuts(unskipped(result.cuts).size, end_of(@kept_by(batch), @free_at), now)
+      end_of_cuts(unskipped(result.cuts).size, end_of_queue(@kept_by(batch), @free_at), now)
     }
 
   // There are just two reasons to refuse a batch.
@@ -85,7 +85,7 @@ pub fn Bench.place_batch(edit self, batch: Batch, ids: [Text], now: Moment) -> S
   }
 
   claim if succeeds {
-    @planned_planes() == tried.stone.planes and end_of(@queue, @free_at) == tried.done_at
+    @planned_planes() == tried.stone.planes and end_of_queue(@queue, @free_at) == tried.done_at
   }
 
   claim self == Bench { ..old self, queue: @queue }
@@ -100,7 +100,7 @@ pub fn Bench.place_batch(edit self, batch: Batch, ids: [Text], now: Moment) -> S
   var queue = copy kept
   for at, cut in needed {
     invariant queue == kept + as_orders(needed[..at], ids, now)
-    invariant end_of(queue, @free_at) == end_of_cuts(at, end_of(kept, @free_at), now)
+    invariant end_of_queue(queue, @free_at) == end_of_cuts(at, end_of_queue(kept, @free_at), now)
     invariant planes_of(queue) == planes_of(kept) + planes_cut_by(needed[..at])
 
     queue.push(Order { id: ids[at], work: :cut(cut), placed_at: now })
@@ -146,28 +146,4 @@ fn try_cuts(edit stone: Stone, cuts: [Cut]) -> List<TriedCut> {
 
 pub fn unskipped(cuts: [TriedCut]) -> List<Cut> {
   cuts.filter_map(tried => if tried.is_skipped { none } else { tried.cut })
-}
-
-// An order for each of these cuts, placed at `now`.
-pub spec fn as_orders(cuts: [Cut], ids: [Text], now: Moment) -> [Order] {
-  claim result.size == cuts.size
-  claim every at, order in result { order.work == :cut(cuts[at]) and order.placed_at == now }
-
-  last = cuts.last() else return []
-  earlier = cuts[..cuts.size - 1]
-  as_orders(earlier, ids, now)
-    + [Order { id: ids.get(earlier.size) else "", work: :cut(last), placed_at: now }]
-}
-
-// When a bench that's free at `free_at` will have finished this many cuts that are placed at `now`.
-spec fn end_of_cuts(count: Int, free_at: Moment, now: Moment) -> Moment {
-  if count <= 0 { free_at } else { max(end_of_cuts(count - 1, free_at, now), now) + 2h }
-}
-
-spec fn planes_of(orders: [Order]) -> [Plane] { orders.filter_map(order => order.work.plane()) }
-
-spec fn planes_cut_by(cuts: [Cut]) -> [Plane] { cuts.filter_map(cut => Work.cut(cut).plane()) }
-
-spec fn inspections_in(orders: [Order]) -> [Order] {
-  orders.filter(order => order.work is :inspection(_))
 }

@@ -1,6 +1,6 @@
 // One trainee's work on one week's stone. Orders are carried out one at a time, from the front of
 // the queue.
-part batch, proofs/bench, proofs/unfound
+part batch, proofs/bench, proofs/bench_terms, proofs/unfound
 
 import json { Json }
 import server/store
@@ -91,7 +91,7 @@ pub type Refusal = no_time | no_time_to_start_over | misses_stone | no_such_orde
 
 // Adds an order to the queue, and returns when it will be finished.
 pub fn Bench.place(edit self, take order: Order) -> Moment {
-  spec promised = end_of(old @queue + [old order], old @free_at)
+  spec promised = end_of_queue(old @queue + [old order], old @free_at)
   spec has_time = promised <= old @closes_at and old @appraisal is none
   spec misses = (old order).work is :cut(cut)
     and not Shape((old self).planned_stone()).is_reached_by(cut.plane())
@@ -134,12 +134,16 @@ pub fn Bench.cancel(edit self, id: Str, now: Moment) {
 
   // The next order gets none of the time that was spent, but the work ends no later.
   claim if (old @queue).first()?.id == id { @free_at >= now } else { @free_at == old @free_at }
-  claim end_of(@queue, @free_at) <= end_of(old @queue, old @free_at)
+  claim end_of_queue(@queue, @free_at) <= end_of_queue(old @queue, old @free_at)
 
   at = @queue.find_where(order => order.id == id) else fail Refusal.no_such_order
   proof ends_sooner_without(@queue, at, @free_at)
   proof ends_after_first(@queue, @free_at)
-  proof ends_sooner_if_free_sooner(@queue[1..], max(@free_at, now), end_of(@queue[..1], @free_at))
+  proof ends_sooner_if_free_sooner(
+    @queue[1..],
+    max(@free_at, now),
+    end_of_queue(@queue[..1], @free_at),
+  )
   if at == 0 { @free_at = max(@free_at, now) }
   _ = @queue.remove(at)
   check_closed(@planned_stone())
@@ -155,7 +159,8 @@ pub fn Bench.start(edit self, id: Str, now: Moment) {
   claim match (old @queue).find_where(order => order.id == id) {
     none => fails :no_such_order
     some(0) => succeeds and identical(self, old self)
-    some(at) => if end_of(with_first(old @queue, at), max(old @free_at, now)) > old @closes_at {
+    some(at) => if end_of_queue(with_first(old @queue, at), max(old @free_at, now))
+        > old @closes_at {
       fails :no_time_to_start_over
     } else {
       succeeds and @queue == with_first(old @queue, at) and @free_at == max(old @free_at, now)
@@ -211,7 +216,7 @@ pub fn Bench.work_until(edit self, now: Moment, rough: Rough) {
 fn Bench.finish_first(edit self, rough: Rough) {
   require not @queue.is_empty()
 
-  claim @queue == (old @queue)[1..] and @free_at == end_of((old @queue)[..1], old @free_at)
+  claim @queue == (old @queue)[1..] and @free_at == end_of_queue((old @queue)[..1], old @free_at)
   claim @finished.last() is some(done)
     and @finished == old @finished + [done]
     and done.order == (old @queue)[0]
@@ -279,7 +284,7 @@ fn finish_time(order: Order, free_at: Moment) -> Moment {
 }
 
 fn last_finish(orders: [Order], free_at: Moment) -> Moment {
-  claim result == end_of(orders, free_at)
+  claim result == end_of_queue(orders, free_at)
 
   var end = free_at
   for order in orders { end = finish_time(order, end) }
@@ -304,8 +309,8 @@ fn Bench.next_finish(self) -> Moment? { finish_time(try @queue.first(), @free_at
 // When each order in the queue will be finished.
 pub fn Bench.schedule(self) -> List<Moment> {
   claim result.size == @queue.size
-  claim every at, time in result { time == end_of(@queue[..at + 1], @free_at) }
-  claim if result.last() is some(time) { time == end_of(@queue, @free_at) }
+  claim every at, time in result { time == end_of_queue(@queue[..at + 1], @free_at) }
+  claim if result.last() is some(time) { time == end_of_queue(@queue, @free_at) }
 
   var times = List<Moment>()
   for order in @queue { times.push(finish_time(order, times.last() else @free_at)) }
@@ -347,87 +352,4 @@ pub fn Bench.continues(self, earlier: Bench) -> Bool {
 pub fn Bench.is_on_time(self, earlier: Bench?, now: Moment) -> Bool {
   (@appraisal == earlier?.appraisal or @closes_at <= now)
     and every at in (earlier?.finished.size else 0)..@finished.size { @finished[at].at <= now }
-}
-
-// Whether each order that isn't among the earlier ones is timed from `now`.
-pub spec fn Bench.backdates_nothing(self, earlier: [Order], now: Moment) -> Bool {
-  every order in @orders() { order.placed_at == now or earlier.has(order) }
-}
-
-// Whether this bench still has each of the earlier one's orders whose time had come by `now`.
-pub spec fn Bench.keeps_due_orders(self, earlier: Bench, now: Moment) -> Bool {
-  count = earlier.finished_by(now)
-  @orders().first_items(count) == earlier.orders().first_items(count)
-}
-
-// How many orders will have been finished by `now`.
-spec fn Bench.finished_by(self, now: Moment) -> Int {
-  @finished.size + count_due(@queue, @free_at, now)
-}
-
-// The stone is the rough less the finished cuts, every flaw that was found is one of the rough's,
-// and any appraisal is that of this stone with all of the rough's flaws.
-pub spec fn Bench.is_made_from(self, rough: Rough) -> Bool {
-  opaque
-
-  @stone.planes == rough.stone.planes + @finished.filter_map(done => done.order.work.plane())
-    and @finished.all(done => done.found.all(flaw => rough.hidden_flaws().has(flaw)))
-    and (@appraisal is none or @appraisal?.valuation == true_value(@stone, rough))
-}
-
-// The stone that the queue will leave has been sliced, and its faces closed.
-pub spec fn Bench.plan_is_closed(self) -> Bool {
-  every plan: Stone {
-    if plan.planes == @planned_planes() { closed_shape(plan) is not none }
-  }
-}
-
-// Whether the two queues will leave stones with the same planes, in whatever order.
-pub spec fn Bench.has_plan_of(self, other: Bench) -> Bool {
-  every plane: Plane {
-    @planned_planes().has(plane) == other.planned_planes().has(plane)
-  }
-}
-
-spec fn Bench.planned_planes(self) -> [Plane] {
-  @stone.planes + @queue.filter_map(order => order.work.plane())
-}
-
-// These two are only for proofs, to which an optional is none if the call panics.
-fn closed_shape(stone: Stone) -> Shape? { Shape(stone) }
-
-fn true_value(stone: Stone, rough: Rough) -> Valuation? {
-  valuation.of(stone, rough.hidden_flaws())
-}
-
-spec fn Bench.found_flaws(self) -> [Flaw] { @finished.flat_map(done => done.found) }
-
-// Every order that was accepted and not canceled, whether it's finished or still waiting.
-pub spec fn Bench.orders(self) -> [Order] { @finished.map(done => done.order) + @queue }
-
-// Whether each order whose time has come has been finished, as it has after `work_until(now)`.
-pub spec fn Bench.is_caught_up(self, now: Moment) -> Bool {
-  @queue.is_empty() or now < end_of(@queue[..1], @free_at)
-}
-
-// When a bench that's free at `free_at` will have finished all of these orders.
-spec fn end_of(orders: [Order], free_at: Moment) -> Moment {
-  claim result >= free_at
-
-  last = orders.last() else return free_at
-  max(end_of(orders[..orders.size - 1], free_at), last.placed_at) + last.work.duration()
-}
-
-// These orders, with the one at `at` moved to the front.
-spec fn with_first(orders: [Order], at: Int) -> [Order] {
-  require 0 <= at < orders.size
-
-  [orders[at]] + orders.without(at)
-}
-
-spec fn count_due(orders: [Order], free_at: Moment, now: Moment) -> Int {
-  claim 0 <= result <= orders.size
-
-  if orders.is_empty() or now < end_of(orders[..1], free_at) { return 0 }
-  1 + count_due(orders[1..], end_of(orders[..1], free_at), now)
 }

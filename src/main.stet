@@ -15,14 +15,16 @@ import ./access
 import ./accounts
 import ./attendant
 import ./bench
-import ./honesty
 import ./roster
 import ./rough
 import ./saved_designs
-import ./secrecy
 import ./standings
 import ./state { database }
 import ./workshop
+
+// Nothing in proofs/ ever runs. These two are imported so that they're proved with the program.
+import ./proofs/honesty
+import ./proofs/secrecy
 
 // A bench or a design can only be read for its owner, once they've signed in or in a change that's
 // made for them. That takes this claim and those in access.stet.
@@ -31,7 +33,7 @@ claim never uses private_rows.read_as except [access.viewer_for, access.writer_f
 // So every bench that's saved meets each `proved require` in `save_bench`.
 claim never uses private_rows.Private.new except [access.save_bench, access.save_design]
 
-// Nothing else can read a rough, and secrecy.stet proves that these give away no unfound flaw.
+// Nothing else can read a rough, and proofs/secrecy.stet shows that these reveal no unfound flaw.
 claim never uses state.State.rough_of except [
   workshop.hand_out,
   workshop.bench_as_of,

@@ -2,13 +2,13 @@
 // that's saved or sent. It covers the three functions that main.stet lets read a rough, so add a
 // case to `Use` for any other. Nothing calls this code.
 import error
-import ./access { Viewer }
-import ./attendant
-import ./bench { Bench }
-import ./rough { Rough }
-import ./state { State }
-import ./weeks { Week }
-import ./workshop { Collected }
+import ../access { Viewer }
+import ../attendant
+import ../bench { Bench }
+import ../rough { Rough }
+import ../state { State }
+import ../weeks { Week }
+import ../workshop { Collected }
 
 pub type Use = hand_out | bench_as_of | catch_up
 

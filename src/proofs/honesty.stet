@@ -1,10 +1,10 @@
 // Proves that a trial tells the truth about what queuing would do. Nothing calls this code.
-import ./access { Viewer }
-import ./bench { Batch }
-import ./report
-import ./state { State }
-import ./weeks { Week }
-import ./workshop
+import ../access { Viewer }
+import ../bench { Batch }
+import ../report
+import ../state { State }
+import ../weeks { Week }
+import ../workshop
 
 // Queuing at the moment of a trial gets the trial's refusal, and changes nothing. Or, if there was
 // none, it saves the trial's cuts, with its finishing time and its estimate.
