@@ -35,20 +35,24 @@ pub fn queuing_does_as_tried(
   saved = access.find_bench(state, viewer, week) else return proof_only(false)
   shown = report.of(week, saved)
   spec added = bench.unskipped(tried.cuts.map(cut => cut.tried()))
-  prove tried.refusal is none
-  prove queued.orders.size == added.size and queued.skipped == tried.cuts.size - added.size
-  prove queued.orders == shown.queue.last_items(added.size)
-  prove every at, order in queued.orders { order.work == :cut(added[at]) }
+  spec was_allowed = tried.refusal is none
+  spec counts_agree =
+    queued.orders.size == added.size and queued.skipped == tried.cuts.size - added.size
+  spec is_saved = queued.orders == shown.queue.last_items(added.size)
+  spec cuts_agree = every at, order in queued.orders { order.work == :cut(added[at]) }
+  spec times_agree = shown.queue.last()?.due_at == tried.done_at
+  spec estimates_agree = shown.planned_estimate == tried.estimate
+
+  // The result is what's claimed. The prover gives up on all of it at once, so these steps take it
+  // through the same facts one at a time.
+  prove was_allowed
+  prove counts_agree
+  prove is_saved
+  prove cuts_agree
   prove saved.schedule().last() == tried.done_at
-  prove shown.queue.last()?.due_at == tried.done_at
-  prove shown.planned_estimate == tried.estimate
+  prove times_agree
+  prove estimates_agree
   proof_only(
-    tried.refusal is none
-      and queued.orders.size == added.size
-      and queued.skipped == tried.cuts.size - added.size
-      and queued.orders == shown.queue.last_items(added.size)
-      and shown.queue.last()?.due_at == tried.done_at
-      and shown.planned_estimate == tried.estimate
-      and every at, order in queued.orders { order.work == :cut(added[at]) },
+    was_allowed and counts_agree and is_saved and cuts_agree and times_agree and estimates_agree
   )
 }
