@@ -1,13 +1,11 @@
 // A design describes a whole gem in a few steps, each of which is a ring of like cuts.
 import json { Json }
-import ./lap { Angle, Cut, Depth, Index }
-
-// The gear that turns the stone has this many teeth.
-const teeth = 96
+import ./lap { Angle, Cut, Depth, Index, teeth }
 
 // As many as fit in a week.
 const max_cuts = 84
 
+// A condition's message can't name a constant, so this one and the next spell out their numbers.
 pub type Repeat = Int where 1 <= it <= teeth and teeth % it == 0, "must be a positive divisor of 96"
 
 // It stands for `repeat` cuts, which are spaced evenly around the stone, beginning at `index`.

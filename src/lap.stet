@@ -3,7 +3,7 @@
 //
 // Lengths are in micrometres. The stone's centre is the origin, and z points up.
 import json { Json }
-import math { pi }
+import math { pi, tau }
 import vectors { Vec3, vec3 }
 
 // How far from the centre the lap rests. A cut's depth is measured from there.
@@ -18,8 +18,11 @@ pub const unit = 10_000
 // Degrees from straight up. 0 is the top of the stone, 90 is its side and 180 is its bottom.
 pub type Angle = Int where 0 <= it <= 180
 
-// A tooth of the 96-tooth gear that turns the stone. 0 faces along x, and 24 along y.
-pub type Index = Int where 0 <= it < 96
+// The gear that turns the stone has this many teeth.
+pub const teeth = 96
+
+// A tooth of that gear. 0 faces along x, and a quarter of the way round faces along y.
+pub type Index = Int where 0 <= it < teeth
 
 pub type Depth = Int where 0 <= it <= reach - core_radius
 
@@ -62,7 +65,7 @@ pub fn direction(angle: Angle, index: Index) -> Direction {
 }
 
 fn unrounded_direction(angle: Angle, index: Index) -> (F64, F64, F64) {
-  (tilt, turn) = (F64(angle) * pi / 180.0, F64(index) * pi / 48.0)
+  (tilt, turn) = (F64(angle) * pi / 180.0, F64(index) * tau / F64(teeth))
   (tilt.sin() * turn.cos() * F64(unit), tilt.sin() * turn.sin() * F64(unit), tilt.cos() * F64(unit))
 }
 

@@ -2,7 +2,7 @@
 import random
 import server/store
 import ./flaws { Flaw, Kind, count_per_kind }
-import ./lap { Cut, Point }
+import ./lap { Cut, Point, teeth }
 import ./stone { Stone }
 
 // The flaws are private, so that main.stet can list the code that sees them.
@@ -37,11 +37,11 @@ const belts = [(12, 2), (40, 5), (72, 7), (108, 7), (140, 5), (168, 2)]
 pub fn pebble(seed: u64) -> Stone {
   var stone = Stone {}, rng = random.new(seed)
   for (angle, count) in belts {
-    first = rng.below(96)
+    first = rng.below(teeth)
     for at in 0..count {
       cut = Cut {
         angle: angle + rng.between(-10, 10),
-        index: (first + at * 96 / count + rng.below(6)) % 96,
+        index: (first + at * teeth / count + rng.below(6)) % teeth,
         depth: rng.between(2_600, 3_900),
       }
 

@@ -49,7 +49,10 @@ fn keep(edit state: State, viewer: Viewer, name: Name, design: Design) {
 
   is_new = not state.designs.has(viewer.design_key(name))
   if is_new and state.designs.count_under(viewer.trainee()) >= max_kept {
-    fail error.conflict("You can keep 20 designs. Delete one first.", code: "too_many_designs")
+    fail error.conflict(
+      "You can keep {max_kept} designs. Delete one first.",
+      code: "too_many_designs",
+    )
   }
 
   access.save_design(edit state, viewer, name, design)
