@@ -3,7 +3,7 @@
 // route or job can break it.
 part of state
 
-// A week's rough is saved with its first bench.
+// Everyone who collects in one week gets the same rough.
 fn keep_rough_rules(before: State, after: State, edit tx: Tx) {
   State { roughs, .. } = after
 

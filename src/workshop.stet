@@ -100,17 +100,15 @@ fn read_bench<T: Copy + Owned>(
   })
 }
 
+type BenchChange =
+  pure fn(edit State, edit Tx, Viewer, Week) -> Response fails error.Error allowing marks.InTx
+
 // Makes a change to the caller's bench. The change's own time says which week is "current".
 fn write_bench(
   caller: SignedIn<Text>,
   request: Request,
   week: Str,
-  change: pure fn(
-    edit State,
-    edit Tx,
-    Viewer,
-    Week,
-  ) -> Response fails error.Error allowing marks.InTx,
+  change: BenchChange,
 ) -> Response {
   database.write(request, caller, (state, tx) => {
     monday = error.found(weeks.parse(week, tx.now))
