@@ -1,5 +1,5 @@
 // The Slow Gem Cutter: an idle workshop where trainees grind faces onto a rough stone. NOTES.md
-// lists what must always hold, and README.md says what checks each rule.
+// lists what must always hold, and README.md says what's proved and what's only tested.
 
 import cores
 import random
